@@ -1,0 +1,117 @@
+// The storyboard is the part of a guide that every language shares: the named phrases, and the
+// visual actions that are tied to them.
+import json { Json }
+import unicode
+import ./times { Length }
+
+pub type Name = Text where not it.is_blank(), "can't be blank"
+
+// The pictures that an action can show.
+pub table Scene | label: Str {
+  letter        | "A letter opens"
+  sign_in       | "Signing in"
+  form          | "A form is filled in"
+  photo         | "A photo is taken"
+  upload        | "A document is uploaded"
+  payment       | "A card pays"
+  send          | "A message flies off"
+  delivery      | "A van delivers"
+  calendar      | "A date is booked"
+  approval      | "A stamp approves"
+}
+
+pub data Phrase { key id: Int, name: Name }
+
+// `after` has the ids of the actions that have to be over before this one starts.
+pub data Action {
+  key id: Int,
+  name: Name,
+  phrase: Int,
+  length: Length,
+  scene: Scene,
+  after: List<Int> = [],
+}
+
+pub type Storyboard { pub readonly phrases: List<Phrase>, pub readonly actions: List<Action> }
+  claim are_distinct(@phrases) and are_in_order(@actions) and are_tied(@actions, @phrases)
+
+pub Storyboard is Json
+
+// A `put` replaces the item that has the same id, or else adds it at the end.
+pub type Change =
+  | put_phrase(Phrase)
+  | remove_phrase(id: Int)
+  | put_action(Action)
+  | remove_action(id: Int)
+  | move_action(id: Int, position: Size)
+
+pub table Refusal | message: Str {
+  repeated_phrase | "There is already a phrase with that name."
+  out_of_order    | "An action has to stay below the actions that it must follow."
+  untied_action   | "That would leave an action without a phrase."
+}
+
+pub fn are_distinct(phrases: [Phrase]) -> Bool {
+  every later in 0..phrases.size {
+    every earlier in 0..later { phrases[earlier].id != phrases[later].id }
+  }
+}
+
+// No action is listed twice, and none has to follow itself or an action below it. So required
+// orders can never form a circle, and there is always a way to keep them all.
+pub fn are_in_order(actions: [Action]) -> Bool {
+  every i, first in actions {
+    every j, second in actions {
+      (i == j or first.id != second.id) and (i < j or not second.after.has(first.id))
+    }
+  }
+}
+
+pub fn are_tied(actions: [Action], phrases: [Phrase]) -> Bool {
+  actions.all(action => phrases.any(phrase => phrase.id == action.phrase))
+}
+
+pub fn Storyboard.new(take phrases: List<Phrase>, take actions: List<Action>) -> Storyboard {
+  if not are_distinct(phrases) or has_repeated_name(phrases) { fail Refusal.repeated_phrase }
+  if not are_in_order(actions) { fail Refusal.out_of_order }
+  if not are_tied(actions, phrases) { fail Refusal.untied_action }
+  Storyboard { phrases, actions }
+}
+
+fn has_repeated_name(phrases: [Phrase]) -> Bool {
+  Set.of(phrases.map(phrase => unicode.name_key(phrase.name))).size < phrases.size
+}
+
+pub fn Storyboard.empty() -> Storyboard { Storyboard { phrases: [], actions: [] } }
+
+pub fn Storyboard.apply(edit self, take change: Change) {
+  claim if fails { identical(self, old self) }
+
+  var phrases = @phrases, actions = @actions
+  match change {
+    :put_phrase(phrase) => put(edit phrases, phrases.find_where(it => it.id == phrase.id), phrase)
+    :remove_phrase(id) => phrases.retain(phrase => phrase.id != id)
+    :put_action(action) => put(edit actions, actions.find_where(it => it.id == action.id), action)
+    :remove_action(id) => {
+      actions.retain(action => action.id != id)
+      for edit action in actions { action.after.retain(required => required != id) }
+    }
+    :move_action(id, position) => {
+      action = actions.remove(actions.find_where(it => it.id == id) else return)
+      actions.insert(min(position, actions.size), action)
+    }
+  }
+
+  self = Storyboard(phrases, actions)
+}
+
+fn put<T>(edit items: List<T>, position: Size?, take item: T) {
+  if position is some(at) { items[at] = item } else { items.push(item) }
+}
+
+pub fn Storyboard.unused_phrase_id(self) -> Int { (@phrases.map(it => it.id).max() else 0) + 1 }
+pub fn Storyboard.unused_action_id(self) -> Int { (@actions.map(it => it.id).max() else 0) + 1 }
+
+pub fn Storyboard.phrase_name(self, action: Action) -> Text {
+  @phrases.first_where(it => it.id == action.phrase)?.name else panic("every action has a phrase")
+}

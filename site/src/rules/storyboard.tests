@@ -1,0 +1,31 @@
+import ./fixtures { small_board }
+
+test "an action can move, but not past one that it must follow" {
+  var board = small_board()
+  board.apply(:move_action(1, 2))
+  expect board.actions.map(it => it.id) == [2, 3, 1]
+  expect board.apply(:move_action(3, 0)) fails Refusal.out_of_order
+  expect board.apply(:move_action(2, 2)) fails Refusal.out_of_order
+}
+
+test "required orders can't form a circle" {
+  var board = small_board()
+  pay = Action { ..board.actions[1], after: [each(2, 3)] }
+  expect board.apply(:put_action(pay)) fails Refusal.out_of_order
+}
+
+test "a phrase can only be removed once no action is tied to it" {
+  var board = small_board()
+  expect board.apply(:remove_phrase(2)) fails Refusal.untied_action
+  board.apply(:remove_action(2))
+  board.apply(:remove_phrase(2))
+  expect board.phrases.map(it => it.id) == [1, 3]
+  expect board.actions.all(action => action.after.is_empty())
+}
+
+test "two phrases can't share a name, whatever its case" {
+  var board = small_board()
+  expect board.apply(:put_phrase(Phrase { id: 4, name: "PAY" })) fails Refusal.repeated_phrase
+  board.apply(:put_phrase(Phrase { id: 2, name: "PAY" }))
+  expect board.phrase_name(board.actions[1]) == "PAY"
+}
