@@ -1,4 +1,6 @@
+import ./language { Language, Line }
 import ./storyboard { Action, Phrase, Storyboard }
+import ./times { Time }
 
 // Three actions of two seconds, each tied to the phrase that has its id. Send must follow Pay.
 pub fn small_board() -> Storyboard {
@@ -16,4 +18,14 @@ pub fn small_board() -> Storyboard {
   ) catch _ {
     panic("the small storyboard is sound")
   }
+}
+
+// A language whose phrases 1, 2 and so on start and end at these times.
+pub fn timed(spans: [(Time, Time)]) -> Language {
+  var language = Language { code: "xx", name: "Test" }
+  for index, (start, end) in spans {
+    language.lines[index + 1] = Line { words: "Line {index + 1}", start, end }
+  }
+
+  language
 }

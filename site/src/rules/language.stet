@@ -1,0 +1,52 @@
+// A language has its own recording of the phrases, and its own adjustments to the actions.
+import json { Json }
+import ./storyboard { Action, Name, Phrase, Storyboard }
+import ./times { Length, Time }
+
+// A language tag, such as "pt-BR". It also names the language's files.
+pub type Code = Text where is_code(it), "must be a tag such as pt or pt-BR"
+
+fn is_code(text: Str) -> Bool {
+  text.size >= 2 and text.bytes.all(byte => byte is 'a'..='z' | 'A'..='Z' | '0'..='9' | '-')
+}
+
+// A phrase's words, and where they are in the recording. The times are kept as they were entered,
+// even if one is missing or they're the wrong way round, so that they can be typed one at a time.
+pub data Line { words: Text = "", start: Time? = none, end: Time? = none }
+
+// `delay` is how far into its phrase an action may start, and `length` replaces the storyboard's.
+pub data Adjustment { delay: Time = 0, length: Length? = none }
+
+// `lines` is keyed by a phrase's id, and `adjustments` by an action's.
+pub data Language {
+  key code: Code,
+  name: Name,
+  lines: Map<Int, Line> = Map(),
+  adjustments: Map<Int, Adjustment> = Map(),
+}
+
+pub Language is Json
+
+// A phrase whose times can be used.
+pub data Recorded { phrase: Phrase, words: Text, start: Time, end: Time } where start < end
+
+pub fn Language.line(self, phrase: Phrase) -> Line { @lines.get(phrase.id) else Line {} }
+
+pub fn Language.adjustment(self, action: Action) -> Adjustment {
+  @adjustments.get(action.id) else Adjustment {}
+}
+
+pub fn Language.recorded(self, phrase: Phrase) -> Recorded? {
+  line = @line(phrase)
+  (start, end) = (try line.start, try line.end)
+  if start >= end { return none }
+  Recorded { phrase, words: line.words, start, end }
+}
+
+// Returns the timed phrases in the order that they're spoken.
+pub fn Language.recording(self, board: Storyboard) -> List<Recorded> {
+  claim is_permutation(result, board.phrases.filter_map(phrase => @recorded(phrase)))
+  claim every i in 1..result.size { result[i - 1].start <= result[i].start }
+
+  board.phrases.filter_map(phrase => @recorded(phrase)).sorted_by(recorded => recorded.start)
+}

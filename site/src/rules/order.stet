@@ -1,0 +1,109 @@
+// Decides the order in which one language plays the actions.
+//
+// A *slot* is a phrase's position in the recording. An action plays in the slot of its own phrase,
+// unless it must follow an action in a later slot. Then it waits for that one, and that's a
+// mismatch. Phrases with no timing share one more slot, after all the narration.
+import ./language { Language, Recorded }
+import ./storyboard { Action, Storyboard }
+import ./times { Length, Time }
+
+// An action as one language plays it. `delay` is how far into the slot it may start.
+pub data Step { action: Action, slot: Size, delay: Time, length: Length }
+
+// `action` can't play with its own phrase, because it must follow `required`.
+pub data Mismatch { action: Action, required: Action }
+
+pub fn own_slot(action: Action, recording: [Recorded]) -> Size {
+  recording.find_where(recorded => recorded.phrase.id == action.phrase) else recording.size
+}
+
+pub fn Step.is_due_before(self, other: Step) -> Bool {
+  @slot < other.slot or (@slot == other.slot and @delay < other.delay)
+}
+
+pub spec fn waits_its_turn(step: Step, others: [Step]) -> Bool {
+  every other in others {
+    if step.action.after.has(other.action.id) { not step.is_due_before(other) }
+  }
+}
+
+// Returns each action's step, in the storyboard's order.
+pub fn steps(board: Storyboard, language: Language, recording: [Recorded]) -> List<Step> {
+  claim result.size == board.actions.size
+  claim every i, step in result { step.action == board.actions[i] }
+  claim every step in result {
+    own_slot(step.action, recording) <= step.slot <= recording.size
+  }
+
+  claim every step in result { waits_its_turn(step, result) }
+
+  var placed = List<Step>()
+  for action in board.actions {
+    invariant every step in placed { waits_its_turn(step, placed) }
+
+    placed.push(place(action, placed, language, recording))
+  }
+
+  placed
+}
+
+// An action only ever follows those above it in the storyboard, so they're all in `placed`.
+fn place(action: Action, placed: [Step], language: Language, recording: [Recorded]) -> Step {
+  claim result.action == action and waits_its_turn(result, placed)
+  claim result.slot >= own_slot(action, recording)
+  claim result.slot == own_slot(action, recording) or placed.any(it => it.slot == result.slot)
+
+  adjustment = language.adjustment(action)
+  var step = Step {
+    action,
+    slot: own_slot(action, recording),
+    delay: adjustment.delay,
+    length: adjustment.length else action.length,
+  }
+
+  for other in placed {
+    if action.after.has(other.action.id) and step.is_due_before(other) {
+      (step.slot, step.delay) = (other.slot, other.delay)
+    }
+  }
+
+  step
+}
+
+// Returns the positions of the steps in the order that they play. Steps that are due together keep
+// the storyboard's order, which is what puts a waiting action after the one that it waits for.
+pub fn running_order(steps: [Step]) -> List<Int> {
+  claim is_permutation(result, range_list(0, steps.size))
+  claim every p, i in result {
+    every q, j in result {
+      if i < j and not steps[j].is_due_before(steps[i]) { p < q }
+    }
+  }
+
+  List.filled_by(steps.size, i => i).sorted_by(i => (steps[i].slot, steps[i].delay, i))
+}
+
+pub fn Step.is_held_by(self, other: Step, recording: [Recorded]) -> Bool {
+  @action.after.has(other.action.id) and own_slot(@action, recording) < other.slot
+}
+
+pub fn mismatches(steps: [Step], recording: [Recorded]) -> List<Mismatch> {
+  claim every step in steps {
+    every other in steps {
+      if step.is_held_by(other, recording) {
+        result.has(Mismatch { action: step.action, required: other.action })
+      }
+    }
+  }
+
+  var found = List<Mismatch>()
+  for step in steps {
+    for other in steps {
+      if step.is_held_by(other, recording) {
+        found.push(Mismatch { action: step.action, required: other.action })
+      }
+    }
+  }
+
+  found
+}
