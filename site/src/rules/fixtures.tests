@@ -1,6 +1,6 @@
-import ./language { Language, Line }
+import ./language { Adjustment, Language, Line }
 import ./storyboard { Action, Phrase, Storyboard }
-import ./times { Time }
+import ./times { Length, Time }
 
 // Three actions of two seconds, each tied to the phrase that has its id. Send must follow Pay.
 pub fn small_board() -> Storyboard {
@@ -25,6 +25,41 @@ pub fn timed(spans: [(Time, Time)]) -> Language {
   var language = Language { code: "xx", name: "Test" }
   for index, (start, end) in spans {
     language.lines[index + 1] = Line { words: "Line {index + 1}", start, end }
+  }
+
+  language
+}
+
+// A generated guide. Its times are a few half seconds, so that ties and overlaps are common.
+pub type Few = Int where 0 <= it <= 5
+pub type Halves = Int where 0 <= it <= 24
+pub data ActionSeed { phrase: Few, length: Few, after: List<Few>, delay: Few, own_length: Few? }
+pub data Seed { actions: List<ActionSeed>, spans: [(Halves, Few); 6] }
+
+pub fn Seed.board(self) -> Storyboard {
+  var actions = List<Action>()
+  for id, seed in @actions[..min(@actions.size, 8)] {
+    actions.push(Action {
+      id,
+      name: "Action {id}",
+      phrase: seed.phrase + 1,
+      length: (seed.length + 1) * 500,
+      scene: :form,
+      after: seed.after.filter(required => required < id).map(required => Int(required)),
+    })
+  }
+
+  phrases = List.filled_by(6, i => Phrase { id: i + 1, name: "phrase {i + 1}" })
+  Storyboard(phrases, actions) catch _ { panic("a generated storyboard is sound") }
+}
+
+// A span with no length leaves its phrase untimed.
+pub fn Seed.language(self) -> Language {
+  var language =
+    timed(@spans.map(((start, length)) => (Time(start * 500), Time((start + length) * 500))))
+  for id, seed in @actions {
+    length = seed.own_length.map(halves => Length((halves + 1) * 500))
+    language.adjustments[id] = Adjustment { delay: seed.delay * 500, length }
   }
 
   language

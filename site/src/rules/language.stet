@@ -36,6 +36,10 @@ pub fn Language.adjustment(self, action: Action) -> Adjustment {
   @adjustments.get(action.id) else Adjustment {}
 }
 
+pub fn Language.length_of(self, action: Action) -> Length {
+  @adjustment(action).length else action.length
+}
+
 pub fn Language.recorded(self, phrase: Phrase) -> Recorded? {
   line = @line(phrase)
   (start, end) = (try line.start, try line.end)
@@ -45,8 +49,17 @@ pub fn Language.recorded(self, phrase: Phrase) -> Recorded? {
 
 // Returns the timed phrases in the order that they're spoken.
 pub fn Language.recording(self, board: Storyboard) -> List<Recorded> {
-  claim is_permutation(result, board.phrases.filter_map(phrase => @recorded(phrase)))
-  claim every i in 1..result.size { result[i - 1].start <= result[i].start }
+  claim every phrase in board.phrases {
+    if @recorded(phrase) is some(it) { result.has(it) }
+  }
+
+  claim every it in result { @recorded(it.phrase) == it }
+  claim every later in 0..result.size {
+    every earlier in 0..later {
+      result[earlier].start <= result[later].start
+        and result[earlier].phrase.id != result[later].phrase.id
+    }
+  }
 
   board.phrases.filter_map(phrase => @recorded(phrase)).sorted_by(recorded => recorded.start)
 }

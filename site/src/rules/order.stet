@@ -7,8 +7,9 @@ import ./language { Language, Recorded }
 import ./storyboard { Action, Storyboard }
 import ./times { Length, Time }
 
-// An action as one language plays it. `delay` is how far into the slot it may start.
-pub data Step { action: Action, slot: Size, delay: Time, length: Length }
+// An action as one language plays it. `rank` is its position in the storyboard, and `delay` is how
+// far into the slot it may start.
+pub data Step { action: Action, rank: Size, slot: Size, delay: Time, length: Length }
 
 // `action` can't play with its own phrase, because it must follow `required`.
 pub data Mismatch { action: Action, required: Action }
@@ -23,7 +24,9 @@ pub fn Step.is_due_before(self, other: Step) -> Bool {
 
 pub spec fn waits_its_turn(step: Step, others: [Step]) -> Bool {
   every other in others {
-    if step.action.after.has(other.action.id) { not step.is_due_before(other) }
+    if step.action.after.has(other.action.id) {
+      other.rank < step.rank and not step.is_due_before(other)
+    }
   }
 }
 
@@ -35,11 +38,12 @@ pub fn steps(board: Storyboard, language: Language, recording: [Recorded]) -> Li
     own_slot(step.action, recording) <= step.slot <= recording.size
   }
 
+  claim every step in result { step.length == language.length_of(step.action) }
   claim every step in result { waits_its_turn(step, result) }
 
   var placed = List<Step>()
   for action in board.actions {
-    invariant every step in placed { waits_its_turn(step, placed) }
+    invariant every step in placed { step.rank < placed.size and waits_its_turn(step, placed) }
 
     placed.push(place(action, placed, language, recording))
   }
@@ -49,16 +53,17 @@ pub fn steps(board: Storyboard, language: Language, recording: [Recorded]) -> Li
 
 // An action only ever follows those above it in the storyboard, so they're all in `placed`.
 fn place(action: Action, placed: [Step], language: Language, recording: [Recorded]) -> Step {
-  claim result.action == action and waits_its_turn(result, placed)
-  claim result.slot >= own_slot(action, recording)
+  proved require every other in placed { other.rank < placed.size }
+  claim result.action == action and result.rank == placed.size and waits_its_turn(result, placed)
+  claim result.slot >= own_slot(action, recording) and result.length == language.length_of(action)
   claim result.slot == own_slot(action, recording) or placed.any(it => it.slot == result.slot)
 
-  adjustment = language.adjustment(action)
   var step = Step {
     action,
+    rank: placed.size,
     slot: own_slot(action, recording),
-    delay: adjustment.delay,
-    length: adjustment.length else action.length,
+    delay: language.adjustment(action).delay,
+    length: language.length_of(action),
   }
 
   for other in placed {
@@ -70,17 +75,18 @@ fn place(action: Action, placed: [Step], language: Language, recording: [Recorde
   step
 }
 
-// Returns the positions of the steps in the order that they play. Steps that are due together keep
-// the storyboard's order, which is what puts a waiting action after the one that it waits for.
-pub fn running_order(steps: [Step]) -> List<Int> {
-  claim is_permutation(result, range_list(0, steps.size))
-  claim every p, i in result {
-    every q, j in result {
-      if i < j and not steps[j].is_due_before(steps[i]) { p < q }
+// Returns the steps in the order that they play. Those that are due together keep the storyboard's
+// order, which is what puts a waiting action after the one that it waits for.
+pub fn running_order(steps: [Step]) -> List<Step> {
+  proved require every step in steps { waits_its_turn(step, steps) }
+  claim is_permutation(result, steps)
+  claim every i, first in result {
+    every j, second in result {
+      if second.action.after.has(first.action.id) { i < j }
     }
   }
 
-  List.filled_by(steps.size, i => i).sorted_by(i => (steps[i].slot, steps[i].delay, i))
+  steps.sorted_by(step => (step.slot, step.delay, step.rank))
 }
 
 pub fn Step.is_held_by(self, other: Step, recording: [Recorded]) -> Bool {

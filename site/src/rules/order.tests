@@ -6,7 +6,7 @@ fn outcome(board: Storyboard, language: Language) -> (Text, Text) {
   recording = language.recording(board)
   placed = steps(board, language, recording)
   found = mismatches(placed, recording).map(it => "{it.action.name} waits for {it.required.name}")
-  (running_order(placed).map(i => "{placed[i].action.name}").join(" "), found.join(", "))
+  (running_order(placed).map(step => "{step.action.name}").join(" "), found.join(", "))
 }
 
 test "actions that are free to move follow their phrases" {

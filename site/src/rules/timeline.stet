@@ -1,0 +1,116 @@
+// Builds one language's timeline. It's given no other language, and nothing that it makes is saved.
+import ./language { Language, Recorded }
+import ./order { Mismatch, Step }
+import ./storyboard { Storyboard }
+import ./tracks { Cue, Speech, Tracks }
+
+// The last picture stays up for this long after everything else has finished.
+pub const closing_still = 1000
+
+pub data Timeline {
+  speeches: List<Speech>,
+  cues: List<Cue>,
+  mismatches: List<Mismatch>,
+  length: Int,
+}
+
+pub fn build(board: Storyboard, language: Language) -> Timeline {
+  // Every action is shown exactly once, in full, before the guide ends.
+  claim is_permutation(result.cues.map(cue => cue.action), board.actions)
+  claim every cue in result.cues { cue.end - cue.start == language.length_of(cue.action) }
+  claim every cue in result.cues { cue.end < result.length }
+
+  // An action is over before any that must follow it begins.
+  claim every first in result.cues {
+    every second in result.cues {
+      if second.action.after.has(first.action.id) { first.end <= second.start }
+    }
+  }
+
+  // If their phrases are spoken the other way round, that's reported.
+  claim every required in board.actions {
+    every action in board.actions {
+      if action.after.has(required.id)
+          and is_spoken_before(language, action.phrase, required.phrase) {
+        result.mismatches.has(Mismatch { action, required })
+      }
+    }
+  }
+
+  // Nobody sees an action before the narrator has begun to talk about it.
+  claim every cue in result.cues {
+    every speech in result.speeches {
+      if speech.recorded.phrase.id == cue.action.phrase { speech.start <= cue.start }
+    }
+  }
+
+  recording = language.recording(board)
+  steps = order.steps(board, language, recording)
+  running = order.running_order(steps)
+  laid = lay_out(running, recording)
+
+  prove laid.cues.map(cue => cue.action) == running.map(step => step.action)
+  prove board.actions == steps.map(step => step.action)
+  proof permutation_map(running, steps, step => step.action)
+  prove every step in running { step.slot >= order.own_slot(step.action, recording) }
+  prove every action in board.actions {
+    every other in board.actions {
+      if is_spoken_before(language, action.phrase, other.phrase) {
+        order.own_slot(action, recording) < order.own_slot(other, recording)
+      }
+    }
+  }
+
+  Timeline {
+    speeches: laid.speeches,
+    cues: laid.cues,
+    mismatches: order.mismatches(steps, recording),
+    length: laid.end() + closing_still,
+  }
+}
+
+pub fn Timeline.pauses(self) -> List<Speech> { @speeches.filter(speech => speech.pause > 0) }
+
+// Returns the action that the narrator pauses for before `speech`. There's none if the pause is
+// only there because two phrases were given overlapping times.
+pub fn Timeline.awaited_cue(self, speech: Speech) -> Cue? {
+  @cues.first_where(cue => cue.end == speech.start)
+}
+
+// This goes by the times as they were entered, and so shares no code with `build`.
+spec fn is_spoken_before(language: Language, phrase: Int, other: Int) -> Bool {
+  spoken_at(language, phrase) is some(start)
+    and spoken_at(language, other) is some(later)
+    and start < later
+}
+
+spec fn spoken_at(language: Language, phrase: Int) -> Int? {
+  line = try language.lines.get(phrase)
+  if line.start is some(start) and line.end is some(end) and start < end { start } else { none }
+}
+
+fn lay_out(steps: [Step], recording: [Recorded]) -> Tracks {
+  claim result.has_begun(recording) and result.speeches.size == recording.size
+  claim result.cues.size == steps.size
+  claim every i, cue in result.cues { plays(cue, steps[i], result, recording) }
+
+  var laid = Tracks()
+  for at, step in steps {
+    invariant laid.has_begun(recording) and laid.cues.size == at
+    invariant every i, cue in laid.cues { plays(cue, steps[i], laid, recording) }
+
+    laid.narrate(recording, step.slot + 1)
+    laid.play(step)
+  }
+
+  laid.narrate(recording, recording.size)
+  laid
+}
+
+spec fn plays(cue: Cue, step: Step, laid: Tracks, recording: [Recorded]) -> Bool {
+  cue.action == step.action
+    and cue.end - cue.start == step.length
+    and every slot in 0..min(step.slot + 1, recording.size) {
+      slot < laid.speeches.size and laid.speeches[slot].start <= cue.start
+    }
+}

@@ -1,0 +1,62 @@
+// The two tracks of a timeline, narration and animation, and how each waits for the other.
+import ./language { Recorded }
+import ./order { Step }
+import ./storyboard { Action }
+
+// A phrase on the timeline. `pause` is the silence that the narrator has to add just before it.
+pub data Speech { recorded: Recorded, start: Int, end: Int, pause: Int }
+
+// An action on the timeline. Its last frame is held still from `end` until the next cue starts.
+pub data Cue { action: Action, start: Int, end: Int } where 0 <= start < end
+
+pub type Tracks { pub readonly speeches: List<Speech>, pub readonly cues: List<Cue> }
+  // The stage shows one action at a time.
+  claim every later in 0..@cues.size {
+    every earlier in 0..later { @cues[earlier].end <= @cues[later].start }
+  }
+  // The narrator says one phrase at a time, at the speed that it was recorded.
+  claim every i in 1..@speeches.size { @speeches[i - 1].end <= @speeches[i].start }
+  claim every it in @speeches { it.end - it.start == it.recorded.end - it.recorded.start }
+  // Adding the pauses to the recording puts each phrase just where the timeline has it.
+  claim every i, it in @speeches {
+    it.pause >= 0 and it.start == it.recorded.start + @speeches[..i + 1].sum(speech => speech.pause)
+  }
+
+pub fn total_pause(speeches: [Speech]) -> Int { speeches.sum(speech => speech.pause) }
+
+pub fn Tracks.new() -> Tracks { Tracks { speeches: [], cues: [] } }
+
+pub fn Tracks.narration_end(self) -> Int { @speeches.last()?.end else 0 }
+pub fn Tracks.animation_end(self) -> Int { @cues.last()?.end else 0 }
+pub fn Tracks.end(self) -> Int { max(@narration_end(), @animation_end()) }
+
+// The narrator pauses for as long as it takes everything so far to finish, and no longer.
+fn Tracks.say(edit self, recorded: Recorded) {
+  unpaused = recorded.start + total_pause(@speeches)
+  start = max(unpaused, @end())
+  end = start + recorded.end - recorded.start
+  @speeches.push(Speech { recorded, start, end, pause: start - unpaused })
+}
+
+// Goes on with the recording until `count` of its phrases have been said, or it runs out.
+pub fn Tracks.narrate(edit self, recording: [Recorded], count: Int) {
+  proved require @has_begun(recording)
+  claim @has_begun(recording)
+    and @speeches.size == max(old @speeches.size, min(count, recording.size))
+  claim @cues == old @cues
+  claim every i, speech in old @speeches { @speeches[i] == speech }
+
+  for slot in @speeches.size..min(count, recording.size) { @say(recording[slot]) }
+}
+
+pub spec fn Tracks.has_begun(self, recording: [Recorded]) -> Bool {
+  @speeches.size <= recording.size
+    and every i, speech in @speeches { speech.recorded == recording[i] }
+}
+
+// Starts an action as soon as it's due and the stage is free.
+pub fn Tracks.play(edit self, step: Step) {
+  slot_start = @speeches.get(step.slot)?.start else @narration_end()
+  start = max(slot_start + step.delay, @animation_end())
+  @cues.push(Cue { action: step.action, start, end: start + step.length })
+}
