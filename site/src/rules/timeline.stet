@@ -7,18 +7,22 @@ import ./tracks { Cue, Speech, Tracks }
 // The last picture stays up for this long after everything else has finished.
 pub const closing_still = 1000
 
-pub data Timeline {
-  speeches: List<Speech>,
-  cues: List<Cue>,
-  mismatches: List<Mismatch>,
-  length: Int,
+pub type Timeline {
+  pub readonly speeches: List<Speech>,
+  pub readonly cues: List<Cue>,
+  pub readonly mismatches: List<Mismatch>,
+  pub readonly length: Int,
 }
+  // The actions play one at a time, and the guide doesn't end before they have.
+  claim every later in 0..@cues.size {
+    every earlier in 0..later { @cues[earlier].end <= @cues[later].start }
+  }
+  claim every cue in @cues { cue.end < @length }
 
 pub fn build(board: Storyboard, language: Language) -> Timeline {
-  // Every action is shown exactly once, in full, before the guide ends.
+  // Every action is shown exactly once, and in full.
   claim is_permutation(result.cues.map(cue => cue.action), board.actions)
   claim every cue in result.cues { cue.end - cue.start == language.length_of(cue.action) }
-  claim every cue in result.cues { cue.end < result.length }
 
   // An action is over before any that must follow it begins.
   claim every first in result.cues {
