@@ -1,0 +1,65 @@
+// A guide is everything that the producer has entered: one storyboard, and its languages.
+import json { Json }
+import ./language { Language }
+import ./storyboard { Name, Storyboard }
+import ./timeline
+
+pub type Guide {
+  pub title: Name,
+  pub readonly board: Storyboard,
+  pub readonly languages: List<Language>,
+}
+  // allow(slow-guard): A guide has dozens of languages at most.
+  claim every later in 0..@languages.size {
+    every earlier in 0..later { @languages[earlier].code != @languages[later].code }
+  }
+
+pub Guide is Json
+
+pub fn Guide.new(take title: Name, take board: Storyboard) -> Guide {
+  Guide { title, board, languages: [] }
+}
+
+// Replaces the language that has the same code. Every timing and adjustment is made this way.
+pub fn Guide.revise(edit self, take revised: Language) {
+  claim @board == old @board and @languages.size == old @languages.size
+  claim every i, before in old @languages {
+    identical(@languages[i], if before.code == revised.code { revised } else { before })
+  }
+
+  // So nobody who watches in another language can see a difference.
+  claim every i, before in old @languages {
+    if before.code != revised.code {
+      timeline.build(@board, @languages[i]) == timeline.build(old @board, before)
+    }
+  }
+
+  position = @languages.find_where(it => it.code == revised.code) else return
+  @languages[position] = revised
+}
+
+// Returns false if the guide already has a language with that code.
+pub fn Guide.add(edit self, take added: Language) -> Bool {
+  claim @board == old @board
+  claim @languages == if result { old @languages + [added] } else { old @languages }
+
+  if @languages.any(it => it.code.lower_ascii() == added.code.lower_ascii()) { return false }
+  @languages.push(added)
+  true
+}
+
+pub fn Guide.remove(edit self, code: Str) {
+  claim @board == old @board and @languages == (old @languages).filter(it => it.code != code)
+
+  @languages.retain(it => it.code != code)
+}
+
+pub fn Guide.change_board(edit self, take change: storyboard.Change) {
+  @board.apply(change)
+
+  // An id may be used again, and its next owner mustn't inherit these.
+  for edit each in @languages {
+    each.lines.retain((id, _) => @board.phrases.any(phrase => phrase.id == id))
+    each.adjustments.retain((id, _) => @board.actions.any(action => action.id == id))
+  }
+}

@@ -1,0 +1,43 @@
+import ./fixtures { Seed, small_board, timed }
+import ./language { Adjustment }
+
+fn two_languages() -> Guide {
+  var guide = Guide("Test", small_board())
+  expect guide.add(Language { ..timed([(0, 1000)]), code: "en" })
+  expect guide.add(Language { ..timed([(0, 3000)]), code: "fr" })
+  guide
+}
+
+test "a code can't be used twice, whatever its case" {
+  var guide = two_languages()
+  expect not guide.add(Language { code: "FR", name: "French" })
+  guide.remove("fr")
+  expect guide.add(Language { code: "FR", name: "French" })
+}
+
+test "what's removed from the storyboard is forgotten by every language" {
+  var guide = two_languages()
+  var french = guide.languages[1]
+  french.adjustments[1] = Adjustment { delay: 500 }
+  guide.revise(french)
+  guide.change_board(:remove_action(1))
+  guide.change_board(:remove_phrase(1))
+  expect guide.languages.all(it => it.lines.is_empty() and it.adjustments.is_empty())
+}
+
+test "a saved guide reads back the same" (seed: Seed) {
+  var guide = Guide("Test", seed.board())
+  expect guide.add(seed.language())
+  expect json.try_decode<Guide>(json.encode(guide)) == guide
+}
+
+test "a file that breaks a rule isn't read" {
+  saved = json.encode(two_languages())
+  (sound, broken) = each(
+    (`"after":[]`, `"after":[3]`),
+    (`"phrase":1`, `"phrase":9`),
+    (`"code":"fr"`, `"code":"en"`),
+    (`"length":2000`, `"length":0`),
+  )
+  expect json.try_decode<Guide>(saved.replace(sound, broken)) is none
+}
