@@ -63,3 +63,8 @@ pub fn Language.recording(self, board: Storyboard) -> List<Recorded> {
 
   board.phrases.filter_map(phrase => @recorded(phrase)).sorted_by(recorded => recorded.start)
 }
+
+// Until its words have been entered, a phrase is shown by its name.
+pub fn Recorded.caption(self) -> Text {
+  if @words.is_blank() { "[{@phrase.name}]" } else { @words }
+}
