@@ -1,0 +1,5 @@
+import ../rules/edition { editions_of }
+import ../rules/sample
+
+pub var guide = sample.card_renewal
+pub live editions = editions_of(@guide)

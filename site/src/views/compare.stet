@@ -1,0 +1,98 @@
+// The screen that plays two languages side by side.
+import icons { Icon }
+import ../rules/edition { Edition }
+import ../rules/times { clock }
+import ../state/player { Pace, Pair, Side }
+import ../state/project
+import ./stage { Stage }
+
+pub view Compare() {
+  pair = player.pair else return
+
+  <div class="player">
+    <div class="screens">
+      for side in Side.all { <Monitor side={side} edition={pair.at(side)}/> }
+    </div>
+    <Transport pair={pair}/>
+  </div>
+}
+
+view Monitor(side: Side, edition: Edition) {
+  <div class="monitor {side.name}">
+    <div class="row">
+      <select
+        aria-label="{side.label} language"
+        value={"{edition.language.code}"}
+        on.change={player.show(side, value)}
+      >
+        for language in project.guide.languages {
+          <option value={language.code}>{language.name}</option>
+        }
+      </select>
+      if side == player.leader {
+        <span class="badge primary">"Leading"</span>
+      } else {
+        <button class="ghost small" on.click={player.seek(side, player.time(side))}>
+          "Take the lead"
+        </button>
+      }
+      <span class="clock end">"{clock(player.time(side))} / {clock(edition.timeline.length)}"</span>
+    </div>
+    <Stage language={edition.language} timeline={edition.timeline} time={player.time(side)}/>
+  </div>
+}
+
+view Transport(pair: Pair) {
+  <div class="row">
+    <button class="primary play" on.click={player.play_or_pause()}>
+      if player.is_playing {
+        <Icon name={icons.pause}/>"Pause"
+      } else {
+        <Icon name={icons.play}/>"Play"
+      }
+    </button>
+    <button
+      class="icon"
+      aria-label="Previous action"
+      data-tip="Previous action"
+      on.click={player.go_to_previous_action()}
+    >
+      <Icon name={icons.skip_back}/>
+    </button>
+    <button
+      class="icon"
+      aria-label="Next action"
+      data-tip="Next action"
+      on.click={player.go_to_next_action()}
+    >
+      <Icon name={icons.skip_forward}/>
+    </button>
+    <input
+      type="range"
+      aria-label="Position"
+      aria-valuetext={clock(player.time(player.leader))}
+      min="0"
+      max={pair.at(player.leader).timeline.length}
+      step="50"
+      value={player.time(player.leader)}
+      on.input={player.seek(player.leader, value)}
+    />
+    <div class="segmented" role="group" aria-label="Pace">
+      for pace in Pace.all {
+        <button aria-pressed={pace == player.pace} on.click={player.set_pace(pace)}>
+          {pace.label}
+        </button>
+      }
+    </div>
+    <small class="pace-hint muted">{pace_hint(pair)}</small>
+  </div>
+}
+
+fn pace_hint(pair: Pair) -> Text {
+  leading = pair.at(player.leader).language.name
+  following = pair.at(player.leader.other()).language.name
+  match player.pace {
+    :matched => "{following} jumps to whichever moment {leading} is showing."
+    :own => "Both start from a matching point, and then run in real time."
+  }
+}

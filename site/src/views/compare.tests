@@ -1,0 +1,76 @@
+import test_tabs { css, open_tab, wait }
+
+with test_tabs
+
+// Worked out by hand from the sample, these are the seconds at which the actions start.
+//
+//            letter  sign in  form  photo  address  pay   send  deliver  (end)
+//   English  0.0     3.4      5.4   8.0    9.9      13.3  15.2  18.6     22.2
+//   Turkish  0.0     3.8      5.8   11.5   8.9      17.1  18.9  20.9     25.2
+
+test "both sides show the same action, each with its own words" {
+  tab = open_tab("/")
+  tab.type("Position", "8500")
+  expect tab.texts(css(".stage-title span")) == ["Add photo", "Add photo"]
+  expect tab.texts(css(".stage-title b")) == ["4", "5"]
+  expect tab.count(css(".stage [data-scene=photo]")) == 2
+  expect tab.texts(css(".caption")) == ["Add a recent photo,", "güncel bir fotoğraf ekleyin."]
+  expect tab.texts(css(".clock")) == ["0:08.5 / 0:22.2", "0:12.0 / 0:25.2"]
+}
+
+test "stepping goes from one matching point to the next, backward where the order differs" {
+  tab = open_tab("/")
+  for _ in 0..3 { tab.click("Next action") }
+  expect tab.texts(css(".clock")) == ["0:08.0 / 0:22.2", "0:11.5 / 0:25.2"]
+  tab.click("Next action")
+  expect tab.texts(css(".clock")) == ["0:09.9 / 0:22.2", "0:08.9 / 0:25.2"]
+  tab.click("Take the lead")
+  tab.click("Previous action")
+  expect tab.texts(css(".clock")) == ["0:05.4 / 0:22.2", "0:05.8 / 0:25.2"]
+}
+
+test "the stage says when the narrator pauses, and when the picture is still" {
+  tab = open_tab("/")
+  tab.type("Position", "5100")
+  expect tab.texts(css(".caption")) == ["Sign in to the portal", "Narrator pauses for 0.5 s"]
+  expect not tab.is_visible("Still")
+  tab.type("Position", "2500")
+  expect tab.texts(css(".stage-title small")) == ["Still", "Still"]
+}
+
+test "matched playback stops with the leader, and Play then starts again" {
+  tab = open_tab("/")
+  tab.set_frame_rate(5)
+  tab.click("Play")
+  wait(23s)
+  expect tab.texts(css(".clock")) == ["0:22.2 / 0:22.2", "0:25.2 / 0:25.2"]
+  tab.click("Play")
+  wait(4500ms)
+  tab.click("Pause")
+  wait(10s)
+  expect tab.texts(css(".stage-title span")) == ["Sign in", "Sign in"]
+}
+
+test "at their own pace they part from a matching point, and the longer one gets to finish" {
+  tab = open_tab("/")
+  tab.set_frame_rate(5)
+  tab.click("Own pace")
+  tab.type("Position", "5400")
+  tab.click("Play")
+  wait(4s)
+  expect tab.texts(css(".stage-title span")) == ["Add photo", "Add address"]
+  wait(14s)
+  expect tab.is_visible("Pause") and tab.is_visible("0:22.2 / 0:22.2")
+  wait(3s)
+  expect tab.is_visible("Play") and tab.is_visible("0:25.2 / 0:25.2")
+}
+
+test "changing the leading language keeps the place" {
+  tab = open_tab("/")
+  tab.type("Position", "6000")
+  tab.type("First language", "French")
+  expect tab.texts(css(".stage-title span")) == ["Fill in form", "Fill in form"]
+
+  // French names the form first, but its action has to wait for signing in.
+  expect tab.texts(css(".caption"))[0] == "après vous être connecté au portail."
+}
