@@ -10,6 +10,9 @@
   --pause: #f5b93c;
 }
 
+/* A timeline that's wider than a phone scrolls sideways. */
+.scrolls { overflow-x: auto }
+
 /* An element that stands for an action sets --hue, and gets that action's colors. */
 .tinted {
   --tone: oklch(0.7 0.14 var(--hue));

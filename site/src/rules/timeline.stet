@@ -1,7 +1,7 @@
 // Builds one language's timeline. It's given no other language, and nothing that it makes is saved.
 import ./language { Language, Recorded }
 import ./order { Mismatch, Step }
-import ./storyboard { Storyboard }
+import ./storyboard { Action, Storyboard }
 import ./tracks { Cue, Speech, Tracks }
 
 // The last picture stays up for this long after everything else has finished.
@@ -71,6 +71,15 @@ pub fn build(board: Storyboard, language: Language) -> Timeline {
     mismatches: order.mismatches(steps, recording),
     length: laid.end() + closing_still,
   }
+}
+
+// Returns when the still picture that follows the cue at `position` ends.
+pub fn Timeline.still_end(self, position: Size) -> Int {
+  @cues.get(position + 1)?.start else @length
+}
+
+pub fn Timeline.is_held(self, action: Action) -> Bool {
+  @mismatches.any(it => it.action.id == action.id)
 }
 
 pub fn Timeline.pauses(self) -> List<Speech> { @speeches.filter(speech => speech.pause > 0) }

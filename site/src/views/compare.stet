@@ -4,6 +4,8 @@ import ../rules/edition { Edition }
 import ../rules/times { clock }
 import ../state/player { Pace, Pair, Side }
 import ../state/project
+import ./braid { Braid }
+import ./lanes { Legend }
 import ./stage { Stage }
 
 pub view Compare() {
@@ -14,6 +16,8 @@ pub view Compare() {
       for side in Side.all { <Monitor side={side} edition={pair.at(side)}/> }
     </div>
     <Transport pair={pair}/>
+    <Braid pair={pair}/>
+    <Legend/>
   </div>
 }
 

@@ -33,7 +33,7 @@ test "the stage says when the narrator pauses, and when the picture is still" {
   tab = open_tab("/")
   tab.type("Position", "5100")
   expect tab.texts(css(".caption")) == ["Sign in to the portal", "Narrator pauses for 0.5 s"]
-  expect not tab.is_visible("Still")
+  expect tab.count(css(".stage-title small")) == 0
   tab.type("Position", "2500")
   expect tab.texts(css(".stage-title small")) == ["Still", "Still"]
 }

@@ -1,0 +1,38 @@
+.braid {
+  display: grid;
+  grid-template-columns: 6rem 1fr;
+  align-items: center;
+  min-width: 52rem;
+  padding-right: 2px;
+}
+
+.braid > :global(:not(strong)) { grid-column: 2 }
+strong { grid-column: 1; padding-right: 0.5rem; font-size: 0.85rem; overflow-wrap: anywhere }
+
+.strand {
+  position: relative;
+  display: flex;
+  flex-direction: column;
+  gap: 3px;
+  cursor: ew-resize;
+  user-select: none;
+}
+
+.strand.second { flex-direction: column-reverse }
+
+.playhead {
+  position: absolute;
+  inset-block: 0;
+  width: 2px;
+  margin-left: -1px;
+  background: var(--foreground);
+  pointer-events: none;
+}
+
+svg { display: block; width: 100%; height: 3.5rem; overflow: visible }
+.ribbon { fill: var(--tone); opacity: 0.35 }
+.thread { fill: none; stroke: var(--foreground); stroke-width: 2; vector-effect: non-scaling-stroke }
+
+@media (prefers-reduced-motion: no-preference) {
+  .ribbon { transition: d 0.4s }
+}
