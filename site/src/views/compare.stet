@@ -5,13 +5,15 @@ import ../rules/times { clock }
 import ../state/player { Pace, Pair, Side }
 import ../state/project
 import ./braid { Braid }
+import ./findings { Findings }
 import ./lanes { Legend }
+import ./overview { Overview }
 import ./stage { Stage }
 
 pub view Compare() {
   pair = player.pair else return
 
-  <div class="player">
+  <div class="player" id="player">
     <div class="screens">
       for side in Side.all { <Monitor side={side} edition={pair.at(side)}/> }
     </div>
@@ -19,6 +21,15 @@ pub view Compare() {
     <Braid pair={pair}/>
     <Legend/>
   </div>
+  <div class="columns">
+    for side in Side.all {
+      <section>
+        <h2>{pair.at(side).language.name}</h2>
+        <Findings edition={pair.at(side)}/>
+      </section>
+    }
+  </div>
+  <Overview/>
 }
 
 view Monitor(side: Side, edition: Edition) {

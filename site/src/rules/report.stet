@@ -1,0 +1,98 @@
+// What the producer should know about one language, in sentences.
+import ./edition { Edition }
+import ./order { Mismatch }
+import ./storyboard { Action, Storyboard }
+import ./timeline { Timeline }
+import ./times { seconds }
+import ./tracks { Speech }
+
+pub table Kind | label: Str  | one: Str    | many: Str    | tone: Literal {
+  untimed      | "No timing" | "untimed"   | "untimed"    | "danger"
+  overlap      | "Overlap"   | "overlap"   | "overlaps"   | "danger"
+  mismatch     | "Mismatch"  | "mismatch"  | "mismatches" | "danger"
+  pause        | "Pause"     | "pause"     | "pauses"     | "warning"
+  reordered    | "Reordered" | "reordered" | "reordered"  | "primary"
+}
+
+pub data Finding { kind: Kind, text: Text }
+
+pub fn findings(board: Storyboard, edition: Edition) -> List<Finding> {
+  timeline = edition.timeline
+  Kind.all.flat_map(kind => {
+    sentences = match kind {
+      :untimed => untimed_phrases(board, edition)
+      :overlap => overlaps(timeline)
+      :mismatch => timeline.mismatches.map(mismatch => explain_mismatch(timeline, mismatch))
+      :pause => timeline.pauses().map(speech => explain_pause(timeline, speech))
+      :reordered => reorderings(board, timeline)
+    }
+
+    sentences.map(text => Finding { kind, text })
+  })
+}
+
+fn untimed_phrases(board: Storyboard, edition: Edition) -> List<Text> {
+  board.phrases.filter(phrase => edition.language.recorded(phrase) is none).map(phrase => {
+    line = edition.language.line(phrase)
+    fault = match (line.start, line.end) {
+      (none, none) => "needs a start and an end"
+      (none, _) => "needs a start"
+      (_, none) => "needs an end"
+      else => "has to end after it starts"
+    }
+
+    "The phrase “{phrase.name}” {fault}."
+  })
+}
+
+fn overlaps(timeline: Timeline) -> List<Text> {
+  var sentences = List<Text>()
+  for slot, speech in timeline.speeches {
+    earlier = timeline.speeches[..slot].last_where(it => it.recorded.end > speech.recorded.start)
+      else continue
+    sentences.push(
+      "“{speech.recorded.phrase.name}” starts before “{earlier.recorded.phrase.name}” has ended."
+    )
+  }
+
+  sentences
+}
+
+fn spoken_at(timeline: Timeline, action: Action) -> Int? {
+  timeline.speeches.first_where(speech => speech.recorded.phrase.id == action.phrase)?.start
+}
+
+fn explain_mismatch(timeline: Timeline, mismatch: Mismatch) -> Text {
+  cause = match (spoken_at(timeline, mismatch.action), spoken_at(timeline, mismatch.required)) {
+    (_, none) => "whose phrase has no timing"
+    (some(own), some(required)) if own < required => "but their phrases come the other way round"
+    else => "which is itself held back"
+  }
+
+  "“{mismatch.action.name}” must follow “{mismatch.required.name}”, {cause}. It waits its turn."
+}
+
+// Says what a pause is for, in words that can follow "Pause".
+pub fn pause_reason(timeline: Timeline, speech: Speech) -> Text {
+  cue = timeline.awaited_cue(speech) else return "to finish the phrase before"
+  "to let “{cue.action.name}” finish"
+}
+
+fn explain_pause(timeline: Timeline, speech: Speech) -> Text {
+  place =
+    "before “{speech.recorded.phrase.name}”, at {seconds(speech.recorded.start)} s in the recording"
+  "Add {seconds(speech.pause)} s {place}, {pause_reason(timeline, speech)}."
+}
+
+// Overtaking an untimed action isn't worth a mention, since all the timed ones do that.
+fn reorderings(board: Storyboard, timeline: Timeline) -> List<Text> {
+  timed = timeline.cues.map(cue => cue.action).filter(it => spoken_at(timeline, it) is not none)
+  var sentences = List<Text>()
+  for position, action in timed {
+    above = board.actions[..board.actions.find(action) else panic("every cue is in the storyboard")]
+    overtaken = timed[position + 1..].first_where(it => above.has(it)) else continue
+    sentences.push("“{action.name}” moves ahead of “{overtaken.name}”, which is allowed.")
+  }
+
+  sentences
+}

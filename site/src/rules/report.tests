@@ -1,0 +1,43 @@
+import ./fixtures { small_board, timed }
+import ./language { Language }
+import ./timeline
+
+fn sentences(board: Storyboard, language: Language, kind: Kind) -> List<Text> {
+  all = findings(board, Edition { language, timeline: timeline.build(board, language) })
+  all.filter(it => it.kind == kind).map(it => it.text)
+}
+
+test "a roomy recording in the storyboard's order has nothing to report" {
+  language = timed([(0, 2000), (2000, 4000), (4000, 6000)])
+  expect Kind.all.all(kind => sentences(small_board(), language, kind).is_empty())
+}
+
+test "each kind of missing timing is named" {
+  var language = timed([(500, 500), (0, 1000)])
+  language.lines[2].end = none
+  expect sentences(small_board(), language, :untimed) == [
+    "The phrase “photo” has to end after it starts.",
+    "The phrase “pay” needs an end.",
+    "The phrase “send” needs a start and an end.",
+  ]
+}
+
+test "a long phrase overlaps all those that it covers" {
+  language = timed([(0, 9000), (1000, 3000), (4000, 6000)])
+  expect sentences(small_board(), language, :overlap)
+    == ["“pay” starts before “photo” has ended.", "“send” starts before “photo” has ended."]
+}
+
+test "a mismatch says whether it's a reversal, or follows from one" {
+  var board = small_board()
+  board.apply(:put_action(Action { ..board.actions[1], after: [1] }))
+  expect sentences(board, timed([(6000, 8000), (0, 2000), (3000, 5000)]), :mismatch) == [
+    "“Pay” must follow “Photo”, but their phrases come the other way round. It waits its turn.",
+    "“Send” must follow “Pay”, which is itself held back. It waits its turn.",
+  ]
+}
+
+test "waiting for an untimed action is a mismatch too" {
+  expect sentences(small_board(), timed([(0, 2000), (0, 0), (3000, 5000)]), :mismatch)
+    == ["“Send” must follow “Pay”, whose phrase has no timing. It waits its turn."]
+}
