@@ -40,3 +40,26 @@
   .chalk { stroke: white; stroke-width: 4 }
   .flat { stroke: none }
 }
+
+.panel {
+  --background: var(--card);
+  display: grid;
+  grid-template-columns: minmax(0, 1fr);
+  align-content: start;
+  gap: 0.85rem;
+  padding: 1rem 1.25rem 1.25rem;
+  border: 1px solid var(--border);
+  border-radius: 14px;
+  background: var(--card);
+
+  :is(h2, h3) { margin: 0; font-family: var(--font-heading); font-size: 1.3rem }
+
+  @media (width < 44rem) { padding-inline: 0.75rem }
+}
+
+/* Lines between the columns show that a grid's cells can be edited. */
+.panel [role="grid"] {
+  :is(th, td) { padding-inline: 0.6rem }
+  td { border-inline-end: 1px solid var(--border); cursor: cell }
+  td:first-child { background: var(--muted); font-weight: 600; cursor: default }
+}

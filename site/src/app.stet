@@ -1,7 +1,68 @@
+import icons { Icon }
+import widgets/tabs
+import widgets/toasts
 import widgets/tooltips
+import ./state/navigation { Screen }
+import ./state/project
 import ./views/compare { Compare }
+import ./views/languages { Languages }
 
 view Page() {
-  <main class="flow"><Compare/></main>
-  <tooltips.Tooltips/>
+  <div id="top">
+    <Masthead/>
+    <main>
+      <tabs.Panel id="screens" class="sheet">
+        if project.is_unreadable {
+          <p class="alert warning" role="alert">
+            "The guide that was saved here couldn't be read, so this is the sample."
+          </p>
+        }
+        match navigation.screen {
+          :compare => <Compare/>
+          :languages => <Languages/>
+        }
+      </tabs.Panel>
+    </main>
+    <toasts.ToastList/>
+    <tooltips.Tooltips/>
+  </div>
+}
+
+view Masthead() {
+  <header class="masthead">
+    <hgroup>
+      <p>"One explainer, twelve languages"</p>
+      <h1>{project.guide.title}</h1>
+    </hgroup>
+    <tabs.Tabs
+      id="screens"
+      class="screen-tabs"
+      aria-label="Screens"
+      items={Screen.all}
+      selected={navigation.screen}
+      on.select={navigation.open(value)}
+    >
+      view label(screen) { {screen.label} }
+    </tabs.Tabs>
+    <div class="row tools">
+      <button
+        class="ghost icon"
+        aria-label="Undo"
+        data-tip="Undo"
+        disabled={not project.can_undo}
+        on.click={project.undo_change()}
+      >
+        <Icon name={icons.undo_2}/>
+      </button>
+      <button
+        class="ghost icon"
+        aria-label="Redo"
+        data-tip="Redo"
+        disabled={not project.can_redo}
+        on.click={project.redo_change()}
+      >
+        <Icon name={icons.redo_2}/>
+      </button>
+    </div>
+  </header>
 }

@@ -1,5 +1,47 @@
+// The guide that's open. It's saved in the browser at each change, and each change can be undone.
+import storage
+import extra/undo
 import ../rules/edition { editions_of }
+import ../rules/guide { Guide }
+import ../rules/language { Language }
 import ../rules/sample
 
-pub var guide = sample.card_renewal
+var history = undo.History<Guide>.new(max_steps: 200)
+
+// Once another tab has changed the guide, an undo here would erase its work.
+live store = storage.slot("guide", sample.card_renewal, on.outside_change: @history.clear())
+
+pub live guide = @store.value
 pub live editions = editions_of(@guide)
+pub live is_unreadable = @store.is_unreadable
+pub live can_undo = @history.can_undo()
+pub live can_redo = @history.can_redo()
+
+// Makes a change as one step. If it fails, nothing is changed.
+pub fn change<E>(make_change: fn(edit Guide) fails E) fails E {
+  @store.read_again()
+  var changed = copy @guide
+  make_change(edit changed)
+  if changed == @guide { return }
+  @history.record(@guide)
+  @store.set(changed)
+}
+
+// `make_change` is given one language, so it has no way to reach another.
+pub fn revise(code: Str, make_change: fn(edit Language)) {
+  change(whole => {
+    var revised = whole.languages.first_where(it => it.code == code) else return
+    make_change(edit revised)
+    whole.revise(revised)
+  })
+}
+
+pub fn undo_change() {
+  var restored = copy @guide
+  if @history.undo(edit restored) { @store.set(restored) }
+}
+
+pub fn redo_change() {
+  var restored = copy @guide
+  if @history.redo(edit restored) { @store.set(restored) }
+}

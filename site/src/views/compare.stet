@@ -2,6 +2,7 @@
 import icons { Icon }
 import ../rules/edition { Edition }
 import ../rules/times { clock }
+import ../state/navigation
 import ../state/player { Pace, Pair, Side }
 import ../state/project
 import ./braid { Braid }
@@ -23,8 +24,14 @@ pub view Compare() {
   </div>
   <div class="columns">
     for side in Side.all {
-      <section>
-        <h2>{pair.at(side).language.name}</h2>
+      language = pair.at(side).language
+      <section class="panel">
+        <div class="row">
+          <h2>{language.name}</h2>
+          <button class="small end" on.click={navigation.edit_language(language.code)}>
+            "Edit {language.name}"
+          </button>
+        </div>
         <Findings edition={pair.at(side)}/>
       </section>
     }

@@ -28,6 +28,7 @@
   display: var(--lane-labels, -webkit-box);
   overflow: hidden;
   margin: 0 0.3rem 3px;
+  padding-top: 2px;
   text-align: center;
   -webkit-box-orient: vertical;
   -webkit-line-clamp: 2;

@@ -3,7 +3,7 @@ import icons { Icon }
 import ../rules/edition { Edition }
 import ../rules/timeline { Timeline }
 import ../rules/times { seconds }
-import ./look { hue }
+import ./look { hue, phrase_hue }
 
 pub fn percent(time: Int, span: Int) -> F64 { F64(time) * 100.0 / F64(span) }
 
@@ -16,8 +16,7 @@ view Block(start: Int, end: Int, span: Int, children: view(), ...div) {
 pub view NarrationLane(edition: Edition, span: Int) {
   <div class="lane narration">
     for speech in edition.timeline.speeches key speech.recorded.phrase.id {
-      tied =
-        edition.timeline.cues.first_where(cue => cue.action.phrase == speech.recorded.phrase.id)
+      tint = phrase_hue(edition.timeline, speech.recorded.phrase)
       if speech.pause > 0 {
         <Block
           class="pause"
@@ -29,8 +28,8 @@ pub view NarrationLane(edition: Edition, span: Int) {
       }
       <Block
         class="speech"
-        class.tinted={tied is not none}
-        style.--hue={tied.map(cue => hue(cue.action)) else 0}
+        class.tinted={tint is not none}
+        style.--hue={tint else 0}
         start={speech.start}
         end={speech.end}
         span={span}

@@ -11,7 +11,7 @@ li {
   border-radius: var(--radius);
 }
 
-li:hover { background: var(--card) }
+li:hover { background: var(--muted) }
 button { font-size: 0.85rem; font-weight: 600; text-align: start; overflow-wrap: anywhere }
 
 /* The whole row is the button. */

@@ -8,7 +8,7 @@ import ./lanes { ActionLane, NarrationLane }
 pub view Overview() {
   span = project.editions.map(it => it.timeline.length).max() else return
 
-  <section>
+  <section class="panel">
     <hgroup>
       <h2>"Every language"</h2>
       <p>"The same actions, retimed. Choose a language to play it beside the leading one."</p>

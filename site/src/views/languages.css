@@ -1,0 +1,12 @@
+.editor { display: grid; grid-template-columns: minmax(0, 1fr); gap: 1.25rem; margin: 0; padding: 0 }
+.lanes { display: grid; gap: 3px; min-width: 46rem }
+.work { display: grid; grid-template-columns: minmax(0, 1fr); align-items: start; gap: 1.25rem }
+
+@media (width >= 64rem) {
+  .work { grid-template-columns: minmax(0, 1fr) 24rem }
+}
+
+/* Where there's room, the timeline stays in sight while the figures below it are changed. */
+@media (width >= 64rem) and (height >= 48rem) {
+  .preview { position: sticky; top: 0; z-index: 5; box-shadow: 0 6px 16px -12px black }
+}

@@ -1,0 +1,57 @@
+// The screen on which one language's timings are entered and adjusted.
+import widgets/tabs
+import ../rules/edition { Edition }
+import ../rules/times { clock }
+import ../state/navigation
+import ../state/project
+import ./findings { Findings }
+import ./lanes { ActionLane, Legend, NarrationLane, Ruler }
+import ./timings { Timings }
+
+pub view Languages() {
+  edition = project.editions.first_where(it => it.language.code == navigation.language)
+    else project.editions.first()
+    else return
+
+  <tabs.Tabs
+    id="languages"
+    class="language-tabs"
+    aria-label="Language to edit"
+    items={project.guide.languages}
+    selected={edition.language}
+    on.select={navigation.edit_language(value.code)}
+  >
+    view label(language) { {language.name} }
+  </tabs.Tabs>
+  <tabs.Panel id="languages" class="editor">
+    <Editor key={edition.language.code} edition={edition}/>
+  </tabs.Panel>
+}
+
+view Editor(edition: Edition) {
+  span = edition.timeline.length
+
+  <section class="panel preview">
+    <div class="row">
+      <h2>{edition.language.name}</h2>
+      <span class="length muted">"{edition.language.code} · {clock(span)}"</span>
+    </div>
+    <div class="scrolls">
+      <div class="lanes">
+        <Ruler span={span}/>
+        <NarrationLane edition={edition} span={span}/>
+        <ActionLane timeline={edition.timeline} span={span}/>
+      </div>
+    </div>
+    <Legend/>
+  </section>
+  <div class="work">
+    <div class="editor">
+      <Timings language={edition.language}/>
+    </div>
+    <section class="panel">
+      <h3>"Report"</h3>
+      <Findings edition={edition}/>
+    </section>
+  </div>
+}

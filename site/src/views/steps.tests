@@ -1,0 +1,24 @@
+// Steps and questions that several page tests share.
+import test_tabs { BrowserTab, css }
+
+// Rows and columns count from 1.
+pub fn cell(panel: Str, row: Int, column: Int) -> Text {
+  css(".{panel} tr[aria-rowindex='{row + 1}'] td:nth-child({column})")
+}
+
+pub fn begin_typing(tab: BrowserTab, target: Str, text: Str) {
+  tab.double_click(target)
+  tab.type(css("[role=grid] input"), text)
+}
+
+pub fn enter(tab: BrowserTab, target: Str, text: Str) {
+  begin_typing(tab, target, text)
+  tab.press("enter")
+}
+
+// When the timeline that's on show plays an action, as in "Send, 18.9 to 20.9 s".
+pub fn cue_of(tab: BrowserTab, name: Str) -> Text? {
+  tab.attribute(css(".cue", text: name), "data-tip")
+}
+
+pub fn report_labels(tab: BrowserTab) -> Text { tab.texts(css(".findings .badge")).join(", ") }

@@ -1,0 +1,70 @@
+// A spreadsheet of one language's phrases.
+import fields
+import extra/data_table
+import extra/data_table/grid
+import ../rules/language { Language, Line }
+import ../rules/storyboard { Phrase }
+import ../rules/times { Time }
+import ../state/project
+
+type TimeEntry = Text
+  where it.is_blank() or times.parse(it) is not none,
+    "must be a time in the first hour, such as 4.5 or 1:02.5"
+
+pub data Row { id: Int, phrase: Text, start: TimeEntry?, end: TimeEntry?, words: Text? }
+pub Row is fields.Fields
+
+const columns = [
+  data_table.column("phrase", "Phrase", sortable: false, width: 120),
+  data_table.column("start", "Start (s)", sortable: false, width: 90, numeric: true),
+  data_table.column("end", "End (s)", sortable: false, width: 90, numeric: true),
+  data_table.column("words", "Words", sortable: false, width: 400),
+]
+
+fn to_row(phrase: Phrase, line: Line) -> Row {
+  Row {
+    id: phrase.id,
+    phrase: phrase.name,
+    start: to_entry(line.start),
+    end: to_entry(line.end),
+    words: line.words,
+  }
+}
+
+fn to_entry(time: Time?) -> TimeEntry? { TimeEntry.of(times.seconds(try time)) }
+
+fn Row.line(self) -> Line {
+  Line {
+    words: (@words else "").trim(),
+    start: times.parse(@start else ""),
+    end: times.parse(@end else ""),
+  }
+}
+
+pub view Timings(language: Language) {
+  live rows = project.guide.board.phrases.map(phrase => to_row(phrase, language.line(phrase)))
+  live table = data_table.table(@rows, row => "{row.id}", columns, is_paged: false)
+  live cursor = grid.cursor(@table, can_edit: (_, field) => field != "phrase", on.edit: save(value))
+
+  fn save(edits: [grid.Edit<Row>]) {
+    project.revise(language.code, revised => {
+      for change in edits { revised.lines[change.after.id] = change.after.line() }
+    })
+  }
+
+  <section class="panel timings">
+    <hgroup>
+      <h3>"Phrase timings"</h3>
+      <p>
+        "Where each phrase is in the recording. Click a cell and type, double-click to edit it, or paste rows from a spreadsheet."
+      </p>
+    </hgroup>
+    <grid.Grid
+      table={@table}
+      cursor={@cursor}
+      label="Phrase timings"
+      empty="Name some phrases in the storyboard first."
+      style.max-height="40rem"
+    />
+  </section>
+}
