@@ -42,7 +42,6 @@
 }
 
 .panel {
-  --background: var(--card);
   display: grid;
   grid-template-columns: minmax(0, 1fr);
   align-content: start;
@@ -52,6 +51,10 @@
   border-radius: 14px;
   background: var(--card);
 
+  tr { --row-background: var(--card) }
+  th { background: var(--card) }
+  > header { display: flex; align-items: start; justify-content: space-between; gap: 1rem }
+  > header button { flex: none }
   :is(h2, h3) { margin: 0; font-family: var(--font-heading); font-size: 1.3rem }
 
   @media (width < 44rem) { padding-inline: 0.75rem }
@@ -62,4 +65,8 @@
   :is(th, td) { padding-inline: 0.6rem }
   td { border-inline-end: 1px solid var(--border); cursor: cell }
   td:first-child { background: var(--muted); font-weight: 600; cursor: default }
+
+  /* A click focuses the grid, which would scroll all of it into view, and then the second half of a
+     double click would land on another row. This margin makes it count as filling the window. */
+  &:is(:hover, :active) { scroll-margin-block: 100vh }
 }

@@ -26,8 +26,7 @@ pub fn matching_time(from: Timeline, time: Int, to: Timeline) -> Int {
 
   here = position_at(from, time)
   cue = from.cues.get(here) else return min(time, to.length)
-  there = to.cues.find_where(it => it.action.id == cue.action.id)
-    else panic("every language shows every action")
+  there = to.position_of(cue.action)
   twin = to.cues[there]
   if time < cue.end {
     return rescale(time, (cue.start, cue.end - 1), (twin.start, twin.end - 1))

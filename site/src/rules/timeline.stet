@@ -73,6 +73,10 @@ pub fn build(board: Storyboard, language: Language) -> Timeline {
   }
 }
 
+pub fn Timeline.position_of(self, action: Action) -> Size {
+  @cues.find_where(cue => cue.action.id == action.id) else panic("every action has a cue")
+}
+
 // Returns when the still picture that follows the cue at `position` ends.
 pub fn Timeline.still_end(self, position: Size) -> Int {
   @cues.get(position + 1)?.start else @length

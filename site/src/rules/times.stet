@@ -20,6 +20,8 @@ pub fn parse(text: Str) -> Time? {
   Time.of(count * 1000 + try digits.pad_end(3, '0').first_bytes(3).parse_digits(10))
 }
 
+pub fn parse_length(text: Str) -> Length? { Length.of(try parse(text)) }
+
 fn whole_seconds(text: Str) -> Time? {
   (first, rest) = text.cut(':')
   leading = try Time.of(try first.parse_digits(10))

@@ -48,8 +48,7 @@ view Strand(side: Side, edition: Edition, span: Int) {
 view Ribbons(pair: Pair, span: Int) {
   <svg viewBox="0 0 {span} 100" preserveAspectRatio="none" aria-hidden="true">
     for top in pair.first.timeline.cues key top.action.id {
-      bottom =
-        pair.second.timeline.cues.first_where(it => it.action.id == top.action.id) else continue
+      bottom = pair.second.timeline.cues[pair.second.timeline.position_of(top.action)]
       <path
         class="ribbon tinted"
         style.--hue={hue(top.action)}

@@ -4,6 +4,7 @@ import ../rules/edition { Edition }
 import ../rules/times { clock }
 import ../state/navigation
 import ../state/project
+import ./adjustments { Adjustments }
 import ./findings { Findings }
 import ./lanes { ActionLane, Legend, NarrationLane, Ruler }
 import ./timings { Timings }
@@ -48,6 +49,7 @@ view Editor(edition: Edition) {
   <div class="work">
     <div class="editor">
       <Timings language={edition.language}/>
+      <Adjustments edition={edition}/>
     </div>
     <section class="panel">
       <h3>"Report"</h3>

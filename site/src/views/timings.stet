@@ -4,12 +4,9 @@ import extra/data_table
 import extra/data_table/grid
 import ../rules/language { Language, Line }
 import ../rules/storyboard { Phrase }
-import ../rules/times { Time }
+import ../rules/times
 import ../state/project
-
-type TimeEntry = Text
-  where it.is_blank() or times.parse(it) is not none,
-    "must be a time in the first hour, such as 4.5 or 1:02.5"
+import ./entries { TimeEntry, time_entry }
 
 pub data Row { id: Int, phrase: Text, start: TimeEntry?, end: TimeEntry?, words: Text? }
 pub Row is fields.Fields
@@ -25,13 +22,11 @@ fn to_row(phrase: Phrase, line: Line) -> Row {
   Row {
     id: phrase.id,
     phrase: phrase.name,
-    start: to_entry(line.start),
-    end: to_entry(line.end),
+    start: time_entry(line.start),
+    end: time_entry(line.end),
     words: line.words,
   }
 }
-
-fn to_entry(time: Time?) -> TimeEntry? { TimeEntry.of(times.seconds(try time)) }
 
 fn Row.line(self) -> Line {
   Line {

@@ -1,0 +1,35 @@
+import test_tabs { css, open_tab }
+import ./steps { cell, cue_of, enter, report_labels }
+
+with test_tabs
+
+test "shortening an action removes its pause, in that language alone" {
+  tab = open_tab("/")
+  var lengths = tab.texts(css(".overview .length"))
+  tab.click("Edit Turkish")
+  enter(tab, cell("adjustments", 2, 3), "1.5")
+  expect tab.texts(cell("adjustments", 2, 4)) == ["3.8 to 5.3 s"]
+  expect report_labels(tab) == "Mismatch, Pause, Reordered"
+  tab.click("English")
+  expect cue_of(tab, "Sign in") == "Sign in, 3.4 to 5.4 s"
+  tab.click("Compare")
+  lengths[9] = "0:24.7"
+  expect tab.texts(css(".overview .length")) == lengths
+}
+
+test "a delay moves an action into its phrase, until it's reset" {
+  tab = open_tab("/")
+  tab.click("Edit Turkish")
+  expect tab.is_disabled("Reset")
+  enter(tab, cell("adjustments", 4, 2), "0.6")
+  expect tab.texts(cell("adjustments", 4, 4)) == ["12.1 to 13.9 s, then still for 3.2 s"]
+  tab.click("Reset")
+  expect tab.texts(cell("adjustments", 4, 4)) == ["11.5 to 13.3 s, then still for 3.8 s"]
+}
+
+test "an action can't be shortened to nothing" {
+  tab = open_tab("/")
+  tab.click("Edit English")
+  enter(tab, cell("adjustments", 1, 3), "0")
+  expect tab.has_text(css(".adjustments"), "from 0.1 to 3600 seconds") and tab.is_disabled("Undo")
+}
