@@ -68,3 +68,27 @@ pub fn Language.recording(self, board: Storyboard) -> List<Recorded> {
 pub fn Recorded.caption(self) -> Text {
   if @words.is_blank() { "[{@phrase.name}]" } else { @words }
 }
+
+// Moves a phrase to another position in the spoken order, and retimes the recording to suit. Each
+// phrase keeps its length, and the silences between phrases stay in their order. Returns none if
+// the recording would then be too long, which takes phrases that overlapped.
+pub fn Language.with_phrase_moved(self, board: Storyboard, from: Size, to: Size) -> Language? {
+  before = @recording(board)
+  var after = copy before
+  moving = after.remove(from)
+  after.insert(to, moving)
+
+  var revised = self, end = 0
+  for slot, recorded in after {
+    silence = before[slot].start - if slot == 0 { 0 } else { before[slot - 1].end }
+    start = end + max(silence, 0)
+    end = start + recorded.end - recorded.start
+    revised.lines[recorded.phrase.id] = Line {
+      words: recorded.words,
+      start: try Time.of(start),
+      end: try Time.of(end),
+    }
+  }
+
+  revised
+}

@@ -7,6 +7,7 @@ import ../state/project
 import ./adjustments { Adjustments }
 import ./findings { Findings }
 import ./lanes { ActionLane, Legend, NarrationLane, Ruler }
+import ./spoken_order { SpokenOrder }
 import ./timings { Timings }
 
 pub view Languages() {
@@ -51,9 +52,12 @@ view Editor(edition: Edition) {
       <Timings language={edition.language}/>
       <Adjustments edition={edition}/>
     </div>
-    <section class="panel">
-      <h3>"Report"</h3>
-      <Findings edition={edition}/>
-    </section>
+    <div class="editor">
+      if edition.timeline.speeches.size > 1 { <SpokenOrder edition={edition}/> }
+      <section class="panel">
+        <h3>"Report"</h3>
+        <Findings edition={edition}/>
+      </section>
+    </div>
   </div>
 }
