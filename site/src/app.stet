@@ -5,6 +5,7 @@ import widgets/tooltips
 import ./state/navigation { Screen }
 import ./state/project
 import ./views/compare { Compare }
+import ./views/language_dialogs { NoLanguages }
 import ./views/languages { Languages }
 
 view Page() {
@@ -18,6 +19,7 @@ view Page() {
           </p>
         }
         match navigation.screen {
+          _ if project.editions.is_empty() => <NoLanguages/>
           :compare => <Compare/>
           :languages => <Languages/>
         }

@@ -1,3 +1,5 @@
+import ./player
+
 pub table Screen | label: Str {
   compare        | "Compare"
   languages      | "Languages"
@@ -8,9 +10,19 @@ pub var screen = Screen.compare
 // The code of the language that's being edited.
 pub var language = "tr"
 
-pub fn open(chosen: Screen) { @screen = chosen }
+pub fn open(chosen: Screen) {
+  if chosen == @screen { return }
+  @screen = chosen
+  player.stop()
+  Window.scroll_to("top")
+}
+
+pub fn watch(code: Str) {
+  open(:compare)
+  player.play_from_start(code)
+}
 
 pub fn edit_language(code: Str) {
-  (@screen, @language) = (:languages, code)
-  Window.scroll_to("top")
+  open(:languages)
+  @language = code
 }

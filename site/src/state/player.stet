@@ -99,6 +99,16 @@ pub fn play_or_pause() {
   @is_playing = not @is_playing
 }
 
+pub fn stop() { @is_playing = false }
+
+pub fn play_from_start(code: Str) {
+  is_first = @pair is some(shown) and shown.first.language.code == code
+  side: Side = if is_first { :first } else { :second }
+  show(side, code)
+  seek(side, 0)
+  @is_playing = true
+}
+
 task advance {
   run while @is_playing
 

@@ -18,13 +18,16 @@ pub live can_undo = @history.can_undo()
 pub live can_redo = @history.can_redo()
 
 // Makes a change as one step. If it fails, nothing is changed.
-pub fn change<E>(make_change: fn(edit Guide) fails E) fails E {
+pub fn change<R: Owned, E>(make_change: fn(edit Guide) -> R fails E) -> R fails E {
   @store.read_again()
   var changed = copy @guide
-  make_change(edit changed)
-  if changed == @guide { return }
-  @history.record(@guide)
-  @store.set(changed)
+  outcome = make_change(edit changed)
+  if changed != @guide {
+    @history.record(@guide)
+    @store.set(changed)
+  }
+
+  outcome
 }
 
 // `make_change` is given one language, so it has no way to reach another.

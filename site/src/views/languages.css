@@ -1,4 +1,5 @@
 .editor { display: grid; grid-template-columns: minmax(0, 1fr); gap: 1.25rem; margin: 0; padding: 0 }
+.picker { display: grid; grid-template-columns: minmax(0, 1fr) auto; align-items: center; gap: 1rem }
 .lanes { display: grid; gap: 3px; min-width: 46rem }
 .work { display: grid; grid-template-columns: minmax(0, 1fr); align-items: start; gap: 1.25rem }
 

@@ -1,12 +1,16 @@
 // The screen on which one language's timings are entered and adjusted.
+import icons { Icon }
 import widgets/tabs
+import widgets/toasts
 import ../rules/edition { Edition }
+import ../rules/language { Language }
 import ../rules/times { clock }
 import ../state/navigation
 import ../state/project
 import ./adjustments { Adjustments }
 import ./findings { Findings }
 import ./lanes { ActionLane, Legend, NarrationLane, Ruler }
+import ./language_dialogs { AddLanguageButton, RenameLanguage }
 import ./spoken_order { SpokenOrder }
 import ./timings { Timings }
 
@@ -15,16 +19,19 @@ pub view Languages() {
     else project.editions.first()
     else return
 
-  <tabs.Tabs
-    id="languages"
-    class="language-tabs"
-    aria-label="Language to edit"
-    items={project.guide.languages}
-    selected={edition.language}
-    on.select={navigation.edit_language(value.code)}
-  >
-    view label(language) { {language.name} }
-  </tabs.Tabs>
+  <div class="picker">
+    <tabs.Tabs
+      id="languages"
+      class="language-tabs"
+      aria-label="Language to edit"
+      items={project.guide.languages}
+      selected={edition.language}
+      on.select={navigation.edit_language(value.code)}
+    >
+      view label(language) { {language.name} }
+    </tabs.Tabs>
+    <AddLanguageButton class="small"/>
+  </div>
   <tabs.Panel id="languages" class="editor">
     <Editor key={edition.language.code} edition={edition}/>
   </tabs.Panel>
@@ -37,6 +44,7 @@ view Editor(edition: Edition) {
     <div class="row">
       <h2>{edition.language.name}</h2>
       <span class="length muted">"{edition.language.code} · {clock(span)}"</span>
+      <Tools key={edition.language.code} language={edition.language}/>
     </div>
     <div class="scrolls">
       <div class="lanes">
@@ -60,4 +68,27 @@ view Editor(edition: Edition) {
       </section>
     </div>
   </div>
+}
+
+view Tools(language: Language) {
+  var is_renaming = false
+
+  fn remove() {
+    toasts.show("Removed {language.name}. Undo brings it back.")
+    project.change(guide => guide.remove(language.code))
+  }
+
+  <div class="row end">
+    <button class="ghost small" on.click={@is_renaming = true}>"Rename"</button>
+    // The second half of a double click would remove the language that took this one's place.
+    <button class="ghost small" on.click={if event.click_count < 2 { remove() }}>
+      "Remove"
+    </button>
+    <button class="primary small" on.click={navigation.watch(language.code)}>
+      <Icon name={icons.play}/>"Watch"
+    </button>
+  </div>
+  if @is_renaming {
+    <RenameLanguage language={language} on.close={@is_renaming = false}/>
+  }
 }
