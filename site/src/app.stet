@@ -7,6 +7,7 @@ import ./state/project
 import ./views/compare { Compare }
 import ./views/language_dialogs { NoLanguages }
 import ./views/languages { Languages }
+import ./views/storyboard_screen { StoryboardScreen }
 
 view Page() {
   <div id="top">
@@ -19,6 +20,7 @@ view Page() {
           </p>
         }
         match navigation.screen {
+          :storyboard => <StoryboardScreen/>
           _ if project.editions.is_empty() => <NoLanguages/>
           :compare => <Compare/>
           :languages => <Languages/>

@@ -2,6 +2,7 @@ import ./player
 
 pub table Screen | label: Str {
   compare        | "Compare"
+  storyboard     | "Storyboard"
   languages      | "Languages"
 }
 

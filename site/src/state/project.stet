@@ -1,10 +1,12 @@
 // The guide that's open. It's saved in the browser at each change, and each change can be undone.
 import storage
 import extra/undo
+import widgets/toasts
 import ../rules/edition { editions_of }
 import ../rules/guide { Guide }
 import ../rules/language { Language }
 import ../rules/sample
+import ../rules/storyboard { Change }
 
 var history = undo.History<Guide>.new(max_steps: 200)
 
@@ -37,6 +39,16 @@ pub fn revise(code: Str, make_change: fn(edit Language)) {
     make_change(edit revised)
     whole.revise(revised)
   })
+}
+
+// Returns false, and tells the person why, if the storyboard refuses the change.
+pub fn change_board(wanted: Change) -> ignorable Bool {
+  change(whole => whole.change_board(wanted)) catch refusal {
+    toasts.show(refusal.message, kind: :error)
+    return false
+  }
+
+  true
 }
 
 pub fn undo_change() {

@@ -11,6 +11,7 @@ import ./adjustments { Adjustments }
 import ./findings { Findings }
 import ./lanes { ActionLane, Legend, NarrationLane, Ruler }
 import ./language_dialogs { AddLanguageButton, RenameLanguage }
+import ./remove_button { RemoveButton }
 import ./spoken_order { SpokenOrder }
 import ./timings { Timings }
 
@@ -79,11 +80,10 @@ view Tools(language: Language) {
   }
 
   <div class="row end">
-    <button class="ghost small" on.click={@is_renaming = true}>"Rename"</button>
-    // The second half of a double click would remove the language that took this one's place.
-    <button class="ghost small" on.click={if event.click_count < 2 { remove() }}>
-      "Remove"
+    <button class="ghost icon" aria-label="Rename" data-tip="Rename" on.click={@is_renaming = true}>
+      <Icon name={icons.pencil}/>
     </button>
+    <RemoveButton what={language.name} on.remove={remove()}/>
     <button class="primary small" on.click={navigation.watch(language.code)}>
       <Icon name={icons.play}/>"Watch"
     </button>

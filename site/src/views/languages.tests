@@ -36,7 +36,7 @@ test "a copy of a language is changed without changing the original" {
 test "a removed language leaves the player, and Undo brings it back" {
   tab = open_tab("/")
   tab.click("Edit Turkish")
-  tab.click("Remove")
+  tab.click("Remove Turkish")
   tab.click("Compare")
   expect tab.texts(css(".braid strong")) == ["English", "Arabic"]
   tab.click("Undo")
@@ -46,7 +46,7 @@ test "a removed language leaves the player, and Undo brings it back" {
 test "a double click on Remove doesn't take a second language" {
   tab = open_tab("/")
   tab.click("Edit Turkish")
-  tab.double_click("Remove")
+  tab.double_click("Remove Turkish")
   expect tab.count(css(".language-tabs [role=tab]")) == 11
 }
 
