@@ -5,6 +5,7 @@ import ../rules/storyboard { Action }
 import ../rules/times { seconds }
 import ../state/project
 import ./remove_button { RemoveButton }
+import ./action_dialog { ActionDialog }
 import ./look { hue }
 import ./phrases { NameField, Phrases }
 import ./scenes { Picture }
@@ -27,7 +28,18 @@ pub view StoryboardScreen() {
 }
 
 view Actions() {
+  var editing: Action? = none
+  var is_new = false
   live board = project.guide.board
+
+  fn begin_adding() {
+    // The first phrase that has no action is the likeliest one to be wanted.
+    unused = @board.phrases.first_where(phrase => @board.actions.all(it => it.phrase != phrase.id))
+    phrase = unused?.id else @board.phrases.last()?.id else return
+    id = @board.unused_action_id()
+    @editing = Action { id, name: "New action", phrase, length: 2000, scene: :letter }
+    @is_new = true
+  }
 
   <section class="panel">
     <header>
@@ -37,6 +49,9 @@ view Actions() {
           "Each plays when its phrase is spoken. A language may reorder them, except where one must follow another."
         </p>
       </hgroup>
+      <button class="primary" disabled={@board.phrases.is_empty()} on.click={begin_adding()}>
+        <Icon name={icons.plus}/>"Add action"
+      </button>
     </header>
     if @board.actions.is_empty() {
       <p class="empty">"Name a phrase, and then add an action for it."</p>
@@ -48,12 +63,17 @@ view Actions() {
       label="Actions"
       on.move={project.change_board(:move_action(value.id, value.to.index))}
     >
-      view row(action) { <ActionRow action={action}/> }
+      view row(action) {
+        <ActionRow action={action} on.open={(@editing, @is_new) = (action, false)}/>
+      }
     </Sortable>
   </section>
+  if @editing is some(action) {
+    <ActionDialog key={action.id} original={action} is_new={@is_new} on.close={@editing = none}/>
+  }
 }
 
-view ActionRow(action: Action) {
+view ActionRow(action: Action, on.open) {
   board = project.guide.board
   required = board.actions.filter(it => action.after.has(it.id)).map(it => "{it.name}")
 
@@ -68,6 +88,9 @@ view ActionRow(action: Action) {
         <small class="required"><Icon name={icons.lock}/>"Must follow {required.join(", ")}"</small>
       }
     </div>
+    <button class="ghost icon" aria-label="Edit {action.name}" data-tip="Edit" on.click={on.open()}>
+      <Icon name={icons.pencil}/>
+    </button>
     <RemoveButton what={action.name} on.remove={project.change_board(:remove_action(action.id))}/>
   </div>
 }

@@ -1,0 +1,50 @@
+import test_tabs { css, open_tab, role }
+import ./steps { cue_of, report_labels }
+
+with test_tabs
+
+test "a new action appears once in every language, after what it must follow" {
+  tab = open_tab("/")
+  tab.click("Storyboard")
+  tab.click("Add action")
+  tab.type("Name", "Stamp")
+  tab.type("Tied to phrase", "address")
+  tab.type("Seconds", "1")
+  tab.click("A stamp approves")
+  tab.type("Must follow", "phot")
+  tab.click(role(:option, "Add photo"))
+  tab.click("Save")
+  expect tab.count(css(".action [data-scene=approval]")) == 1
+  tab.click("Compare")
+  expect tab.count(css(".overview [data-tip^='Stamp,']")) == 12
+  tab.click("Edit Turkish")
+  expect cue_of(tab, "Stamp") == "Stamp, 13.3 to 14.3 s"
+  expect tab.has_text(css(".findings"), "“Stamp” must follow “Add photo”")
+}
+
+test "dropping a required order lets a language reorder those actions" {
+  tab = open_tab("/")
+  tab.click("Storyboard")
+  tab.click("Edit Send")
+  tab.press_in("Must follow", "backspace")
+  tab.click("Save")
+  tab.click("Languages")
+  expect cue_of(tab, "Send") == "Send, 14.6 to 16.6 s"
+  expect report_labels(tab) == "Pause, Reordered, Reordered"
+}
+
+test "a half-filled dialog says what's wrong, and leaves nothing behind when it's canceled" {
+  tab = open_tab("/")
+  tab.click("Storyboard")
+  tab.click("Add action")
+  tab.click("Save")
+  expect tab.is_visible("Give the action a name.")
+  tab.type("Name", "Wave")
+  tab.type("Seconds", "0")
+  tab.click("Save")
+  expect tab.is_visible("Its length must be from 0.1 to 3600 seconds.")
+  tab.click("Cancel")
+  expect tab.is_disabled("Undo")
+  tab.click("Edit Pay fee")
+  expect tab.value("Name") == "Pay fee" and tab.value("Seconds") == "1.8"
+}
