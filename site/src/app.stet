@@ -5,6 +5,7 @@ import widgets/tooltips
 import ./state/navigation { Screen }
 import ./state/project
 import ./views/compare { Compare }
+import ./views/export_screen { ExportScreen }
 import ./views/language_dialogs { NoLanguages }
 import ./views/languages { Languages }
 import ./views/storyboard_screen { StoryboardScreen }
@@ -24,6 +25,7 @@ view Page() {
           _ if project.editions.is_empty() => <NoLanguages/>
           :compare => <Compare/>
           :languages => <Languages/>
+          :exports => <ExportScreen/>
         }
       </tabs.Panel>
     </main>

@@ -4,6 +4,7 @@ pub table Screen | label: Str {
   compare        | "Compare"
   storyboard     | "Storyboard"
   languages      | "Languages"
+  exports        | "Export"
 }
 
 pub var screen = Screen.compare

@@ -1,0 +1,44 @@
+import test_tabs { css, open_tab, wait }
+import ./steps { cell, enter }
+
+with test_tabs
+
+test "the pauses are listed for every language, or for one" {
+  tab = open_tab("/")
+  tab.click("Export")
+  expect tab.count(css(".pauses tbody tr")) == 9
+  expect tab.texts(css(".caution")) == ["Mismatch in French, Polish, Turkish"]
+  tab.type("Languages to export", "Turkish")
+  expect tab.texts(css(".pauses bdi")).chunks(5).map(row => row.join("|")) == [
+    "Turkish|5.3 s|0.5 s|ve başvuru formunu doldurun.|to let “Sign in” finish",
+    "Turkish|19.5 s|0.9 s|Yeni kartınız postayla adresinize gelecek.|to let “Send” finish",
+  ]
+  tab.type("Languages to export", "English")
+  expect tab.is_visible("No pauses are needed.") and tab.count(css(".caution")) == 0
+}
+
+test "an adjustment changes its language's exported rows, and no others" {
+  tab = open_tab("/")
+  tab.click("Export")
+  tab.click("Download")
+  tab.click("Languages")
+  enter(tab, cell("adjustments", 2, 3), "1.5")
+  tab.click("Export")
+  tab.click("Download")
+  expect tab.downloads().map(file => file.name) == ["timings-all.csv", "timings-all.csv"]
+
+  sheets = tab.downloads().map(file => file.body.utf8_lossy())
+  expect sheets[0].contains("tr,action,Pay fee,17.1,18.9,")
+  expect sheets[1].contains("tr,action,Pay fee,16.6,18.4,")
+  others = sheets.map(sheet => sheet.lines().filter(line => not line.starts_with("tr,")).join("\n"))
+  expect others[0] == others[1] and others[0].lines().count(line => line.contains(",action,")) == 88
+}
+
+test "each language gets its own captions file" {
+  tab = open_tab("/")
+  tab.click("Export")
+  tab.click("Captions")
+  tab.click("Download 12 files")
+  wait(3s)
+  expect tab.downloads().size == 12 and tab.downloads()[11].name == "captions-vi.vtt"
+}
