@@ -6,6 +6,7 @@ import ./state/navigation { Screen }
 import ./state/project
 import ./views/compare { Compare }
 import ./views/export_screen { ExportScreen }
+import ./views/guide_menu { GuideMenu }
 import ./views/language_dialogs { NoLanguages }
 import ./views/languages { Languages }
 import ./views/storyboard_screen { StoryboardScreen }
@@ -69,6 +70,7 @@ view Masthead() {
       >
         <Icon name={icons.redo_2}/>
       </button>
+      <GuideMenu/>
     </div>
   </header>
 }

@@ -1,0 +1,58 @@
+import test_tabs { css, open_tab }
+import ./steps { cell, cue_of, enter, report_labels }
+
+with test_tabs
+
+test "a guide that's saved to a file opens in another browser" {
+  tab = open_tab("/")
+  tab.click("Storyboard")
+  tab.type("Title", "Passports")
+  tab.click("More")
+  tab.click("Save the guide to a file")
+  other = open_tab("/", browser: "other")
+  other.add_file("a.json", "application/json", tab.downloads()[0].body)
+  other.type(css("input[type=file]"), "a.json")
+  expect other.texts(css("h1")) == ["Passports"]
+  other.click("Undo")
+  expect other.texts(css("h1")) == ["Renew your ID card"]
+}
+
+test "a file that isn't a guide changes nothing" {
+  tab = open_tab("/")
+  tab.add_file("a.json", "application/json", `{"title":"Timings","languages":[]}`.bytes)
+  tab.type(css("input[type=file]"), "a.json")
+  expect tab.is_visible("That file isn't a guide that this page can open.")
+    and tab.is_disabled("Undo")
+}
+
+test "a damaged save is reported" {
+  tab = open_tab("/")
+  tab.store(:local, "guide", "[")
+  tab.reload()
+  expect tab.is_visible("The guide that was saved here couldn't be read, so this is the sample.")
+}
+
+test "a guide can be made from nothing" {
+  tab = open_tab("/")
+  tab.click("More")
+  tab.click("Start an empty guide")
+  expect tab.is_disabled("Add action")
+  tab.click("Compare")
+  tab.click("Add language")
+  tab.type("Name", "Welsh")
+  tab.type("Code", "cy")
+  tab.click("Add")
+  tab.click("Compare")
+  expect tab.is_visible("Add an action in the storyboard to see it here.")
+
+  tab.click("Storyboard")
+  tab.type("New phrase", "hello")
+  tab.click("Add phrase")
+  tab.click("Add action")
+  tab.type("Name", "Greet")
+  tab.click("Save")
+  tab.click("Languages")
+  enter(tab, cell("timings", 1, 2), "1")
+  enter(tab, cell("timings", 1, 3), "4")
+  expect cue_of(tab, "Greet") == "Greet, 1.0 to 3.0 s" and report_labels(tab) == "Fits"
+}
