@@ -7,12 +7,14 @@ import ./state/project
 import ./views/compare { Compare }
 import ./views/export_screen { ExportScreen }
 import ./views/guide_menu { GuideMenu }
+import ./views/help { Help }
+import ./state/keys
 import ./views/language_dialogs { NoLanguages }
 import ./views/languages { Languages }
 import ./views/storyboard_screen { StoryboardScreen }
 
 view Page() {
-  <div id="top">
+  <div id="top" on.keydown={keys.press(event)}>
     <Masthead/>
     <main>
       <tabs.Panel id="screens" class="sheet">
@@ -30,6 +32,7 @@ view Page() {
         }
       </tabs.Panel>
     </main>
+    if navigation.is_help_open { <Help on.close={navigation.show_help(false)}/> }
     <toasts.ToastList/>
     <tooltips.Tooltips/>
   </div>
@@ -69,6 +72,14 @@ view Masthead() {
         on.click={project.redo_change()}
       >
         <Icon name={icons.redo_2}/>
+      </button>
+      <button
+        class="ghost icon"
+        aria-label="How it works"
+        data-tip="How it works"
+        on.click={navigation.show_help(true)}
+      >
+        <Icon name={icons.info}/>
       </button>
       <GuideMenu/>
     </div>

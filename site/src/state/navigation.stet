@@ -8,6 +8,7 @@ pub table Screen | label: Str {
 }
 
 pub var screen = Screen.compare
+pub var is_help_open = false
 
 // The code of the language that's being edited.
 pub var language = "tr"
@@ -18,6 +19,8 @@ pub fn open(chosen: Screen) {
   player.stop()
   Window.scroll_to("top")
 }
+
+pub fn show_help(is_open: Bool) { @is_help_open = is_open }
 
 pub fn watch(code: Str) {
   open(:compare)

@@ -1,4 +1,5 @@
 .player { display: grid; grid-template-columns: minmax(0, 1fr); gap: 1rem; scroll-margin: 20rem }
+.intro { margin: 0 0 -0.25rem }
 .screens { display: grid; grid-template-columns: 1fr 1fr; gap: 0.5rem 1.25rem }
 .monitor { display: grid; grid-row: span 2; grid-template: subgrid / minmax(0, 1fr); min-width: 0 }
 select { width: auto; max-width: 100%; font-weight: 600 }

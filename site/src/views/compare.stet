@@ -15,6 +15,9 @@ pub view Compare() {
   pair = player.pair else return
 
   <div class="player" id="player">
+    <p class="intro muted">
+      "One animation, tied to phrases in the narration and retimed for each language. Pick any two, and press Play."
+    </p>
     <div class="screens">
       for side in Side.all { <Monitor side={side} edition={pair.at(side)}/> }
     </div>

@@ -1,0 +1,36 @@
+import test_tabs { css, open_tab, wait }
+import ./views/steps { cell, enter }
+
+with test_tabs
+
+test "the keys do what the help says" {
+  tab = open_tab("/")
+  tab.press("?")
+  expect tab.is_visible("Play or pause")
+  tab.click("Close")
+  for key in ["l", "l", "j"] { tab.press(key) }
+  expect tab.is_visible("0:03.4 / 0:22.2")
+  tab.press("k")
+  wait(3s)
+  expect tab.texts(css(".stage-title span")) == ["Fill in form", "Fill in form"]
+}
+
+test "the undo keys work from a grid" {
+  tab = open_tab("/")
+  tab.click("Edit English")
+  enter(tab, cell("timings", 1, 3), "3")
+  tab.press("ctrl+z")
+  expect tab.texts(cell("timings", 1, 3)) == ["2.6"]
+  tab.press("ctrl+shift+z")
+  expect tab.texts(cell("timings", 1, 3)) == ["3.0"]
+}
+
+test "leaving the player stops it" {
+  tab = open_tab("/")
+  tab.click("Play")
+  tab.click("Storyboard")
+  tab.press("k")
+  wait(10s)
+  tab.click("Compare")
+  expect tab.is_visible("Play") and tab.texts(css(".stage-title b")) == ["1", "1"]
+}

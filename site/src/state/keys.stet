@@ -1,0 +1,39 @@
+// The keyboard shortcuts. Space and the arrows are left to whichever control has the focus.
+import widgets/shortcuts { Command }
+import ./navigation
+import ./player
+import ./project
+
+pub type Shortcut = play | previous | next | undo | redo | help
+
+pub const for_player: List<Command<Shortcut>> = [
+  Command { id: :play, label: "Play or pause", keys: "k" },
+  Command { id: :previous, label: "Previous action", keys: "j" },
+  Command { id: :next, label: "Next action", keys: "l" },
+]
+
+pub const for_everywhere: List<Command<Shortcut>> = [
+  Command { id: :undo, label: "Undo", keys: "mod+z" },
+  Command { id: :redo, label: "Redo", keys: "mod+shift+z" },
+  Command { id: :help, label: "Show this help", keys: "?" },
+]
+
+var listener = shortcuts.Listener()
+
+pub fn press(key: KeyEvent) {
+  commands = if navigation.screen == :compare {
+    for_player + for_everywhere
+  } else {
+    for_everywhere
+  }
+
+  shortcut = @listener.press(key, commands) else return
+  match shortcut {
+    :play => player.play_or_pause()
+    :previous => player.go_to_previous_action()
+    :next => player.go_to_next_action()
+    :undo => project.undo_change()
+    :redo => project.redo_change()
+    :help => navigation.show_help(true)
+  }
+}

@@ -1,0 +1,32 @@
+import widgets/dialog { Dialog }
+import widgets/shortcuts
+import ../state/keys
+
+pub view Help(on.close) {
+  <Dialog aria-label="Help" on.close={on.close()}>
+    <form on.submit={on.close()}>
+      <h2>"How it works"</h2>
+      <ol>
+        <li>
+          <strong>"Storyboard. "</strong>
+          "Tie each action to a named phrase, and say which actions must follow others."
+        </li>
+        <li>
+          <strong>"Languages. "</strong>
+          "Enter when each phrase is spoken. A slow narrator gets longer still pictures, and a quick one is asked to pause."
+        </li>
+        <li>
+          <strong>"Compare. "</strong>
+          "Play any two side by side. The ribbons cross where their orders differ."
+        </li>
+        <li>
+          <strong>"Export. "</strong>
+          "Download the timings, the captions, and a script with the pauses marked."
+        </li>
+      </ol>
+      <p class="muted">"Your guide is saved in this browser, and isn't sent anywhere."</p>
+      <shortcuts.Sheet commands={keys.for_player + keys.for_everywhere}/>
+      <footer><button class="primary">"Close"</button></footer>
+    </form>
+  </Dialog>
+}
