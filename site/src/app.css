@@ -28,4 +28,5 @@ main { padding: 1rem var(--margin) 4rem }
   .masthead { grid-template-columns: minmax(0, 1fr) auto; padding-bottom: 0 }
   .screen-tabs { grid-area: 2 / 1 / 3 / -1 }
   h1 { font-size: 1.25rem }
+  hgroup p { display: none }
 }

@@ -34,3 +34,12 @@ test "leaving the player stops it" {
   tab.click("Compare")
   expect tab.is_visible("Play") and tab.texts(css(".stage-title b")) == ["1", "1"]
 }
+
+test "every screen fits a phone" {
+  tab = open_tab("/")
+  tab.resize(360, 740)
+  for screen in ["Compare", "Storyboard", "Languages", "Export"] {
+    tab.click(screen)
+    expect not tab.overflows_horizontally(css("html"))
+  }
+}

@@ -2,7 +2,6 @@
   display: grid;
   grid-template-columns: 6rem 1fr;
   align-items: center;
-  min-width: 52rem;
   padding-right: 2px;
 }
 
@@ -32,6 +31,11 @@ strong { grid-column: 1; padding-right: 0.5rem; font-size: 0.85rem; overflow-wra
 svg { display: block; width: 100%; height: 3.5rem; overflow: visible }
 .ribbon { fill: var(--tone); opacity: 0.35 }
 .thread { fill: none; stroke: var(--foreground); stroke-width: 2; vector-effect: non-scaling-stroke }
+
+@media (width < 44rem) {
+  .braid { grid-template-columns: auto 1fr }
+  strong { max-width: 5rem; font-size: 0.75rem }
+}
 
 @media (prefers-reduced-motion: no-preference) {
   .ribbon { transition: d 0.4s }

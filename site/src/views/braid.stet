@@ -8,7 +8,7 @@ import ./look { hue }
 pub view Braid(pair: Pair) {
   span = max(pair.first.timeline.length, pair.second.timeline.length)
 
-  <div class="scrolls">
+  <div class="scrolls" style.--actions={pair.first.timeline.cues.size}>
     <div class="braid">
       <Ruler span={span}/>
       <Strand side={:first} edition={pair.first} span={span}/>

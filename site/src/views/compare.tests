@@ -34,6 +34,9 @@ test "the stage says when the narrator pauses, and when the picture is still" {
   tab.type("Position", "5100")
   expect tab.texts(css(".caption")) == ["Sign in to the portal", "Narrator pauses for 0.5 s"]
   expect tab.count(css(".stage-title small")) == 0
+  expect tab.texts(css(".caption .said")).is_empty()
+  tab.type("Position", "2600")
+  expect tab.texts(css(".caption .said")) == ["Has your renewal letter arrived?"]
   tab.type("Position", "2500")
   expect tab.texts(css(".stage-title small")) == ["Still", "Still"]
 }

@@ -1,7 +1,12 @@
 .editor { display: grid; grid-template-columns: minmax(0, 1fr); gap: 1.25rem; margin: 0; padding: 0 }
 .picker { display: grid; grid-template-columns: minmax(0, 1fr) auto; align-items: center; gap: 1rem }
-.lanes { display: grid; gap: 3px; min-width: 46rem }
+.language-tabs { flex-wrap: wrap; row-gap: 0 }
+.lanes { display: grid; gap: 3px }
 .work { display: grid; grid-template-columns: minmax(0, 1fr); align-items: start; gap: 1.25rem }
+
+@media (width < 44rem) {
+  .picker { grid-template-columns: 1fr; justify-items: start }
+}
 
 @media (width >= 64rem) {
   .work { grid-template-columns: minmax(0, 1fr) 24rem }
@@ -10,4 +15,5 @@
 /* Where there's room, the timeline stays in sight while the figures below it are changed. */
 @media (width >= 64rem) and (height >= 48rem) {
   .preview { position: sticky; top: 0; z-index: 5; box-shadow: 0 6px 16px -12px black }
+  .work :global(td) { scroll-margin-top: 13rem }
 }

@@ -47,7 +47,7 @@ view Editor(edition: Edition) {
       <span class="length muted">"{edition.language.code} · {clock(span)}"</span>
       <Tools key={edition.language.code} language={edition.language}/>
     </div>
-    <div class="scrolls">
+    <div class="scrolls" style.--actions={edition.timeline.cues.size}>
       <div class="lanes">
         <Ruler span={span}/>
         <NarrationLane edition={edition} span={span}/>

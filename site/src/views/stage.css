@@ -53,6 +53,7 @@ p { margin: 0 }
   text-align: center;
 }
 
+.said { opacity: 0.45; transition: opacity 0.4s }
 .pausing { color: var(--pause); font-style: italic }
 
 @container (width < 24rem) {

@@ -29,12 +29,15 @@ fn progress(cue: Cue, time: Int) -> F64 {
   (F64(time - cue.start) / F64(cue.end - cue.start)).clamp(0.0, 1.0)
 }
 
+// Words that have been said stay up, dimmed, so that short silences don't flicker.
 view Caption(language: Language, timeline: Timeline, time: Int) {
-  speech = timeline.speeches.first_where(it => it.start - it.pause <= time < it.end) else return
+  speech = timeline.speeches.last_where(it => it.start - it.pause <= time) else return
 
   if time < speech.start {
     <span class="pausing">"Narrator pauses for {seconds(speech.pause)} s"</span>
   } else {
-    <span lang={language.code} dir="auto">{speech.recorded.caption()}</span>
+    <span class.said={time >= speech.end} lang={language.code} dir="auto">
+      {speech.recorded.caption()}
+    </span>
   }
 }
