@@ -43,3 +43,11 @@ test "every screen fits a phone" {
     expect not tab.overflows_horizontally(css("html"))
   }
 }
+
+test "clicking and typing at random breaks nothing" {
+  set_time_limit(2m)
+  tab = open_tab("/")
+  tab.set_frame_rate(4)
+  tab.click(each("Compare", "Storyboard", "Languages", "Export"))
+  tab.run_random_steps(40)
+}

@@ -35,6 +35,7 @@ test "a file that breaks a rule isn't read" {
   saved = json.encode(two_languages())
   (sound, broken) = each(
     (`"after":[]`, `"after":[3]`),
+    (`"after":[]`, `"after":[4]`),
     (`"phrase":1`, `"phrase":9`),
     (`"code":"fr"`, `"code":"en"`),
     (`"length":2000`, `"length":0`),

@@ -10,7 +10,9 @@ const script: Str = embed "sample.csv"
 data ScriptRow { code: Code, language: Name, phrase: Text, start: Time, end: Time, words: Text }
 ScriptRow is csv.Csv
 
-pub const card_renewal = read_guide() catch _ { panic("the sample is sound") }
+pub fn card_renewal() -> Guide {
+  read_guide() catch _ { panic("the sample is sound") }
+}
 
 fn read_guide() -> Guide {
   board = sample_board()
@@ -21,7 +23,7 @@ fn read_guide() -> Guide {
     spoken.lines[phrase.id] = Line { words: row.words, start: row.start, end: row.end }
   }
 
-  var renewal = Guide("Renew your ID card", board)
+  var renewal = Guide(named("Renew your ID card"), board)
   for _, spoken in languages { _ = renewal.add(spoken) }
 
   renewal
@@ -29,7 +31,7 @@ fn read_guide() -> Guide {
 
 fn sample_board() -> Storyboard {
   names = ["letter", "sign-in", "form", "photo", "address", "fee", "send", "delivery"]
-  Storyboard(List.filled_by(names.size, i => Phrase { id: i + 1, name: names[i] }), [
+  Storyboard(List.filled_by(names.size, i => Phrase { id: i + 1, name: named(names[i]) }), [
     tied(1, "Open letter", :letter, 2000, []),
     tied(2, "Sign in", :sign_in, 2000, [1]),
     tied(3, "Fill in form", :form, 2400, [2]),
@@ -42,6 +44,8 @@ fn sample_board() -> Storyboard {
 }
 
 // Each action here is tied to the phrase that has its id.
-fn tied(id: Int, take name: Name, scene: Scene, length: Length, take after: List<Int>) -> Action {
-  Action { id, name, phrase: id, length, scene, after }
+fn tied(id: Int, name: Str, scene: Scene, length: Length, take after: List<Int>) -> Action {
+  Action { id, name: named(name), phrase: id, length, scene, after }
 }
+
+fn named(text: Str) -> Name { Name.of(text) else panic("the sample has no blank names") }

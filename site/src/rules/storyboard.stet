@@ -34,6 +34,7 @@ pub data Action {
 
 pub type Storyboard { pub readonly phrases: List<Phrase>, pub readonly actions: List<Action> }
   claim are_distinct(@phrases) and are_in_order(@actions) and are_tied(@actions, @phrases)
+  claim has_all_required(@actions)
 
 pub Storyboard is Json
 
@@ -48,6 +49,7 @@ pub type Change =
 pub table Refusal | message: Str {
   repeated_phrase | "There is already a phrase with that name."
   out_of_order    | "An action has to stay below the actions that it must follow."
+  missing_action  | "An action that this one must follow has been removed."
   untied_action   | "That would leave an action without a phrase."
 }
 
@@ -67,6 +69,10 @@ pub fn are_in_order(actions: [Action]) -> Bool {
   }
 }
 
+pub fn has_all_required(actions: [Action]) -> Bool {
+  actions.all(action => action.after.all(id => actions.any(other => other.id == id)))
+}
+
 pub fn are_tied(actions: [Action], phrases: [Phrase]) -> Bool {
   actions.all(action => phrases.any(phrase => phrase.id == action.phrase))
 }
@@ -74,6 +80,7 @@ pub fn are_tied(actions: [Action], phrases: [Phrase]) -> Bool {
 pub fn Storyboard.new(take phrases: List<Phrase>, take actions: List<Action>) -> Storyboard {
   if not are_distinct(phrases) or has_repeated_name(phrases) { fail Refusal.repeated_phrase }
   if not are_in_order(actions) { fail Refusal.out_of_order }
+  if not has_all_required(actions) { fail Refusal.missing_action }
   if not are_tied(actions, phrases) { fail Refusal.untied_action }
   Storyboard { phrases, actions }
 }

@@ -41,6 +41,13 @@ pub fn build(board: Storyboard, language: Language) -> Timeline {
     }
   }
 
+  // No timed phrase is left unsaid.
+  claim every phrase in board.phrases {
+    if language.recorded(phrase) is some(recorded) {
+      result.speeches.any(it => it.recorded == recorded)
+    }
+  }
+
   // Nobody sees an action before the narrator has begun to talk about it.
   claim every cue in result.cues {
     every speech in result.speeches {

@@ -6,26 +6,24 @@ import ./project
 
 pub type Shortcut = play | previous | next | undo | redo | help
 
-pub const for_player: List<Command<Shortcut>> = [
+const for_player: List<Command<Shortcut>> = [
   Command { id: :play, label: "Play or pause", keys: "k" },
   Command { id: :previous, label: "Previous action", keys: "j" },
   Command { id: :next, label: "Next action", keys: "l" },
 ]
 
-pub const for_everywhere: List<Command<Shortcut>> = [
+const for_everywhere: List<Command<Shortcut>> = [
   Command { id: :undo, label: "Undo", keys: "mod+z" },
   Command { id: :redo, label: "Redo", keys: "mod+shift+z" },
   Command { id: :help, label: "Show this help", keys: "?" },
 ]
 
+pub const all = for_player + for_everywhere
+
 var listener = shortcuts.Listener()
 
 pub fn press(key: KeyEvent) {
-  commands = if navigation.screen == :compare {
-    for_player + for_everywhere
-  } else {
-    for_everywhere
-  }
+  commands = if navigation.screen == :compare { all } else { for_everywhere }
 
   shortcut = @listener.press(key, commands) else return
   match shortcut {

@@ -11,7 +11,7 @@ import ../rules/storyboard { Change }
 var history = undo.History<Guide>.new(max_steps: 200)
 
 // Once another tab has changed the guide, an undo here would erase its work.
-live store = storage.slot("guide", sample.card_renewal, on.outside_change: @history.clear())
+live store = storage.slot("guide", sample.card_renewal(), on.outside_change: @history.clear())
 
 pub live guide = @store.value
 pub live editions = editions_of(@guide)

@@ -27,7 +27,7 @@ pub view GuideMenu() {
     view label() { <Icon name={icons.ellipsis}/> }
     <menus.MenuItem on.click={save()}>"Save the guide to a file"</menus.MenuItem>
     <menus.MenuItem on.click={start_empty()}>"Start an empty guide"</menus.MenuItem>
-    <menus.MenuItem on.click={switch_to(sample.card_renewal)}>"Load the sample"</menus.MenuItem>
+    <menus.MenuItem on.click={switch_to(sample.card_renewal())}>"Load the sample"</menus.MenuItem>
   </menus.Menu>
 }
 

@@ -25,7 +25,7 @@ pub view Help(on.close) {
         </li>
       </ol>
       <p class="muted">"Your guide is saved in this browser, and isn't sent anywhere."</p>
-      <shortcuts.Sheet commands={keys.for_player + keys.for_everywhere}/>
+      <shortcuts.Sheet commands={keys.all}/>
       <footer><button class="primary">"Close"</button></footer>
     </form>
   </Dialog>
