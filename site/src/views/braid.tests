@@ -46,3 +46,19 @@ test "dragging along a timeline gives it the lead, and scrubs until it's let go"
   expect tab.texts(css(".stage-title span")) == ["Add address", "Add address"]
   expect tab.has_text(css(".monitor.second"), "Leading")
 }
+
+test "the ruler and the playheads are on the timelines' scale" {
+  tab = open_tab("/")
+  tab.type("Position", "8000")
+  lane = tab.bounding_box(css(".strand.second"))
+  marks = [
+    (css(".ruler span", text: "20 s"), 20.0),
+    (css(".strand.first .playhead"), 8.0),
+    (css(".strand.second .playhead"), 11.5),
+  ]
+
+  // A playhead is two pixels wide, and is centered on its time.
+  for (target, time) in marks {
+    expect (tab.bounding_box(target).x - lane.x - lane.width * time / 25.2).abs() < 1.5
+  }
+}

@@ -77,3 +77,30 @@ test "changing the leading language keeps the place" {
   // French names the form first, but its action has to wait for signing in.
   expect tab.texts(css(".caption"))[0] == "après vous être connecté au portail."
 }
+
+test "the picture is as far through its motion as the clock is" {
+  tab = open_tab("/")
+  for (time, boxes) in [("5400", 0), ("6100", 1), ("6900", 2), ("7900", 3)] {
+    tab.type("Position", time)
+    expect tab.count(css(".monitor.first rect.good")) == boxes
+    expect tab.count(css(".monitor.second rect.good")) == boxes
+  }
+}
+
+test "own pace begins at the matching point, or from the start of both" {
+  tab = open_tab("/")
+  tab.click("Own pace")
+  tab.type("Position", "8000")
+  expect tab.texts(css(".clock")) == ["0:08.0 / 0:22.2", "0:11.5 / 0:25.2"]
+
+  // Without these, English opens with the photo and Turkish with the address.
+  tab.click("Storyboard")
+  for name in ["Open letter", "Sign in", "Fill in form"] {
+    tab.click("Remove {name}")
+    wait(1s)
+  }
+
+  tab.click("Compare")
+  tab.type("Position", "0")
+  expect tab.texts(css(".stage-title span")) == ["Add photo", "Add address"]
+}

@@ -33,3 +33,10 @@ test "choosing a language replaces the one that isn't leading" {
   tab.click("Compare Polish")
   expect tab.texts(css(".braid strong")) == ["Polish", "Greek"]
 }
+
+test "all the timelines share one scale" {
+  tab = open_tab("/")
+  english = tab.bounding_box(css(".overview li:nth-child(1) [data-tip^='Send,']"))
+  french = tab.bounding_box(css(".overview li:nth-child(3) [data-tip^='Send,']"))
+  expect (english.width - french.width).abs() < 1.0
+}
