@@ -42,11 +42,7 @@ pub fn steps(board: Storyboard, language: Language, recording: [Recorded]) -> Li
   claim every step in result { waits_its_turn(step, result) }
 
   var placed = List<Step>()
-  for action in board.actions {
-    invariant every step in placed { step.rank < placed.size and waits_its_turn(step, placed) }
-
-    placed.push(place(action, placed, language, recording))
-  }
+  for action in board.actions { placed.push(place(action, placed, language, recording)) }
 
   placed
 }

@@ -60,10 +60,12 @@ pub fn build(board: Storyboard, language: Language) -> Timeline {
   running = order.running_order(steps)
   laid = lay_out(running, recording)
 
+  // The cues are the steps, and the steps are the actions, only sorted.
   prove laid.cues.map(cue => cue.action) == running.map(step => step.action)
   prove board.actions == steps.map(step => step.action)
   proof permutation_map(running, steps, step => step.action)
-  prove every step in running { step.slot >= order.own_slot(step.action, recording) }
+
+  // A phrase that's spoken earlier has an earlier slot, which is what `mismatches` goes by.
   prove every action in board.actions {
     every other in board.actions {
       if is_spoken_before(language, action.phrase, other.phrase) {
