@@ -10,18 +10,9 @@
   --pause: #f5b93c;
 }
 
-/* A timeline scrolls sideways if its --actions wouldn't have room. On a phone it drops its labels, so
-   that a short guide still fits. */
-.scrolls {
-  overflow-x: auto;
-
-  > * { min-width: calc(var(--actions) * var(--action-width, 5rem)) }
-
-  @media (width < 44rem) {
-    --action-width: 1.5rem;
-    --lane-labels: none;
-    --narration-height: 1rem;
-  }
+/* On a phone a timeline drops its labels, so that it still fits. */
+@media (width < 44rem) {
+  :root { --action-width: 1.5rem; --lane-labels: none; --narration-height: 1rem }
 }
 
 /* An element that stands for an action sets --hue, and gets that action's colors. */

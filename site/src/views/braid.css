@@ -5,6 +5,7 @@
   padding-right: 2px;
 }
 
+.crowded { --lane-labels: none; --narration-height: 1rem }
 .braid > :global(:not(strong)) { grid-column: 2 }
 strong { grid-column: 1; padding-right: 0.5rem; font-size: 0.85rem; overflow-wrap: anywhere }
 
@@ -14,6 +15,7 @@ strong { grid-column: 1; padding-right: 0.5rem; font-size: 0.85rem; overflow-wra
   flex-direction: column;
   gap: 3px;
   cursor: ew-resize;
+  touch-action: pan-y pinch-zoom;
   user-select: none;
 }
 

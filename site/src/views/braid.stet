@@ -8,13 +8,12 @@ import ./look { hue }
 pub view Braid(pair: Pair) {
   span = max(pair.first.timeline.length, pair.second.timeline.length)
 
-  <div class="scrolls" style.--actions={pair.first.timeline.cues.size}>
-    <div class="braid">
-      <Ruler span={span}/>
-      <Strand side={:first} edition={pair.first} span={span}/>
-      <Ribbons pair={pair} span={span}/>
-      <Strand side={:second} edition={pair.second} span={span}/>
-    </div>
+  // A long guide drops its labels and doesn't scroll, so that both playheads stay in sight.
+  <div class="braid" class.crowded={pair.first.timeline.cues.size > 16}>
+    <Ruler span={span}/>
+    <Strand side={:first} edition={pair.first} span={span}/>
+    <Ribbons pair={pair} span={span}/>
+    <Strand side={:second} edition={pair.second} span={span}/>
   </div>
 }
 
@@ -32,10 +31,10 @@ view Strand(side: Side, edition: Edition, span: Int) {
     on.pointerdown={
       @is_scrubbing = event.button == 0
 
-      // A finger may be about to scroll, so it only counts when it's lifted.
+      // A finger may be about to scroll, so it only counts once it moves or is lifted.
       if @is_scrubbing and not event.touch { scrub(event) }
     }
-    on.pointermove={if @is_scrubbing and not event.touch { scrub(event) }}
+    on.pointermove={if @is_scrubbing { scrub(event) }}
     on.pointerup={if replace(edit @is_scrubbing, false) { scrub(event) }}
     on.pointercancel={@is_scrubbing = false}
   >

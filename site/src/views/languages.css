@@ -1,7 +1,8 @@
 .editor { display: grid; grid-template-columns: minmax(0, 1fr); gap: 1.25rem; margin: 0; padding: 0 }
 .picker { display: grid; grid-template-columns: minmax(0, 1fr) auto; align-items: center; gap: 1rem }
 .language-tabs { flex-wrap: wrap; row-gap: 0 }
-.lanes { display: grid; gap: 3px }
+.scrolls { overflow-x: auto }
+.lanes { display: grid; gap: 3px; min-width: calc(var(--actions) * var(--action-width, 5rem)) }
 .work { display: grid; grid-template-columns: minmax(0, 1fr); align-items: start; gap: 1.25rem }
 
 @media (width < 44rem) {
