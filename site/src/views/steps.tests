@@ -16,6 +16,16 @@ pub fn enter(tab: BrowserTab, target: Str, text: Str) {
   tab.press("enter")
 }
 
+// Pastes at a grid's current cell. In `rows`, | stands for the tab between cells.
+pub fn paste_rows(tab: BrowserTab, panel: Str, rows: Str) {
+  tab.paste(css(".{panel} [role=grid]"), rows.replace("|", "\t"))
+}
+
+// What a grid shows, with | between the cells.
+pub fn rows_of(tab: BrowserTab, panel: Str) -> List<Text> {
+  tab.texts(css(".{panel} tr[aria-rowindex] td")).chunks(4).map(row => row.join("|"))
+}
+
 // When the timeline that's on show plays an action, as in "Send, 18.9 to 20.9 s".
 pub fn cue_of(tab: BrowserTab, name: Str) -> Text? {
   tab.attribute(css(".cue", text: name), "data-tip")

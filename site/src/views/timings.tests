@@ -1,5 +1,5 @@
-import test_tabs { css, open_tab }
-import ./steps { begin_typing, cell, cue_of, enter, report_labels }
+import test_tabs { BrowserTab, css, open_tab }
+import ./steps { begin_typing, cell, cue_of, enter, paste_rows, report_labels, rows_of }
 
 with test_tabs
 
@@ -68,4 +68,111 @@ test "two tabs can edit different languages at once, and neither undoes the othe
   expect one.is_disabled("Undo")
   two.click("Undo")
   expect one.texts(cell("timings", 1, 3)) == ["3.3"]
+}
+
+fn exported_apart_from_english(tab: BrowserTab) -> Text {
+  tab.click("Export")
+  tab.click("Download")
+  exported = tab.downloads().last()?.text() else panic("nothing was downloaded")
+  tab.click("Compare")
+  exported.lines().filter(line => not line.starts_with("en,")).join("\n")
+}
+
+test "rows go by name from any cell of the Phrase column, and by position from Start" {
+  by_name = "send|13.3|15.8|Before you send it,\nfee|16|17.7|pay the fee."
+  by_position = "16|17.7|pay the fee.\n13.3|15.8|Before you send it,"
+  (row, column, pasted) = each((6, 1, by_name), (8, 1, by_name), (6, 2, by_position))
+  tab = open_tab("/")
+  others = exported_apart_from_english(tab)
+  tab.click("Edit English")
+  var expected = rows_of(tab, "timings")
+  expected[5] = "fee|16.0|17.7|pay the fee."
+  expected[6] = "send|13.3|15.8|Before you send it,"
+
+  tab.click(cell("timings", row, column))
+  paste_rows(tab, "timings", pasted)
+  expect rows_of(tab, "timings") == expected
+  expect not tab.has_text(css(".timings"), "can't be edited")
+  expect cue_of(tab, "Pay fee") == "Pay fee, 16.0 to 17.8 s"
+  expect cue_of(tab, "Send") == "Send, 17.8 to 19.8 s"
+  expect cue_of(tab, "Deliver card") == "Deliver card, 19.8 to 22.4 s"
+  expect report_labels(tab) == "Mismatch, Pause"
+  expect tab.has_text(css(".findings"), "Add 1.2 s before “delivery”")
+
+  tab.click("Undo")
+  expect report_labels(tab) == "Fits" and tab.is_disabled("Undo")
+  tab.click("Redo")
+  expect exported_apart_from_english(tab) == others
+}
+
+test "a whole sheet in its spoken order times a new language" {
+  tab = open_tab("/")
+  tab.click("Edit Turkish")
+  turkish = rows_of(tab, "adjustments")
+  tab.click("Add language")
+  tab.type("Name", "Azerbaijani")
+  tab.type("Code", "az")
+  tab.click("Add")
+  tab.click(cell("timings", 1, 1))
+  paste_rows(
+    tab,
+    "timings",
+    """
+      letter|0|3
+      sign-in|3.8|5.1
+      form|5.3|7.6
+      address|8.4|10.8
+      photo|11|13.3
+      send|14.1|16.4
+      fee|16.6|18.7
+      delivery|19.5|22.8
+
+      """,
+  )
+  expect rows_of(tab, "adjustments") == turkish  // These say when each action plays.
+  expect tab.is_visible("az · 0:25.2")
+  expect report_labels(tab) == "Mismatch, Pause, Pause, Reordered"
+}
+
+test "case, spaces and blank rows don't matter, and what a sheet leaves out stays" {
+  tab = open_tab("/")
+  tab.click("Edit English")
+  var expected = rows_of(tab, "timings")
+  expected[0] = "letter|0.5|2.6|Has your renewal letter arrived?"
+  expected[7] = "delivery|19.0|21.5|Your new card comes by post."
+  tab.click(cell("timings", 4, 1))
+  paste_rows(tab, "timings", " Delivery |19|21.5\n\nLETTER|0.5")
+  expect rows_of(tab, "timings") == expected
+  expect tab.is_visible("en · 0:22.6") and report_labels(tab) == "Fits"
+}
+
+test "an empty cell of a named row clears its entry" {
+  tab = open_tab("/")
+  tab.click("Edit English")
+  var expected = rows_of(tab, "timings")
+  expected[7] = "delivery||20.9|Your new card comes by post."
+  tab.click(cell("timings", 1, 1))
+  paste_rows(tab, "timings", "delivery||20.9")
+  expect rows_of(tab, "timings") == expected
+  expect tab.texts(css(".findings p")) == ["The phrase “delivery” needs a start."]
+}
+
+test "a sheet with a faulty row changes nothing, and the page says which and why" {
+  (second, reason) = each(
+    ("payment|4|5", "names “payment”, but no phrase has that name"),
+    ("Letter|4|5", "names “Letter”, as an earlier row does"),
+    ("|4|5", "has no name"),
+    (
+      "form|soon|5",
+      "has “soon” for its start, which must be a time in the first hour, such as 4.5 or 1:02.5",
+    ),
+    ("form|4|5|words|more", "has something beyond Words"),
+  )
+  tab = open_tab("/")
+  tab.click("Edit English")
+  before = rows_of(tab, "timings")
+  tab.click(cell("timings", 1, 1))
+  paste_rows(tab, "timings", "letter|0|3\n{second}")
+  expect rows_of(tab, "timings") == before and tab.is_disabled("Undo")
+  expect tab.is_visible("Nothing was changed. Pasted row 2 {reason}.")
 }
