@@ -176,3 +176,32 @@ test "a sheet with a faulty row changes nothing, and the page says which and why
   expect rows_of(tab, "timings") == before and tab.is_disabled("Undo")
   expect tab.is_visible("Nothing was changed. Pasted row 2 {reason}.")
 }
+
+// A row of a generated sheet. `width` is how many of its cells are pasted.
+type Position = Int where 0 <= it < 8
+type Width = Int where 1 <= it <= 4
+data DrawnRow { phrase: Position, start: u8?, end: u8?, words: u8?, width: Width }
+
+test "a sheet changes just the cells that it gives, wherever it's pasted" (
+  drawn: [DrawnRow; 5],
+  clicked: Position,
+) {
+  set_time_limit(3m)
+  tab = open_tab("/")
+  tab.click("Edit English")
+  var expected = tab.texts(css(".timings tr[aria-rowindex] td")), sheet = ""
+  for _, row in Map.of(drawn, it => (it.phrase, it)) {
+    cells: List<Text> = [
+      expected[row.phrase * 4],
+      row.start.map(it => "{it}.5") else "",
+      row.end.map(it => "{it}.25") else "",
+      row.words.map(it => "Line {it}") else "",
+    ]
+    sheet.add("{cells[..row.width].join("|")}\n")
+    for column in 1..row.width { expected[row.phrase * 4 + column] = cells[column] }
+  }
+
+  tab.click(cell("timings", clicked + 1, 1))
+  paste_rows(tab, "timings", sheet)
+  expect rows_of(tab, "timings") == expected.chunks(4).map(row => row.join("|"))
+}
