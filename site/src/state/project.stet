@@ -33,7 +33,7 @@ pub fn change<R: Owned, E>(make_change: fn(edit Guide) -> R fails E) -> R fails 
 }
 
 // `make_change` is given one language, so it has no way to reach another.
-pub fn revise(code: Str, make_change: fn(edit Language)) {
+pub fn revise<E>(code: Str, make_change: fn(edit Language) fails E) fails E {
   change(whole => {
     var revised = whole.languages.first_where(it => it.code == code) else return
     make_change(edit revised)

@@ -1,8 +1,12 @@
 // A spreadsheet of one language's phrases.
+import browser
 import fields
 import extra/data_table
+import extra/data_table/clipboard_text
 import extra/data_table/grid
+import widgets/toasts
 import ../rules/language { Language, Line }
+import ../rules/sheet
 import ../rules/storyboard { Phrase }
 import ../rules/times
 import ../state/project
@@ -47,11 +51,35 @@ pub view Timings(language: Language) {
     })
   }
 
-  <section class="panel timings">
+  fn paste_by_name(event: ClipboardEvent) {
+    if @cursor.block?.left != 0 or @cursor.editing is not none { return }
+    clipboard = event.clipboard_data else return
+    event.prevent_default()
+    event.stop_propagation()
+    @cursor.cancel()  // This clears what the grid said of its last change.
+
+    pasted = clipboard_text.read(clipboard.get_data("text/plain"))
+    project.revise(
+      language.code,
+      revised => sheet.enter(edit revised, project.guide.board, pasted),
+    ) catch bad_row {
+      toasts.show("Nothing was changed. {bad_row.message()}", kind: :error, duration: 10s)
+      return
+    }
+
+    count = pasted.count(row => not sheet.is_blank(row))
+    toasts.show("Pasted {count.with_noun("row", "rows")} by name.")
+  }
+
+  // The grid pastes by position before an on.paste of ours would run, so this listener captures.
+  <section
+    class="panel timings"
+    on.mount={element.on_paste(event => paste_by_name(event), capture: true)}
+  >
     <hgroup>
       <h3>"Phrase timings"</h3>
       <p>
-        "Where each phrase is in the recording. Click a cell and type, double-click to edit it, or paste rows from a spreadsheet."
+        "Where each phrase is in the recording. Click a cell and type, double-click to edit it, or paste rows from a spreadsheet. Rows pasted in the Phrase column go to the phrases that they name, in any order. In any other column, they fill the cells by position."
       </p>
     </hgroup>
     <grid.Grid

@@ -177,6 +177,47 @@ test "a sheet with a faulty row changes nothing, and the page says which and why
   expect tab.is_visible("Nothing was changed. Pasted row 2 {reason}.")
 }
 
+test "a sheet that's accepted leaves no earlier complaint on show" {
+  tab = open_tab("/")
+  tab.click("Edit English")
+  tab.click(cell("timings", 1, 1))
+  tab.press("delete")
+  expect tab.has_text(css(".timings"), "can't be edited")
+  paste_rows(tab, "timings", "fee|13\r\n|\r\n")
+  expect tab.is_visible("Pasted 1 row by name.")
+  expect not tab.has_text(css(".timings"), "can't be edited")
+}
+
+test "a paste starts at a block's left edge, unless a cell is being typed in" {
+  tab = open_tab("/")
+  tab.click("Edit English")
+  (from, key) = each((1, "shift+right"), (2, "shift+left"))
+  tab.click(cell("timings", 1, from))
+  tab.press(key)
+  paste_rows(tab, "timings", "fee|13")
+  expect tab.texts(cell("timings", 6, 2)) == ["13.0"]
+    and tab.texts(cell("timings", 1, 2)) == ["0.0"]
+  begin_typing(tab, cell("timings", 1, 4), "Pay the ")
+  tab.paste(css("[role=grid] input"), "fee")
+  tab.press("enter")
+  expect tab.texts(cell("timings", 1, 4)) == ["Pay the fee"]
+}
+
+test "a sheet goes to the language on show, by the names that another tab has just given" {
+  (one, two) = (open_tab("/"), open_tab("/"))
+  one.click("Edit English")
+  english = rows_of(one, "timings")
+  one.click("Turkish")
+  one.click(cell("timings", 1, 1))
+  two.click("Storyboard")
+  two.type("Phrase fee", "payment")
+  two.press("enter")
+  paste_rows(one, "timings", "payment|17")
+  expect rows_of(one, "timings")[5] == "payment|17.0|18.7|yenileme ücretini ödeyin."
+  one.click("English")
+  expect rows_of(one, "timings") == english.map(row => row.replace("fee|", "payment|"))
+}
+
 // A row of a generated sheet. `width` is how many of its cells are pasted.
 type Position = Int where 0 <= it < 8
 type Width = Int where 1 <= it <= 4

@@ -1,0 +1,174 @@
+// A timing sheet, as it's pasted: each row has a phrase's name, and then its start, end and words.
+import unicode { name_key }
+import ./language { Language, Line }
+import ./storyboard { Phrase, Storyboard }
+import ./times
+
+pub type Fault =
+  | no_name
+  | unknown_name(Text)
+  | ambiguous_name(Text)
+  | repeated_name(Text)
+  | bad_start(Text)
+  | bad_end(Text)
+  | beyond_words
+
+// `index` counts from 0, and counts the blank rows too.
+pub data BadRow { index: Size, fault: Fault }
+
+pub fn BadRow.message(self) -> Text {
+  time_rule = "must be a time in the first hour, such as 4.5 or 1:02.5"
+  reason: Text = match @fault {
+    :no_name => "has no name"
+    :unknown_name(name) => "names “{name}”, but no phrase has that name"
+    :ambiguous_name(name) => "names “{name}”, but more than one phrase has that name"
+    :repeated_name(name) => "names “{name}”, as an earlier row does"
+    :bad_start(text) => "has “{text}” for its start, which {time_rule}"
+    :bad_end(text) => "has “{text}” for its end, which {time_rule}"
+    :beyond_words => "has something beyond Words"
+  }
+
+  "Pasted row {@index + 1} {reason}."
+}
+
+pub fn is_blank(row: [Text]) -> Bool { row.all(cell => cell.is_blank()) }
+
+// What a row's name is compared by, or none if it has no name.
+fn key_of(row: [Text]) -> Text? {
+  name = try row.first()
+  if name.is_blank() { none } else { name_key(name) }
+}
+
+spec fn names(row: [Text], phrase: Phrase) -> Bool {
+  row.size > 0 and not row[0].is_blank() and name_key(row[0]) == name_key(phrase.name)
+}
+
+spec fn has_sound_cells(row: [Text]) -> Bool {
+  every column, cell in row {
+    cell.is_blank() or column is 0 | 3 or (column is 1 | 2 and times.parse(cell) is not none)
+  }
+}
+
+// A row is sound if it's blank, or if it names just one phrase, is the first to name it, and has
+// nothing that can't be entered.
+spec fn is_sound(board: Storyboard, rows: [List<Text>], index: Int) -> Bool {
+  row = rows.get(index) else return false
+  is_repeat = any phrase in board.phrases {
+    any earlier in 0..index { names(row, phrase) and names(rows[earlier], phrase) }
+  }
+
+  row.all(cell => cell.is_blank())
+    or (board.phrases.count(it => names(row, it)) == 1 and not is_repeat and has_sound_cells(row))
+}
+
+fn fault_in_cells(row: [Text]) -> Fault? {
+  claim (result is none) == has_sound_cells(row)
+
+  for column, cell in row {
+    if cell.is_blank() { continue }
+    if column == 1 and times.parse(cell) is none { return :bad_start(cell) }
+    if column == 2 and times.parse(cell) is none { return :bad_end(cell) }
+    if column > 3 { return :beyond_words }
+  }
+
+  none
+}
+
+fn first_bad_row(board: Storyboard, rows: [List<Text>]) -> BadRow? {
+  claim every index in 0..(result?.index else rows.size) { is_sound(board, rows, index) }
+  claim if result is some(bad) {
+    bad.index < rows.size and not is_sound(board, rows, bad.index)
+  }
+
+  phrase_keys = board.phrases.map(phrase => name_key(phrase.name))
+  row_keys = rows.map(row => key_of(row))
+  for index, row in rows {
+    invariant every earlier in 0..index { is_sound(board, rows, earlier) }
+
+    if is_blank(row) { continue }
+    key = row_keys[index] else return BadRow { index, fault: :no_name }
+    name = row[0].trim()
+    matches = phrase_keys.count(it => it == key)
+    prove matches == board.phrases.count(it => names(row, it))
+    if matches == 0 { return BadRow { index, fault: :unknown_name(name) } }
+    if matches > 1 { return BadRow { index, fault: :ambiguous_name(name) } }
+    if row_keys.find(key) != index { return BadRow { index, fault: :repeated_name(name) } }
+    if fault_in_cells(row) is some(fault) { return BadRow { index, fault } }
+    prove is_sound(board, rows, index)
+  }
+
+  none
+}
+
+// A blank cell is read as no time, which clears the entry.
+fn filled(line: Line, row: [Text]) -> Line {
+  Line {
+    start: if row.size > 1 { times.parse(row[1]) } else { line.start },
+    end: if row.size > 2 { times.parse(row[2]) } else { line.end },
+    words: if row.size > 3 { row[3].trim() } else { line.words },
+  }
+}
+
+// Gives each row's entries to the phrase that it names.
+pub fn enter(edit language: Language, board: Storyboard, rows: [List<Text>]) {
+  // A sheet is taken whole or not at all.
+  claim succeeds == every index in 0..rows.size { is_sound(board, rows, index) }
+  claim if fails { identical(language, old language) }
+  claim if fails bad { first_bad_row(board, rows) == bad }
+  claim if succeeds {
+    every phrase in board.phrases {
+      every row in rows {
+        if names(row, phrase) {
+          language.line(phrase) == filled((old language).line(phrase), row)
+        }
+      }
+    }
+  }
+
+  // Nothing changes but the phrases that it names.
+  claim identical(language, Language { ..old language, lines: language.lines })
+  claim every phrase in board.phrases {
+    language.line(phrase) == (old language).line(phrase) or any row in rows { names(row, phrase) }
+  }
+
+  if first_bad_row(board, rows) is some(bad) { fail bad }
+  row_keys = rows.map(row => key_of(row))
+  for done, phrase in board.phrases {
+    invariant every position, it in board.phrases {
+      before = (old language).line(it)
+      language.line(it)
+        == if position < done and row_keys.find(name_key(it.name)) is some(found) {
+          filled(before, rows[found])
+        } else {
+          before
+        }
+    }
+
+    index = row_keys.find(name_key(phrase.name)) else continue
+    line = filled(language.line(phrase), rows[index])
+
+    // An empty line in place of a missing one would be a step to undo, with nothing to see.
+    if line != language.line(phrase) { language.lines[phrase.id] = line }
+  }
+}
+
+spec fn entered(language: Language, board: Storyboard, rows: [List<Text>]) -> Language
+    fails BadRow {
+  var revised = language
+  enter(edit revised, board, rows)
+  revised
+}
+
+pub proof fn row_order_makes_no_difference(
+  language: Language,
+  board: Storyboard,
+  rows: [List<Text>],
+  shuffled: [List<Text>],
+) {
+  require is_permutation(rows, shuffled)
+  claim if entered(language, board, rows) succeeds { entered(language, board, shuffled) succeeds }
+  claim if entered(language, board, rows) returns one
+      and entered(language, board, shuffled) returns other {
+    every phrase in board.phrases { one.line(phrase) == other.line(phrase) }
+  }
+}
