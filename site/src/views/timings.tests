@@ -1,3 +1,4 @@
+import random
 import test_tabs { BrowserTab, css, open_tab }
 import ./steps { begin_typing, cell, cue_of, enter, paste_rows, report_labels, rows_of }
 
@@ -218,31 +219,27 @@ test "a sheet goes to the language on show, by the names that another tab has ju
   expect rows_of(one, "timings") == english.map(row => row.replace("fee|", "payment|"))
 }
 
-// A row of a generated sheet. `width` is how many of its cells are pasted.
-type Position = Int where 0 <= it < 8
-type Width = Int where 1 <= it <= 4
-data DrawnRow { phrase: Position, start: u8?, end: u8?, words: u8?, width: Width }
-
-test "a sheet changes just the cells that it gives, wherever it's pasted" (
-  drawn: [DrawnRow; 5],
-  clicked: Position,
-) {
+test "a sheet changes just the cells that it gives, wherever it's pasted" {
   set_time_limit(3m)
+  var rng = random.new(each(0..4))
   tab = open_tab("/")
   tab.click("Edit English")
-  var expected = tab.texts(css(".timings tr[aria-rowindex] td")), sheet = ""
-  for _, row in Map.of(drawn, it => (it.phrase, it)) {
-    cells: List<Text> = [
-      expected[row.phrase * 4],
-      row.start.map(it => "{it}.5") else "",
-      row.end.map(it => "{it}.25") else "",
-      row.words.map(it => "Line {it}") else "",
-    ]
-    sheet.add("{cells[..row.width].join("|")}\n")
-    for column in 1..row.width { expected[row.phrase * 4 + column] = cells[column] }
-  }
+  var expected = tab.texts(css(".timings tr[aria-rowindex] td"))
+  for _ in 0..50 {
+    var pasted = ""
+    count = 1 + rng.below(8)
+    for row in rng.sample([0, 1, 2, 3, 4, 5, 6, 7], count) {
+      entries: List<Text> = ["{rng.below(256)}.5", "{rng.below(256)}.25", "Line {rng.below(256)}"]
+      width = 1 + rng.below(4)
+      for column in 1..width {
+        expected[row * 4 + column] = if rng.chance(0.2) { "" } else { entries[column - 1] }
+      }
 
-  tab.click(cell("timings", clicked + 1, 1))
-  paste_rows(tab, "timings", sheet)
-  expect rows_of(tab, "timings") == expected.chunks(4).map(row => row.join("|"))
+      pasted.add("{expected[row * 4..row * 4 + width].join("|")}\n")
+    }
+
+    tab.click(cell("timings", 1 + rng.below(8), 1))
+    paste_rows(tab, "timings", pasted)
+    expect rows_of(tab, "timings") == expected.chunks(4).map(row => row.join("|"))
+  }
 }
