@@ -53,3 +53,19 @@ test "adjustments with their own names, or with none, are pasted by position" {
   expect cue_of(tab, "Pay fee") == "Pay fee, 13.8 to 14.8 s"
   expect cue_of(tab, "Send") == "Send, 15.4 to 17.4 s"
 }
+
+test "wherever a named row is pasted, it adjusts its own action or none" {
+  set_time_limit(2m)
+  tab = open_tab("/")
+  tab.click("Edit English")
+  names = tab.texts(css(".adjustments tr[aria-rowindex] td:first-child"))
+  var delays = List<Text>.filled(names.size, "0.0")
+  for named, name in names {
+    for clicked in 0..names.size {
+      tab.click(cell("adjustments", clicked + 1, 1))
+      paste_rows(tab, "adjustments", "{name}|{named}.{clicked}")
+      if clicked == named { delays[named] = "{named}.{clicked}" }
+      expect tab.texts(css(".adjustments tr[aria-rowindex] td:nth-child(2)")) == delays
+    }
+  }
+}
