@@ -1,5 +1,7 @@
 // A spreadsheet of how one language departs from the storyboard.
+import browser
 import fields
+import unicode { name_key }
 import extra/data_table
 import extra/data_table/grid
 import ../rules/edition { Edition }
@@ -8,6 +10,7 @@ import ../rules/storyboard { Action }
 import ../rules/times { seconds }
 import ../state/project
 import ./entries { LengthEntry, TimeEntry, length_entry, time_entry }
+import ./pastes
 
 pub data Row {
   id: Int,
@@ -66,7 +69,24 @@ pub view Adjustments(edition: Edition) {
     })
   }
 
-  <section class="panel adjustments">
+  // Actions may share a name, so their rows can only go by position.
+  fn refuse_misplaced_rows(event: ClipboardEvent) {
+    pasted = pastes.named_rows(@cursor, event) else return
+    top = @cursor.block?.top else return
+    for index, under in @rows[top..] {
+      some([name, _, ..]) = pasted.get(index) else continue
+      if name.is_blank() or name_key(name) == name_key(under.action) { continue }
+      pastes.keep_from_grid(@cursor, event)
+      return pastes.show_refusal(
+        "Pasted row {index + 1} names “{name.trim()}”, but lies over “{under.action}”."
+      )
+    }
+  }
+
+  <section
+    class="panel adjustments"
+    on.mount={element.on_paste(event => refuse_misplaced_rows(event), capture: true)}
+  >
     <header>
       <hgroup>
         <h3>"Adjustments"</h3>

@@ -2,7 +2,6 @@
 import browser
 import fields
 import extra/data_table
-import extra/data_table/clipboard_text
 import extra/data_table/grid
 import widgets/toasts
 import ../rules/language { Language, Line }
@@ -11,6 +10,7 @@ import ../rules/storyboard { Phrase }
 import ../rules/times
 import ../state/project
 import ./entries { TimeEntry, time_entry }
+import ./pastes
 
 pub data Row { id: Int, phrase: Text, start: TimeEntry?, end: TimeEntry?, words: Text? }
 pub Row is fields.Fields
@@ -52,26 +52,19 @@ pub view Timings(language: Language) {
   }
 
   fn paste_by_name(event: ClipboardEvent) {
-    if @cursor.block?.left != 0 or @cursor.editing is not none { return }
-    clipboard = event.clipboard_data else return
-    event.prevent_default()
-    event.stop_propagation()
-    @cursor.cancel()  // This clears what the grid said of its last change.
-
-    pasted = clipboard_text.read(clipboard.get_data("text/plain"))
+    pasted = pastes.named_rows(@cursor, event) else return
+    pastes.keep_from_grid(@cursor, event)
     project.revise(
       language.code,
       revised => sheet.enter(edit revised, project.guide.board, pasted),
     ) catch bad_row {
-      toasts.show("Nothing was changed. {bad_row.message()}", kind: :error, duration: 10s)
-      return
+      return pastes.show_refusal(bad_row.message())
     }
 
     count = pasted.count(row => not sheet.is_blank(row))
     toasts.show("Pasted {count.with_noun("row", "rows")} by name.")
   }
 
-  // The grid pastes by position before an on.paste of ours would run, so this listener captures.
   <section
     class="panel timings"
     on.mount={element.on_paste(event => paste_by_name(event), capture: true)}
