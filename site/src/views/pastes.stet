@@ -7,12 +7,18 @@ import extra/data_table/grid
 import widgets/toasts
 
 // Returns the rows of a paste that starts in the column of names, and none for any other paste.
-pub fn named_rows<T: fields.Fields + Owned + Copy>(cursor: grid.cursor<T>, event: ClipboardEvent) -> List<List<Text>>? {
+pub fn named_rows<T: fields.Fields + Owned + Copy>(
+  cursor: grid.cursor<T>,
+  event: ClipboardEvent,
+) -> List<List<Text>>? {
   if cursor.block?.left != 0 or cursor.editing is not none { return none }
   clipboard_text.read(try event.clipboard_data?.get_data("text/plain"))
 }
 
-pub fn keep_from_grid<T: fields.Fields + Owned + Copy>(cursor: grid.cursor<T>, event: ClipboardEvent) {
+pub fn keep_from_grid<T: fields.Fields + Owned + Copy>(
+  cursor: grid.cursor<T>,
+  event: ClipboardEvent,
+) {
   event.prevent_default()
   event.stop_propagation()
   cursor.cancel()  // This clears what the grid said of its last change.
