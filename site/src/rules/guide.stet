@@ -20,6 +20,44 @@ pub fn Guide.new(take title: Name, take board: Storyboard) -> Guide {
   Guide { title, board, languages: [] }
 }
 
+pub table BadFile | message: Str {
+  unreadable      | "That file isn't a guide that this page can open."
+  repeated_name   | "That file can't be opened, since two of its phrases have the same name."
+  repeated_code   | "That file can't be opened, since two of its languages have the same code."
+}
+
+// Reads a guide file, and refuses what the page would refuse if it were typed. The names and codes
+// aren't claims of the types, since a browser may hold a guide that came from such a file, and the
+// work on it would be lost if it couldn't be read.
+pub fn Guide.from_file(text: Str) -> Guide {
+  claim succeeds
+    == (json.try_decode<Guide>(text) is some(found)
+      and storyboard.have_own_names(found.board.phrases)
+      and have_own_codes(found.languages))
+  claim if succeeds { json.try_decode<Guide>(text) == result }
+
+  opened = json.try_decode<Guide>(text) else fail BadFile.unreadable
+  if storyboard.has_repeated_name(opened.board.phrases) { fail BadFile.repeated_name }
+  for at, language in opened.languages {
+    if has_code(opened.languages[..at], language.code) { fail BadFile.repeated_code }
+  }
+
+  opened
+}
+
+// Codes name the exported files, and most disks take en and EN for one name.
+spec fn have_own_codes(languages: [Language]) -> Bool {
+  every later in 0..languages.size {
+    every earlier in 0..later {
+      languages[earlier].code.lower_ascii() != languages[later].code.lower_ascii()
+    }
+  }
+}
+
+fn has_code(languages: [Language], code: Str) -> Bool {
+  languages.any(it => it.code.lower_ascii() == code.lower_ascii())
+}
+
 // Replaces the language that has the same code. Every timing and adjustment is made this way.
 pub fn Guide.revise(edit self, take revised: Language) {
   claim @board == old @board and @languages.size == old @languages.size
@@ -42,8 +80,9 @@ pub fn Guide.revise(edit self, take revised: Language) {
 pub fn Guide.add(edit self, take added: Language) -> Bool {
   claim @board == old @board
   claim @languages == if result { old @languages + [added] } else { old @languages }
+  claim result == every it in old @languages { it.code.lower_ascii() != added.code.lower_ascii() }
 
-  if @languages.any(it => it.code.lower_ascii() == added.code.lower_ascii()) { return false }
+  if has_code(@languages, added.code) { return false }
   @languages.push(added)
   true
 }

@@ -29,6 +29,7 @@ test "a saved guide reads back the same" (seed: Seed) {
   var guide = Guide("Test", seed.board())
   expect guide.add(seed.language())
   expect json.try_decode<Guide>(json.encode(guide)) == guide
+  expect Guide.from_file(json.pretty(json.encode(guide))) == guide
 }
 
 test "a file that breaks a rule isn't read" {
@@ -41,4 +42,14 @@ test "a file that breaks a rule isn't read" {
     (`"length":2000`, `"length":0`),
   )
   expect json.try_decode<Guide>(saved.replace(sound, broken)) is none
+}
+
+test "a file can't have names or codes that couldn't be typed" {
+  saved = json.encode(two_languages())
+  (sound, broken, reason) = each(
+    (`"name":"photo"`, `"name":"pay"`, BadFile.repeated_name),
+    (`"name":"photo"`, `"name":" SEND "`, BadFile.repeated_name),
+    (`"code":"fr"`, `"code":"EN"`, BadFile.repeated_code),
+  )
+  expect Guide.from_file(saved.replace(sound, broken)) fails found and found == reason
 }

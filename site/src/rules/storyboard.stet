@@ -78,6 +78,8 @@ pub fn are_tied(actions: [Action], phrases: [Phrase]) -> Bool {
 }
 
 pub fn Storyboard.new(take phrases: List<Phrase>, take actions: List<Action>) -> Storyboard {
+  claim if succeeds { have_own_names(result.phrases) }
+
   if not are_distinct(phrases) or has_repeated_name(phrases) { fail Refusal.repeated_phrase }
   if not are_in_order(actions) { fail Refusal.out_of_order }
   if not has_all_required(actions) { fail Refusal.missing_action }
@@ -85,7 +87,17 @@ pub fn Storyboard.new(take phrases: List<Phrase>, take actions: List<Action>) ->
   Storyboard { phrases, actions }
 }
 
-fn has_repeated_name(phrases: [Phrase]) -> Bool {
+pub spec fn have_own_names(phrases: [Phrase]) -> Bool {
+  every later in 0..phrases.size {
+    every earlier in 0..later {
+      unicode.name_key(phrases[earlier].name) != unicode.name_key(phrases[later].name)
+    }
+  }
+}
+
+pub fn has_repeated_name(phrases: [Phrase]) -> Bool {
+  claim result == not have_own_names(phrases)
+
   Set.of(phrases.map(phrase => unicode.name_key(phrase.name))).size < phrases.size
 }
 

@@ -5,7 +5,7 @@ import json
 import uploads
 import widgets/menus
 import widgets/toasts
-import ../rules/guide { Guide }
+import ../rules/guide { BadFile, Guide }
 import ../rules/sample
 import ../rules/storyboard { Storyboard }
 import ../state/navigation
@@ -52,9 +52,9 @@ fn save() {
 action open(file: File) {
   queue if running
 
-  if await Files.read_text(file) is some(text) and json.try_decode<Guide>(text) is some(opened) {
-    switch_to(opened)
-  } else {
-    toasts.show("That file isn't a guide that this page can open.", kind: :error)
-  }
+  text = await Files.read_text(file) else return refuse(:unreadable)
+  opened = Guide.from_file(text) catch reason { return refuse(reason) }
+  switch_to(opened)
 }
+
+fn refuse(reason: BadFile) { toasts.show(reason.message, kind: :error) }

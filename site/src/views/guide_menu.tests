@@ -1,4 +1,6 @@
+import json
 import test_tabs { css, open_tab }
+import ../rules/sample
 import ./steps { cell, cue_of, enter, report_labels }
 
 with test_tabs
@@ -23,6 +25,30 @@ test "a file that isn't a guide changes nothing" {
   tab.type(css("input[type=file]"), "a.json")
   expect tab.is_visible("That file isn't a guide that this page can open.")
     and tab.is_disabled("Undo")
+}
+
+test "a file that repeats a name or a code changes nothing, and the page says why" {
+  (sound, broken, reason) = each(
+    (`"name":"fee"`, `"name":"Letter"`, "phrases have the same name"),
+    (`"code":"tr"`, `"code":"EN"`, "languages have the same code"),
+  )
+  tab = open_tab("/")
+  text = json.encode(sample.card_renewal()).replace(sound, broken)
+  tab.add_file("a.json", "application/json", text.bytes)
+  tab.type(css("input[type=file]"), "a.json")
+  expect tab.is_visible("That file can't be opened, since two of its {reason}.")
+  expect tab.is_disabled("Undo")
+}
+
+test "such a guide isn't lost if the browser already holds it, and can be mended" {
+  tab = open_tab("/")
+  text = json.encode(sample.card_renewal()).replace(`"code":"tr"`, `"code":"EN"`)
+  tab.store(:local, "guide", text.replace(`"name":"fee"`, `"name":"Letter"`))
+  tab.reload()
+  tab.click("Storyboard")
+  tab.type("Phrase Letter", "fee")
+  tab.press("enter")
+  expect tab.stored(:local, "guide") == text
 }
 
 test "a damaged save is reported" {
