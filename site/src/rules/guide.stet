@@ -94,11 +94,50 @@ pub fn Guide.remove(edit self, code: Str) {
 }
 
 pub fn Guide.change_board(edit self, take change: storyboard.Change) {
+  claim if fails {
+    identical(self, old self)
+  } else {
+    storyboard.is_outcome(change, old @board, @board)
+  }
+
+  claim @title == old @title and @languages.size == old @languages.size
+  claim every i, before in old @languages {
+    @languages[i].code == before.code and @languages[i].name == before.name
+  }
+
+  // Each language keeps its entries for all that stays, and has none for what's gone or what's new.
+  claim if succeeds {
+    every i, before in old @languages {
+      every id: Int {
+        @languages[i].lines.get(id)
+          == if (old @board).has_phrase(id) and @board.has_phrase(id) {
+            before.lines.get(id)
+          } else {
+            none
+          }
+      }
+    }
+  }
+
+  claim if succeeds {
+    every i, before in old @languages {
+      every id: Int {
+        @languages[i].adjustments.get(id)
+          == if (old @board).has_action(id) and @board.has_action(id) {
+            before.adjustments.get(id)
+          } else {
+            none
+          }
+      }
+    }
+  }
+
+  earlier = copy @board
   @board.apply(change)
 
-  // An id may be used again, and its next owner mustn't inherit these.
+  // An id's next owner mustn't inherit the entries of its last, or stray ones from a file.
   for edit each in @languages {
-    each.lines.retain((id, _) => @board.phrases.any(phrase => phrase.id == id))
-    each.adjustments.retain((id, _) => @board.actions.any(action => action.id == id))
+    each.lines.retain((id, _) => earlier.has_phrase(id) and @board.has_phrase(id))
+    each.adjustments.retain((id, _) => earlier.has_action(id) and @board.has_action(id))
   }
 }

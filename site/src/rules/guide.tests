@@ -1,5 +1,6 @@
 import ./fixtures { Seed, small_board, timed }
 import ./language { Adjustment }
+import ./storyboard { Action, Change, Phrase }
 
 fn two_languages() -> Guide {
   var guide = Guide("Test", small_board())
@@ -23,6 +24,20 @@ test "what's removed from the storyboard is forgotten by every language" {
   guide.change_board(:remove_action(1))
   guide.change_board(:remove_phrase(1))
   expect guide.languages.all(it => it.lines.is_empty() and it.adjustments.is_empty())
+}
+
+test "what's added doesn't inherit the stray entries that a file may have" {
+  var guide = Guide("Test", small_board())
+  var language = timed([(0, 1), (1, 2), (2, 3), (3, 4)])
+  language.adjustments[4] = Adjustment { delay: 500 }
+  expect guide.add(language)
+  guide.change_board(
+    each(
+      Change.put_phrase(Phrase { id: 4, name: "new" }),
+      Change.put_action(Action { ..guide.board.actions[0], id: 4 }),
+    )
+  )
+  expect guide.languages == [timed([(0, 1), (1, 2), (2, 3)])]
 }
 
 test "a saved guide reads back the same" (seed: Seed) {

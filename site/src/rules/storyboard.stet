@@ -104,7 +104,8 @@ pub fn has_repeated_name(phrases: [Phrase]) -> Bool {
 pub fn Storyboard.empty() -> Storyboard { Storyboard { phrases: [], actions: [] } }
 
 pub fn Storyboard.apply(edit self, take change: Change) {
-  claim if fails { identical(self, old self) }
+  claim if fails { identical(self, old self) } else { is_outcome(change, old self, self) }
+  claim if have_own_names(old @phrases) { have_own_names(@phrases) }
 
   var phrases = @phrases, actions = @actions
   match change {
@@ -113,23 +114,103 @@ pub fn Storyboard.apply(edit self, take change: Change) {
     :put_action(action) => put(edit actions, actions.find_where(it => it.id == action.id), action)
     :remove_action(id) => {
       actions.retain(action => action.id != id)
-      for edit action in actions { action.after.retain(required => required != id) }
+      spec kept = actions
+      for at, edit action in actions {
+        invariant actions.size == kept.size
+        invariant every i in 0..at { is_freed_of(id, kept[i], actions[i]) }
+        invariant every i in at..kept.size { actions[i] == kept[i] }
+
+        action.after.retain(required => required != id)
+      }
+
+      prove is_removal(id, @actions, actions)
     }
     :move_action(id, position) => {
       action = actions.remove(actions.find_where(it => it.id == id) else return)
+      prove actions == @actions.filter(it => it.id != id)
+      spec others = actions
       actions.insert(min(position, actions.size), action)
+      prove actions.filter(it => it.id != id) == others
+      prove is_move(id, position, @actions, actions)
     }
   }
 
   self = Storyboard(phrases, actions)
 }
 
+// What each change does, and all that it leaves alone.
+pub spec fn is_outcome(change: Change, before: Storyboard, now: Storyboard) -> Bool {
+  match change {
+    :put_phrase(phrase) => now.actions == before.actions
+      and now.phrases
+        == if before.has_phrase(phrase.id) {
+          before.phrases.map(it => if it.id == phrase.id { phrase } else { it })
+        } else {
+          before.phrases + [phrase]
+        }
+    :remove_phrase(id) =>
+      now.actions == before.actions and now.phrases == before.phrases.filter(it => it.id != id)
+    :put_action(action) => now.phrases == before.phrases
+      and now.actions
+        == if before.has_action(action.id) {
+          before.actions.map(it => if it.id == action.id { action } else { it })
+        } else {
+          before.actions + [action]
+        }
+    :remove_action(id) =>
+      now.phrases == before.phrases and is_removal(id, before.actions, now.actions)
+    :move_action(id, position) =>
+      now.phrases == before.phrases and is_move(id, position, before.actions, now.actions)
+  }
+}
+
+spec fn is_removal(id: Int, before: [Action], now: [Action]) -> Bool {
+  kept = before.filter(it => it.id != id)
+  now.size == kept.size and every i, action in now { is_freed_of(id, kept[i], action) }
+}
+
+// An action loses nothing but the required order that named the one that's gone.
+spec fn is_freed_of(id: Int, before: Action, now: Action) -> Bool {
+  now == Action { ..before, after: now.after } and now.after == before.after.filter(it => it != id)
+}
+
+// The other actions keep their order, and no action is altered.
+spec fn is_move(id: Int, position: Int, before: [Action], now: [Action]) -> Bool {
+  now.size == before.size
+    and now.filter(it => it.id != id) == before.filter(it => it.id != id)
+    and every action in before {
+      if action.id == id { now[min(position, now.size - 1)] == action }
+    }
+}
+
 fn put<T>(edit items: List<T>, position: Size?, take item: T) {
   if position is some(at) { items[at] = item } else { items.push(item) }
 }
 
-pub fn Storyboard.unused_phrase_id(self) -> Int { (@phrases.map(it => it.id).max() else 0) + 1 }
-pub fn Storyboard.unused_action_id(self) -> Int { (@actions.map(it => it.id).max() else 0) + 1 }
+pub fn Storyboard.has_phrase(self, id: Int) -> Bool {
+  claim result == any phrase in @phrases { phrase.id == id }
+
+  @phrases.any(it => it.id == id)
+}
+
+pub fn Storyboard.has_action(self, id: Int) -> Bool {
+  claim result == any action in @actions { action.id == id }
+
+  @actions.any(it => it.id == id)
+}
+
+// What's added never takes the place of something that's already there.
+pub fn Storyboard.unused_phrase_id(self) -> Int {
+  claim every phrase in @phrases { phrase.id != result }
+
+  (@phrases.map(it => it.id).max() else 0) + 1
+}
+
+pub fn Storyboard.unused_action_id(self) -> Int {
+  claim every action in @actions { action.id != result }
+
+  (@actions.map(it => it.id).max() else 0) + 1
+}
 
 pub fn Storyboard.phrase_name(self, action: Action) -> Text {
   @phrases.first_where(it => it.id == action.phrase)?.name else panic("every action has a phrase")
