@@ -73,13 +73,53 @@ pub fn Recorded.caption(self) -> Text {
 // phrase keeps its length, and the silences between phrases stay in their order. Returns none if
 // the recording would then be too long, which takes phrases that overlapped.
 pub fn Language.with_phrase_moved(self, board: Storyboard, from: Size, to: Size) -> Language? {
+  claim if result is some(moved) { is_only_retimed(self, moved) }
+
+  // The phrases that aren't timed keep even their times.
+  claim if result is some(moved) {
+    every phrase in board.phrases {
+      if @recorded(phrase) is none { moved.line(phrase) == @line(phrase) }
+    }
+  }
+
+  // The timed ones are spoken one at a time, in the order that was asked for.
+  claim if result is some(moved) {
+    every i, first in @recording(board) {
+      every j, second in @recording(board) {
+        if moved_slot(i, from, to) < moved_slot(j, from, to) {
+          ends_before(moved.line(first.phrase), moved.line(second.phrase))
+        }
+      }
+    }
+  }
+
   before = @recording(board)
   var after = copy before
   moving = after.remove(from)
   after.insert(to, moving)
+  prove every i, it in before { after[moved_slot(i, from, to)] == it }
+  prove every it in after { @recorded(it.phrase) == it }
+  prove every later in 0..after.size {
+    every earlier in 0..later { after[earlier].phrase.id != after[later].phrase.id }
+  }
 
   var revised = self, end = 0
   for slot, recorded in after {
+    invariant is_only_retimed(self, revised)
+    invariant every phrase in board.phrases {
+      if @recorded(phrase) is none { revised.line(phrase) == @line(phrase) }
+    }
+
+    invariant every done in 0..slot {
+      revised.line(after[done].phrase).end is some(it) and it <= end
+    }
+
+    invariant every later in 0..slot {
+      every earlier in 0..later {
+        ends_before(revised.line(after[earlier].phrase), revised.line(after[later].phrase))
+      }
+    }
+
     silence = before[slot].start - if slot == 0 { 0 } else { before[slot - 1].end }
     start = end + max(silence, 0)
     end = start + recorded.end - recorded.start
@@ -91,4 +131,26 @@ pub fn Language.with_phrase_moved(self, board: Storyboard, from: Size, to: Size)
   }
 
   revised
+}
+
+// Nothing differs but when phrases start. Each has the words and the length that it had.
+spec fn is_only_retimed(before: Language, now: Language) -> Bool {
+  identical(now, Language { ..before, lines: now.lines }) and every id: Int {
+    now.lines.get(id)?.words == before.lines.get(id)?.words
+      and duration(now.lines.get(id)) == duration(before.lines.get(id))
+  }
+}
+
+spec fn duration(line: Line?) -> Int? {
+  if line is some(Line { start: some(start), end: some(end), .. }) { end - start } else { none }
+}
+
+spec fn ends_before(line: Line, next: Line) -> Bool {
+  line.end is some(end) and next.start is some(start) and end <= start
+}
+
+spec fn moved_slot(slot: Int, from: Int, to: Int) -> Int {
+  if slot == from { return to }
+  if from < slot <= to { return slot - 1 }
+  if to <= slot < from { slot + 1 } else { slot }
 }
