@@ -30,17 +30,36 @@ pub Language is Json
 // A phrase whose times can be used.
 pub data Recorded { phrase: Phrase, words: Text, start: Time, end: Time } where start < end
 
-pub fn Language.line(self, phrase: Phrase) -> Line { @lines.get(phrase.id) else Line {} }
+// Claims and code both read a language through these four, so each has a claim of its own.
+pub fn Language.line(self, phrase: Phrase) -> Line {
+  claim if @lines.has(phrase.id) {
+    result == @lines[phrase.id]
+  } else {
+    result.words.is_empty() and result.start is none and result.end is none
+  }
+
+  @lines.get(phrase.id) else Line {}
+}
 
 pub fn Language.adjustment(self, action: Action) -> Adjustment {
+  claim result.delay == (@adjustments.get(action.id)?.delay else 0)
+  claim result.length == @adjustments.get(action.id)?.length
+
   @adjustments.get(action.id) else Adjustment {}
 }
 
 pub fn Language.length_of(self, action: Action) -> Length {
+  claim result == (@adjustments.get(action.id)?.length else action.length)
+
   @adjustment(action).length else action.length
 }
 
 pub fn Language.recorded(self, phrase: Phrase) -> Recorded? {
+  claim match result {
+    some(it) => it.phrase == phrase and @line(phrase) == Line { words: it.words, start: it.start, end: it.end }
+    none => not (@line(phrase).start is some(start) and @line(phrase).end is some(end) and start < end)
+  }
+
   line = @line(phrase)
   (start, end) = (try line.start, try line.end)
   if start >= end { return none }

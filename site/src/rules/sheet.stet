@@ -2,7 +2,7 @@
 import unicode { name_key }
 import ./language { Language, Line }
 import ./storyboard { Phrase, Storyboard }
-import ./times
+import ./times { Time }
 
 pub type Fault =
   | no_name
@@ -100,11 +100,33 @@ fn first_bad_row(board: Storyboard, rows: [List<Text>]) -> BadRow? {
   none
 }
 
+// What a row does to its phrase's line: it sets the columns that it reaches, and leaves the rest.
+spec fn is_entered(row: [Text], before: Line, now: Line) -> Bool {
+  match row {
+    [] | [_] => now == before
+    [_, start] => gives(start, now.start) and now.end == before.end and now.words == before.words
+    [_, start, end] => gives(start, now.start) and gives(end, now.end) and now.words == before.words
+    [_, start, end, words, ..] =>
+      gives(start, now.start) and gives(end, now.end) and now.words == words.trim()
+  }
+}
+
+// A time is cleared by an empty cell, and by no other.
+spec fn gives(cell: Str, time: Time?) -> Bool {
+  if cell.is_blank() { time is none } else { time is not none and time == times.parse(cell) }
+}
+
 // A blank cell is read as no time, which clears the entry.
+fn time_in(cell: Str) -> Time? {
+  if cell.is_blank() { none } else { times.parse(cell) }
+}
+
 fn filled(line: Line, row: [Text]) -> Line {
+  claim if has_sound_cells(row) { is_entered(row, line, result) }
+
   Line {
-    start: if row.size > 1 { times.parse(row[1]) } else { line.start },
-    end: if row.size > 2 { times.parse(row[2]) } else { line.end },
+    start: if row.size > 1 { time_in(row[1]) } else { line.start },
+    end: if row.size > 2 { time_in(row[2]) } else { line.end },
     words: if row.size > 3 { row[3].trim() } else { line.words },
   }
 }
@@ -119,7 +141,7 @@ pub fn enter(edit language: Language, board: Storyboard, rows: [List<Text>]) {
     every phrase in board.phrases {
       every row in rows {
         if names(row, phrase) {
-          language.line(phrase) == filled((old language).line(phrase), row)
+          is_entered(row, (old language).line(phrase), language.line(phrase))
         }
       }
     }
