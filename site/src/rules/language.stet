@@ -56,8 +56,10 @@ pub fn Language.length_of(self, action: Action) -> Length {
 
 pub fn Language.recorded(self, phrase: Phrase) -> Recorded? {
   claim match result {
-    some(it) => it.phrase == phrase and @line(phrase) == Line { words: it.words, start: it.start, end: it.end }
-    none => not (@line(phrase).start is some(start) and @line(phrase).end is some(end) and start < end)
+    some(it) => it.phrase == phrase
+      and @line(phrase) == Line { words: it.words, start: it.start, end: it.end }
+    none =>
+      not (@line(phrase).start is some(start) and @line(phrase).end is some(end) and start < end)
   }
 
   line = @line(phrase)
@@ -72,7 +74,7 @@ pub fn Language.recording(self, board: Storyboard) -> List<Recorded> {
     if @recorded(phrase) is some(it) { result.has(it) }
   }
 
-  claim every it in result { @recorded(it.phrase) == it }
+  claim every it in result { board.phrases.has(it.phrase) and @recorded(it.phrase) == it }
   claim every later in 0..result.size {
     every earlier in 0..later {
       result[earlier].start <= result[later].start
@@ -80,7 +82,21 @@ pub fn Language.recording(self, board: Storyboard) -> List<Recorded> {
     }
   }
 
-  board.phrases.filter_map(phrase => @recorded(phrase)).sorted_by(recorded => recorded.start)
+  claim every later in 0..result.size {
+    every earlier in 0..later {
+      result[earlier].start < result[later].start
+        or board.lists_before(result[earlier].phrase.id, result[later].phrase.id)
+    }
+  }
+
+  timed = board.phrases.filter_map(phrase => @recorded(phrase))
+  prove every later in 0..timed.size {
+    every earlier in 0..later {
+      board.lists_before(timed[earlier].phrase.id, timed[later].phrase.id)
+    }
+  }
+
+  timed.sorted_by(recorded => recorded.start)
 }
 
 // Until its words have been entered, a phrase is shown by its name.

@@ -30,6 +30,21 @@ pub spec fn waits_its_turn(step: Step, others: [Step]) -> Bool {
   }
 }
 
+// Whether the action at `rank`, or one in a chain that it must follow, has its phrase after `slot`.
+pub spec fn needs_later_slot(
+  actions: [Action],
+  recording: [Recorded],
+  rank: Int,
+  slot: Int,
+) -> Bool {
+  decreases max(rank, 0)
+
+  action = actions.get(rank) else return false
+  own_slot(action, recording) > slot or any above in 0..rank {
+    action.after.has(actions[above].id) and needs_later_slot(actions, recording, above, slot)
+  }
+}
+
 // Returns each action's step, in the storyboard's order.
 pub fn steps(board: Storyboard, language: Language, recording: [Recorded]) -> List<Step> {
   claim result.size == board.actions.size
@@ -41,8 +56,24 @@ pub fn steps(board: Storyboard, language: Language, recording: [Recorded]) -> Li
   claim every step in result { step.length == language.length_of(step.action) }
   claim every step in result { waits_its_turn(step, result) }
 
+  // No step is in a later slot than it has to be.
+  claim every rank, step in result {
+    every slot in 0..=recording.size {
+      (step.slot > slot) == needs_later_slot(board.actions, recording, rank, slot)
+    }
+  }
+
   var placed = List<Step>()
-  for action in board.actions { placed.push(place(action, placed, language, recording)) }
+  for at, action in board.actions {
+    invariant placed.size == at and every i, step in placed { step.action == board.actions[i] }
+    invariant every rank, step in placed {
+      every slot in 0..=recording.size {
+        (step.slot > slot) == needs_later_slot(board.actions, recording, rank, slot)
+      }
+    }
+
+    placed.push(place(action, placed, language, recording))
+  }
 
   placed
 }
@@ -52,7 +83,8 @@ fn place(action: Action, placed: [Step], language: Language, recording: [Recorde
   proved require every other in placed { other.rank < placed.size }
   claim result.action == action and result.rank == placed.size and waits_its_turn(result, placed)
   claim result.slot >= own_slot(action, recording) and result.length == language.length_of(action)
-  claim result.slot == own_slot(action, recording) or placed.any(it => it.slot == result.slot)
+  claim result.slot == own_slot(action, recording)
+    or placed.any(it => action.after.has(it.action.id) and it.slot == result.slot)
 
   var step = Step {
     action,
@@ -90,6 +122,10 @@ pub fn Step.is_held_by(self, other: Step, recording: [Recorded]) -> Bool {
 }
 
 pub fn mismatches(steps: [Step], recording: [Recorded]) -> List<Mismatch> {
+  proved require every i, step in steps {
+    every j, other in steps { i == j or step.action.id != other.action.id }
+  }
+
   claim every step in steps {
     every other in steps {
       if step.is_held_by(other, recording) {
@@ -97,6 +133,12 @@ pub fn mismatches(steps: [Step], recording: [Recorded]) -> List<Mismatch> {
       }
     }
   }
+
+  claim every it in result {
+    steps.any(step => step.action == it.action) and steps.any(step => step.action == it.required)
+  }
+
+  claim every it in result { is_justified(it, steps, recording) }
 
   var found = List<Mismatch>()
   for step in steps {
@@ -108,4 +150,10 @@ pub fn mismatches(steps: [Step], recording: [Recorded]) -> List<Mismatch> {
   }
 
   found
+}
+
+spec fn is_justified(mismatch: Mismatch, steps: [Step], recording: [Recorded]) -> Bool {
+  mismatch.action.after.has(mismatch.required.id) and every other in steps {
+    if other.action.id == mismatch.required.id { own_slot(mismatch.action, recording) < other.slot }
+  }
 }

@@ -199,6 +199,12 @@ pub fn Storyboard.has_action(self, id: Int) -> Bool {
   @actions.any(it => it.id == id)
 }
 
+pub spec fn Storyboard.lists_before(self, phrase: Int, other: Int) -> Bool {
+  @phrases.find_where(it => it.id == phrase) is some(first)
+    and @phrases.find_where(it => it.id == other) is some(second)
+    and first < second
+}
+
 // What's added never takes the place of something that's already there.
 pub fn Storyboard.unused_phrase_id(self) -> Int {
   claim every phrase in @phrases { phrase.id != result }

@@ -1,8 +1,10 @@
 // Builds one language's timeline. It's given no other language, and nothing that it makes is saved.
 import ./language { Language, Recorded }
-import ./order { Mismatch, Step }
+import ./order { Mismatch, Step, own_slot }
 import ./storyboard { Action, Storyboard }
 import ./tracks { Cue, Speech, Tracks }
+
+part proofs/timeline
 
 // The last picture stays up for this long after everything else has finished.
 pub const closing_still = 1000
@@ -41,6 +43,19 @@ pub fn build(board: Storyboard, language: Language) -> Timeline {
     }
   }
 
+  // A mismatch is listed just when what an action must follow depends on a later phrase.
+  claim every it in result.mismatches {
+    board.actions.has(it.action) and board.actions.has(it.required)
+  }
+
+  claim every rank, required in board.actions {
+    every action in board.actions {
+      result.mismatches.has(Mismatch { action, required })
+        == (action.after.has(required.id)
+          and needs_later_phrase(board, language, rank, action.phrase))
+    }
+  }
+
   // No timed phrase is left unsaid.
   claim every phrase in board.phrases {
     if language.recorded(phrase) is some(recorded) {
@@ -66,18 +81,28 @@ pub fn build(board: Storyboard, language: Language) -> Timeline {
   proof permutation_map(running, steps, step => step.action)
 
   // A phrase that's spoken earlier has an earlier slot, which is what `mismatches` goes by.
-  prove every action in board.actions {
-    every other in board.actions {
-      if is_spoken_before(language, action.phrase, other.phrase) {
-        order.own_slot(action, recording) < order.own_slot(other, recording)
-      }
+  proof slots_follow_phrases(board, language, recording)
+  prove every rank, required in steps {
+    every step in steps {
+      needs_later_phrase(board, language, rank, step.action.phrase)
+        == (own_slot(step.action, recording) < required.slot)
+    }
+  } by {
+    chains_follow_phrases(board, language, recording, rank)
+  }
+
+  mismatches = order.mismatches(steps, recording)
+  prove every required in steps {
+    every step in steps {
+      mismatches.has(Mismatch { action: step.action, required: required.action })
+        == step.is_held_by(required, recording)
     }
   }
 
   Timeline {
     speeches: laid.speeches,
     cues: laid.cues,
-    mismatches: order.mismatches(steps, recording),
+    mismatches,
     length: laid.end() + closing_still,
   }
 }
@@ -113,6 +138,25 @@ spec fn is_spoken_before(language: Language, phrase: Int, other: Int) -> Bool {
 spec fn spoken_at(language: Language, phrase: Int) -> Int? {
   line = try language.lines.get(phrase)
   if line.start is some(start) and line.end is some(end) and start < end { start } else { none }
+}
+
+// The order of all the phrases. Those that start together keep the storyboard's order, and those
+// with no timing come last.
+spec fn comes_before(board: Storyboard, language: Language, phrase: Int, other: Int) -> Bool {
+  start = spoken_at(language, phrase) else return false
+  later = spoken_at(language, other) else return true
+  start < later or (start == later and board.lists_before(phrase, other))
+}
+
+// Whether the action at `rank`, or one in a chain that it must follow, is tied to a phrase that
+// comes after `phrase`.
+spec fn needs_later_phrase(board: Storyboard, language: Language, rank: Int, phrase: Int) -> Bool {
+  decreases max(rank, 0)
+
+  action = board.actions.get(rank) else return false
+  comes_before(board, language, phrase, action.phrase) or any above in 0..rank {
+    action.after.has(board.actions[above].id) and needs_later_phrase(board, language, above, phrase)
+  }
 }
 
 fn lay_out(steps: [Step], recording: [Recorded]) -> Tracks {
