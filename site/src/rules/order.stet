@@ -7,9 +7,18 @@ import ./language { Language, Recorded }
 import ./storyboard { Action, Storyboard }
 import ./times { Length, Time }
 
-// An action as one language plays it. `rank` is its position in the storyboard, and `delay` is how
-// far into the slot it may start.
-pub data Step { action: Action, rank: Size, slot: Size, delay: Time, length: Length }
+// An action as one language plays it. `rank` is its position in the storyboard. It may start
+// `own_delay` into `own_slot`. It takes its turn by `slot` and `delay`, which are the same unless
+// it has to follow an action that's due later.
+pub data Step {
+  action: Action,
+  rank: Size,
+  own_slot: Size,
+  own_delay: Time,
+  slot: Size,
+  delay: Time,
+  length: Length,
+}
 
 // `action` can't play with its own phrase, because it must follow `required`.
 pub data Mismatch { action: Action, required: Action }
@@ -22,12 +31,23 @@ pub fn Step.is_due_before(self, other: Step) -> Bool {
   @slot < other.slot or (@slot == other.slot and @delay < other.delay)
 }
 
+pub spec fn have_own_actions(steps: [Step]) -> Bool {
+  every i, step in steps {
+    every j, other in steps { i == j or step.action.id != other.action.id }
+  }
+}
+
 pub spec fn waits_its_turn(step: Step, others: [Step]) -> Bool {
   every other in others {
     if step.action.after.has(other.action.id) {
       other.rank < step.rank and not step.is_due_before(other)
     }
   }
+}
+
+pub spec fn has_cause_to_wait(step: Step, others: [Step]) -> Bool {
+  step.slot == step.own_slot
+    or others.any(it => step.action.after.has(it.action.id) and it.slot == step.slot)
 }
 
 // Whether the action at `rank`, or one in a chain that it must follow, has its phrase after `slot`.
@@ -49,11 +69,18 @@ pub spec fn needs_later_slot(
 pub fn steps(board: Storyboard, language: Language, recording: [Recorded]) -> List<Step> {
   claim result.size == board.actions.size
   claim every i, step in result { step.action == board.actions[i] }
+  claim have_own_actions(result)
   claim every step in result {
     own_slot(step.action, recording) <= step.slot <= recording.size
   }
 
   claim every step in result { step.length == language.length_of(step.action) }
+  claim every step in result {
+    step.own_slot == own_slot(step.action, recording)
+      and step.own_delay == language.adjustment(step.action).delay
+  }
+
+  claim every step in result { has_cause_to_wait(step, result) }
   claim every step in result { waits_its_turn(step, result) }
 
   // No step is in a later slot than it has to be.
@@ -83,14 +110,18 @@ fn place(action: Action, placed: [Step], language: Language, recording: [Recorde
   proved require every other in placed { other.rank < placed.size }
   claim result.action == action and result.rank == placed.size and waits_its_turn(result, placed)
   claim result.slot >= own_slot(action, recording) and result.length == language.length_of(action)
-  claim result.slot == own_slot(action, recording)
-    or placed.any(it => action.after.has(it.action.id) and it.slot == result.slot)
+  claim result.own_slot == own_slot(action, recording)
+    and result.own_delay == language.adjustment(action).delay
+  claim has_cause_to_wait(result, placed)
 
+  (slot, delay) = (own_slot(action, recording), language.adjustment(action).delay)
   var step = Step {
     action,
     rank: placed.size,
-    slot: own_slot(action, recording),
-    delay: language.adjustment(action).delay,
+    own_slot: slot,
+    own_delay: delay,
+    slot,
+    delay,
     length: language.length_of(action),
   }
 
@@ -106,7 +137,10 @@ fn place(action: Action, placed: [Step], language: Language, recording: [Recorde
 // Returns the steps in the order that they play. Those that are due together keep the storyboard's
 // order, which is what puts a waiting action after the one that it waits for.
 pub fn running_order(steps: [Step]) -> List<Step> {
-  proved require every step in steps { waits_its_turn(step, steps) }
+  proved require every step in steps {
+    waits_its_turn(step, steps) and has_cause_to_wait(step, steps)
+  }
+
   claim is_permutation(result, steps)
   claim every i, first in result {
     every j, second in result {
@@ -114,7 +148,18 @@ pub fn running_order(steps: [Step]) -> List<Step> {
     }
   }
 
+  claim are_in_slot_order(result)
+
   steps.sorted_by(step => (step.slot, step.delay, step.rank))
+}
+
+// The slots come in order, and none opens with a step that has waited.
+pub spec fn are_in_slot_order(steps: [Step]) -> Bool {
+  every later, step in steps {
+    (every earlier in 0..later { steps[earlier].slot <= step.slot })
+      and (step.slot == step.own_slot
+        or any earlier in 0..later { steps[earlier].slot == step.slot })
+  }
 }
 
 pub fn Step.is_held_by(self, other: Step, recording: [Recorded]) -> Bool {
@@ -122,10 +167,7 @@ pub fn Step.is_held_by(self, other: Step, recording: [Recorded]) -> Bool {
 }
 
 pub fn mismatches(steps: [Step], recording: [Recorded]) -> List<Mismatch> {
-  proved require every i, step in steps {
-    every j, other in steps { i == j or step.action.id != other.action.id }
-  }
-
+  proved require have_own_actions(steps)
   claim every step in steps {
     every other in steps {
       if step.is_held_by(other, recording) {

@@ -70,6 +70,32 @@ pub fn build(board: Storyboard, language: Language) -> Timeline {
     }
   }
 
+  // An action starts as soon as its delay is over and the stage is free, and no sooner.
+  claim every i, cue in result.cues {
+    cue.start == max(
+      phrase_start(result.speeches, cue.action) + language.adjustment(cue.action).delay,
+      stage_free(result.cues, i),
+    )
+  }
+
+  // The narrator waits for the actions, and no longer than that takes.
+  claim every cue in result.cues {
+    every speech in result.speeches { cue.end <= speech.start or speech.start <= cue.start }
+  }
+
+  claim every cue in result.cues {
+    every slot in 1..result.speeches.size {
+      if result.speeches[slot - 1].recorded.phrase.id == cue.action.phrase
+          and not result.is_held(cue.action) {
+        cue.end <= result.speeches[slot].start
+      }
+    }
+  }
+
+  claim every slot in 0..result.speeches.size {
+    tracks.has_shortest_pause(result.speeches, slot, result.cues)
+  }
+
   recording = language.recording(board)
   steps = order.steps(board, language, recording)
   running = order.running_order(steps)
@@ -96,6 +122,17 @@ pub fn build(board: Storyboard, language: Language) -> Timeline {
     every step in steps {
       mismatches.has(Mismatch { action: step.action, required: required.action })
         == step.is_held_by(required, recording)
+    }
+  }
+
+  // An action that's in no mismatch stays in the slot of its own phrase.
+  prove every step in steps {
+    mismatches.any(it => it.action.id == step.action.id) == (step.slot != step.own_slot)
+  }
+
+  prove every step in running {
+    every slot, speech in laid.speeches {
+      (speech.recorded.phrase.id == step.action.phrase) == (slot == step.own_slot)
     }
   }
 
@@ -159,28 +196,57 @@ spec fn needs_later_phrase(board: Storyboard, language: Language, rank: Int, phr
   }
 }
 
+// An action whose phrase has no timing goes by the end of the narration.
+spec fn phrase_start(speeches: [Speech], action: Action) -> Int {
+  slot_start(
+    speeches,
+    speeches.find_where(it => it.recorded.phrase.id == action.phrase) else speeches.size,
+  )
+}
+
+spec fn slot_start(speeches: [Speech], slot: Int) -> Int {
+  speeches.get(slot)?.start else speeches.last()?.end else 0
+}
+
+spec fn stage_free(cues: [Cue], position: Int) -> Int { cues.get(position - 1)?.end else 0 }
+
 fn lay_out(steps: [Step], recording: [Recorded]) -> Tracks {
+  proved require order.are_in_slot_order(steps)
+  proved require every step in steps { step.own_slot <= step.slot }
   claim result.has_begun(recording) and result.speeches.size == recording.size
   claim result.cues.size == steps.size
-  claim every i, cue in result.cues { plays(cue, steps[i], result, recording) }
+  claim every i, step in steps { plays(result, i, step) }
+  claim every i, step in steps { is_within_slot(result.cues[i], result.speeches, step.slot) }
 
   var laid = Tracks()
   for at, step in steps {
     invariant laid.has_begun(recording) and laid.cues.size == at
-    invariant every i, cue in laid.cues { plays(cue, steps[i], laid, recording) }
+    invariant laid.speeches.size
+      == if at == 0 { 0 } else { min(steps[at - 1].slot + 1, recording.size) }
+    invariant every i in 0..at { plays(laid, i, steps[i]) }
+    invariant every i in 0..at { is_within_slot(laid.cues[i], laid.speeches, steps[i].slot) }
 
     laid.narrate(recording, step.slot + 1)
+    prove every i in 0..at { plays(laid, i, steps[i]) }
+    prove every i in 0..at { is_within_slot(laid.cues[i], laid.speeches, steps[i].slot) }
     laid.play(step)
+    prove is_within_slot(laid.cues[at], laid.speeches, step.slot)
   }
 
   laid.narrate(recording, recording.size)
   laid
 }
 
-spec fn plays(cue: Cue, step: Step, laid: Tracks, recording: [Recorded]) -> Bool {
+spec fn plays(laid: Tracks, position: Int, step: Step) -> Bool {
+  cue = laid.cues.get(position) else return false
+  due = slot_start(laid.speeches, step.own_slot) + step.own_delay
   cue.action == step.action
     and cue.end - cue.start == step.length
-    and every slot in 0..min(step.slot + 1, recording.size) {
-      slot < laid.speeches.size and laid.speeches[slot].start <= cue.start
-    }
+    and cue.start == max(due, stage_free(laid.cues, position))
+}
+
+spec fn is_within_slot(cue: Cue, speeches: [Speech], slot: Int) -> Bool {
+  every other, speech in speeches {
+    if other <= slot { speech.start <= cue.start } else { cue.end <= speech.start }
+  }
 }

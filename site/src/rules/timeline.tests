@@ -40,6 +40,12 @@ test "an adjustment delays an action and changes its length" {
   expect spans(build(small_board(), language)) == "Photo 2500-3300, Pay 3300-5300, Send 6300-8300"
 }
 
+test "an action that has waited its turn still keeps its own delay" {
+  var language = timed([(0, 2000), (6000, 8000), (3000, 5000)])
+  language.adjustments[3] = Adjustment { delay: 7000 }
+  expect spans(build(small_board(), language)) == "Photo 0-2000, Pay 6000-8000, Send 10000-12000"
+}
+
 test "an empty guide is only its closing still" {
   expect build(Storyboard.empty(), timed([])).length == 1000
 }

@@ -15,12 +15,23 @@ pub type Tracks { pub readonly speeches: List<Speech>, pub readonly cues: List<C
     every earlier in 0..later { @cues[earlier].end <= @cues[later].start }
   }
   // The narrator says one phrase at a time, at the speed that it was recorded.
-  claim every i in 1..@speeches.size { @speeches[i - 1].end <= @speeches[i].start }
+  claim every later in 0..@speeches.size {
+    every earlier in 0..later { @speeches[earlier].end <= @speeches[later].start }
+  }
   claim every it in @speeches { it.end - it.start == it.recorded.end - it.recorded.start }
   // Adding the pauses to the recording puts each phrase just where the timeline has it.
   claim every i, it in @speeches {
     it.pause >= 0 and it.start == it.recorded.start + @speeches[..i + 1].sum(speech => speech.pause)
   }
+  claim every slot in 0..@speeches.size { has_shortest_pause(@speeches, slot, @cues) }
+
+// A pause ends the moment that the phrase before it does, or an action.
+pub spec fn has_shortest_pause(speeches: [Speech], slot: Int, cues: [Cue]) -> Bool {
+  speech = speeches.get(slot) else return false
+  speech.pause == 0
+    or (slot > 0 and speeches[slot - 1].end == speech.start)
+    or cues.any(cue => cue.end == speech.start)
+}
 
 pub fn total_pause(speeches: [Speech]) -> Int { speeches.sum(speech => speech.pause) }
 
@@ -45,6 +56,9 @@ pub fn Tracks.narrate(edit self, recording: [Recorded], count: Int) {
     and @speeches.size == max(old @speeches.size, min(count, recording.size))
   claim @cues == old @cues
   claim every i, speech in old @speeches { @speeches[i] == speech }
+  claim every slot in old @speeches.size..@speeches.size {
+    @animation_end() <= @speeches[slot].start
+  }
 
   for slot in @speeches.size..min(count, recording.size) { @say(recording[slot]) }
 }
@@ -56,7 +70,7 @@ pub spec fn Tracks.has_begun(self, recording: [Recorded]) -> Bool {
 
 // Starts an action as soon as it's due and the stage is free.
 pub fn Tracks.play(edit self, step: Step) {
-  slot_start = @speeches.get(step.slot)?.start else @narration_end()
-  start = max(slot_start + step.delay, @animation_end())
+  slot_start = @speeches.get(step.own_slot)?.start else @narration_end()
+  start = max(slot_start + step.own_delay, @animation_end())
   @cues.push(Cue { action: step.action, start, end: start + step.length })
 }
