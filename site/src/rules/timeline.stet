@@ -20,6 +20,8 @@ pub type Timeline {
     every earlier in 0..later { @cues[earlier].end <= @cues[later].start }
   }
   claim every cue in @cues { cue.end < @length }
+  claim tracks.is_recording_with_pauses(@speeches)
+  claim @length == max(@cues.last()?.end else 0, @speeches.last()?.end else 0) + 1000
 
 pub fn build(board: Storyboard, language: Language) -> Timeline {
   // Every action is shown exactly once, and in full.
@@ -56,12 +58,32 @@ pub fn build(board: Storyboard, language: Language) -> Timeline {
     }
   }
 
+  // Nobody is sent to mend an action that plays with its own phrase.
+  claim every cue in result.cues {
+    if result.is_held(cue.action) {
+      result.speeches.any(it => it.recorded.phrase.id == cue.action.phrase and it.end <= cue.start)
+    }
+  }
+
+  // An action that's in no mismatch plays before those of every later phrase.
+  claim every first in result.cues {
+    every second in result.cues {
+      if not result.is_held(first.action)
+          and comes_before(board, language, first.action.phrase, second.action.phrase) {
+        first.end <= second.start
+      }
+    }
+  }
+
   // No timed phrase is left unsaid.
   claim every phrase in board.phrases {
     if language.recorded(phrase) is some(recorded) {
       result.speeches.any(it => it.recorded == recorded)
     }
   }
+
+  // Nothing else is said, and the phrases keep the order of the recording.
+  claim result.speeches.map(it => it.recorded) == language.recording(board)
 
   // Nobody sees an action before the narrator has begun to talk about it.
   claim every cue in result.cues {
@@ -134,6 +156,10 @@ pub fn build(board: Storyboard, language: Language) -> Timeline {
     every slot, speech in laid.speeches {
       (speech.recorded.phrase.id == step.action.phrase) == (slot == step.own_slot)
     }
+  }
+
+  prove every i, step in running {
+    if step.slot != step.own_slot { laid.speeches[step.own_slot].end <= laid.cues[i].start }
   }
 
   Timeline {
@@ -247,6 +273,12 @@ spec fn plays(laid: Tracks, position: Int, step: Step) -> Bool {
 
 spec fn is_within_slot(cue: Cue, speeches: [Speech], slot: Int) -> Bool {
   every other, speech in speeches {
-    if other <= slot { speech.start <= cue.start } else { cue.end <= speech.start }
+    if other < slot {
+      speech.end <= cue.start
+    } else if other == slot {
+      speech.start <= cue.start
+    } else {
+      cue.end <= speech.start
+    }
   }
 }

@@ -62,6 +62,17 @@ test "a narrator who takes the pauses needs no more, and nothing moves" (seed: S
   expect second.pauses().is_empty() and second.cues == first.cues
 }
 
+test "the free actions of one phrase go by their delays, and then by the storyboard" (seed: Seed) {
+  free = build(seed.board(), seed.language()).cues
+    .map(cue => cue.action)
+    .filter(it => it.after.is_empty())
+  for phrase in seed.board().phrases {
+    // A generated action's id is its position in the storyboard.
+    ids = free.filter(it => it.phrase == phrase.id).map(it => it.id)
+    expect ids == ids.sorted_by(id => (seed.actions[id].delay, id))
+  }
+}
+
 test "a pause ends as soon as what it waits for does" (seed: Seed) {
   timeline = build(seed.board(), seed.language())
   for speech in timeline.pauses() {

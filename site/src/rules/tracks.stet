@@ -14,16 +14,19 @@ pub type Tracks { pub readonly speeches: List<Speech>, pub readonly cues: List<C
   claim every later in 0..@cues.size {
     every earlier in 0..later { @cues[earlier].end <= @cues[later].start }
   }
-  // The narrator says one phrase at a time, at the speed that it was recorded.
-  claim every later in 0..@speeches.size {
-    every earlier in 0..later { @speeches[earlier].end <= @speeches[later].start }
-  }
-  claim every it in @speeches { it.end - it.start == it.recorded.end - it.recorded.start }
-  // Adding the pauses to the recording puts each phrase just where the timeline has it.
-  claim every i, it in @speeches {
-    it.pause >= 0 and it.start == it.recorded.start + @speeches[..i + 1].sum(speech => speech.pause)
-  }
+  claim is_recording_with_pauses(@speeches)
   claim every slot in 0..@speeches.size { has_shortest_pause(@speeches, slot, @cues) }
+
+// The narrator says one phrase at a time, at the speed that it was recorded. Adding the pauses to
+// the recording puts each phrase just where the timeline has it.
+pub spec fn is_recording_with_pauses(speeches: [Speech]) -> Bool {
+  every slot, it in speeches {
+    (every earlier in 0..slot { speeches[earlier].end <= it.start })
+      and it.end - it.start == it.recorded.end - it.recorded.start
+      and it.pause >= 0
+      and it.start == it.recorded.start + speeches[..slot + 1].sum(speech => speech.pause)
+  }
+}
 
 // A pause ends the moment that the phrase before it does, or an action.
 pub spec fn has_shortest_pause(speeches: [Speech], slot: Int, cues: [Cue]) -> Bool {
