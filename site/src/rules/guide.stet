@@ -58,12 +58,56 @@ fn has_code(languages: [Language], code: Str) -> Bool {
   languages.any(it => it.code.lower_ascii() == code.lower_ascii())
 }
 
+// The part of a guide that an edit is for.
+pub type Scope = language(code: Text) | title | board | everything
+
+pub spec fn Guide.differs_only_in(self, scope: Scope, before: Guide) -> Bool {
+  match scope {
+    :language(code) => @title == before.title
+      and @board == before.board
+      and @languages.filter(it => it.code != code) == before.languages.filter(it => it.code != code)
+    :title => @board == before.board and @languages == before.languages
+    :board => @title == before.title
+      and @languages.size == before.languages.size
+      and every i, language in @languages {
+        keeps_entries(before.languages[i], language, before.board, @board)
+      }
+    :everything => true
+  }
+}
+
+// A language keeps its entries for all that stays, and has none for what's gone or what's new.
+spec fn keeps_entries(
+  before: Language,
+  now: Language,
+  old_board: Storyboard,
+  board: Storyboard,
+) -> Bool {
+  now.code == before.code and now.name == before.name and every id: Int {
+    line = if old_board.has_phrase(id) and board.has_phrase(id) {
+      before.lines.get(id)
+    } else {
+      none
+    }
+
+    adjustment = if old_board.has_action(id) and board.has_action(id) {
+      before.adjustments.get(id)
+    } else {
+      none
+    }
+
+    now.lines.get(id) == line and now.adjustments.get(id) == adjustment
+  }
+}
+
 // Replaces the language that has the same code. Every timing and adjustment is made this way.
 pub fn Guide.revise(edit self, take revised: Language) {
   claim @board == old @board and @languages.size == old @languages.size
   claim every i, before in old @languages {
     identical(@languages[i], if before.code == revised.code { revised } else { before })
   }
+
+  claim @differs_only_in(:language(revised.code), old self)
 
   // So nobody who watches in another language can see a difference.
   claim every i, before in old @languages {
@@ -89,6 +133,7 @@ pub fn Guide.add(edit self, take added: Language) -> Bool {
 
 pub fn Guide.remove(edit self, code: Str) {
   claim @board == old @board and @languages == (old @languages).filter(it => it.code != code)
+  claim @differs_only_in(:language(code), old self)
 
   @languages.retain(it => it.code != code)
 }
@@ -100,37 +145,7 @@ pub fn Guide.change_board(edit self, take change: storyboard.Change) {
     storyboard.is_outcome(change, old @board, @board)
   }
 
-  claim @title == old @title and @languages.size == old @languages.size
-  claim every i, before in old @languages {
-    @languages[i].code == before.code and @languages[i].name == before.name
-  }
-
-  // Each language keeps its entries for all that stays, and has none for what's gone or what's new.
-  claim if succeeds {
-    every i, before in old @languages {
-      every id: Int {
-        @languages[i].lines.get(id)
-          == if (old @board).has_phrase(id) and @board.has_phrase(id) {
-            before.lines.get(id)
-          } else {
-            none
-          }
-      }
-    }
-  }
-
-  claim if succeeds {
-    every i, before in old @languages {
-      every id: Int {
-        @languages[i].adjustments.get(id)
-          == if (old @board).has_action(id) and @board.has_action(id) {
-            before.adjustments.get(id)
-          } else {
-            none
-          }
-      }
-    }
-  }
+  claim if succeeds { @differs_only_in(:board, old self) }
 
   earlier = copy @board
   @board.apply(change)

@@ -138,7 +138,7 @@ pub fn Language.with_phrase_moved(self, board: Storyboard, from: Size, to: Size)
     every earlier in 0..later { after[earlier].phrase.id != after[later].phrase.id }
   }
 
-  var revised = self, end = 0
+  var revised = copy self, end = 0
   for slot, recorded in after {
     invariant is_only_retimed(self, revised)
     invariant every phrase in board.phrases {

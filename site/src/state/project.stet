@@ -3,10 +3,10 @@ import storage
 import extra/undo
 import widgets/toasts
 import ../rules/edition { editions_of }
-import ../rules/guide { Guide }
+import ../rules/guide { Guide, Scope }
 import ../rules/language { Language }
 import ../rules/sample
-import ../rules/storyboard { Change }
+import ../rules/storyboard { Change, Name }
 
 var history = undo.History<Guide>.new(max_steps: 200)
 
@@ -20,30 +20,47 @@ pub live can_undo = @history.can_undo()
 pub live can_redo = @history.can_redo()
 
 // Makes a change as one step. If it fails, nothing is changed.
-pub fn change<R: Owned, E>(make_change: fn(edit Guide) -> R fails E) -> R fails E {
+fn change<R: Owned, E>(scope: Scope, make_change: fn(edit Guide) -> R fails E) -> R fails E {
   @store.read_again()
-  var changed = copy @guide
+  before = copy @guide
+  var changed = copy before
   outcome = make_change(edit changed)
-  if changed != @guide {
-    @history.record(@guide)
-    @store.set(changed)
-  }
-
+  if changed != before { save(scope, before, changed) }
   outcome
 }
 
-// `make_change` is given one language, so it has no way to reach another.
+// Every edit is saved here, so each has to prove that it stays within the part that it's for.
+fn save(scope: Scope, before: Guide, changed: Guide) {
+  proved require changed.differs_only_in(scope, before)
+
+  @history.record(before)
+  @store.set(changed)
+}
+
+// Changes the language that has this code, and no other, whatever `make_change` does.
 pub fn revise<E>(code: Str, make_change: fn(edit Language) fails E) fails E {
-  change(whole => {
-    var revised = whole.languages.first_where(it => it.code == code) else return
+  change(:language(code), whole => {
+    found = whole.languages.first_where(it => it.code == code) else return
+    var revised = copy found
     make_change(edit revised)
-    whole.revise(revised)
+    whole.revise(Language { ..revised, code: found.code })
   })
 }
 
+pub fn remove_language(code: Str) { change(:language(code), whole => whole.remove(code)) }
+
+// Returns false if another language has its code.
+pub fn add_language(added: Language) -> Bool {
+  change(:language(added.code), whole => whole.add(added))
+}
+
+pub fn retitle(title: Name) { change(:title, whole => whole.title = title) }
+
+pub fn replace_guide(next: Guide) { change(:everything, whole => whole = next) }
+
 // Returns false, and tells the person why, if the storyboard refuses the change.
 pub fn change_board(wanted: Change) -> ignorable Bool {
-  change(whole => whole.change_board(wanted)) catch refusal {
+  change(:board, whole => whole.change_board(wanted)) catch refusal {
     toasts.show(refusal.message, kind: :error)
     return false
   }

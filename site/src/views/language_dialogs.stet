@@ -21,9 +21,7 @@ view AddLanguage(on.close) {
       if other.code == @source { added.lines = other.lines }
     }
 
-    if not project.change(guide => guide.add(added)) {
-      return refuse("Another language already has that code.")
-    }
+    if not project.add_language(added) { return refuse("Another language already has that code.") }
 
     navigation.edit_language(added.code)
     on.close()

@@ -76,7 +76,7 @@ view Tools(language: Language) {
 
   fn remove() {
     toasts.show("Removed {language.name}. Undo brings it back.")
-    project.change(guide => guide.remove(language.code))
+    project.remove_language(language.code)
   }
 
   <div class="row end">

@@ -8,9 +8,10 @@ pub view SpokenOrder(edition: Edition) {
   live phrases = edition.timeline.speeches.map(speech => speech.recorded.phrase)
 
   fn move_phrase(move: sortable.Move<Int>) {
-    moved = edition.language.with_phrase_moved(project.guide.board, move.from.index, move.to.index)
-      else return toasts.show("That would make the recording longer than an hour.", kind: :error)
-    project.change(guide => guide.revise(moved))
+    project.revise(edition.language.code, revised => {
+      revised = revised.with_phrase_moved(project.guide.board, move.from.index, move.to.index)
+        else return toasts.show("That would make the recording longer than an hour.", kind: :error)
+    })
   }
 
   <section class="panel spoken-order">

@@ -18,7 +18,7 @@ pub view StoryboardScreen() {
         <NameField
           aria-label="Title"
           name={project.guide.title}
-          on.rename={project.change(guide => guide.title = value)}
+          on.rename={project.retitle(value)}
         />
       </section>
       <Phrases/>
