@@ -1,5 +1,9 @@
-import test_tabs { css, open_tab, role, wait }
-import ./steps { cell, cue_of, enter }
+import json
+import test_tabs { BrowserTab, css, open_tab, role, wait }
+import ../rules/guide { Guide }
+import ../rules/language { Adjustment }
+import ../rules/sample { card_renewal }
+import ./steps { begin_typing, cell, cue_of, enter, paste_rows }
 
 with test_tabs
 
@@ -61,4 +65,133 @@ test "Watch plays a language from its start, under its new name" {
   wait(1s)
   expect tab.texts(css(".braid strong")) == ["English", "Deutsch"]
   expect tab.has_text(css(".monitor.second"), "Leading") and tab.is_visible(role(:button, "Pause"))
+}
+
+fn saved_guide(tab: BrowserTab) -> Guide {
+  text = tab.stored(:local, "guide") else return card_renewal()
+  json.try_decode<Guide>(text) else panic("what the page saves can be read")
+}
+
+type Edit =
+  | typed_time
+  | pasted_times
+  | named_row
+  | typed_delay
+  | pasted_adjustment
+  | reset
+  | drag
+  | rename
+
+// Makes an edit on the page, and the same one to `expected`.
+fn make_edit(tab: BrowserTab, kind: Edit, edit expected: Language) {
+  match kind {
+    :typed_time => {
+      enter(tab, cell("timings", 1, 2), "0.125")
+      expected.lines[1].start = 125
+    }
+    :pasted_times => {
+      tab.click(cell("timings", 8, 2))
+      paste_rows(tab, "timings", "50|52")
+      expected.lines[8].start = 50_000
+      expected.lines[8].end = 52_000
+    }
+    :named_row => {
+      tab.click(cell("timings", 2, 1))
+      paste_rows(tab, "timings", "delivery|51")
+      expected.lines[8].start = 51_000
+    }
+    :typed_delay => {
+      enter(tab, cell("adjustments", 3, 2), "0.3")
+      expected.adjustments[3] = Adjustment { delay: 300 }
+    }
+    :pasted_adjustment => {
+      tab.click(cell("adjustments", 5, 2))
+      paste_rows(tab, "adjustments", "0.2|1")
+      expected.adjustments[5] = Adjustment { delay: 200, length: 1000 }
+    }
+    :reset => {
+      tab.click("Reset")
+      expected.adjustments.clear()
+    }
+    :drag => {
+      names = tab.texts(css(".phrase"))
+      tab.drag(css(".phrase", text: names[1]), css(".phrase", text: names[0]))
+      expected = expected.with_phrase_moved(card_renewal().board, 1, 0) else panic("it's short")
+    }
+    :rename => {
+      tab.click("Rename")
+      tab.type("Name", "Renamed")
+      tab.click("Save")
+      expected.name = "Renamed"
+    }
+  }
+}
+
+test "each kind of edit changes the language on show, and nothing else that's saved" {
+  set_time_limit(3m)
+
+  // Every language has an adjustment, so that a stray Reset would show.
+  var guide = card_renewal()
+  for language in card_renewal().languages {
+    guide.revise(Language {
+      ..language,
+      adjustments: Map.of([2], id => (id, Adjustment { delay: 100 })),
+    })
+  }
+
+  tab = open_tab("/")
+  tab.store(:local, "guide", json.encode(guide))
+  tab.click("Languages")
+  var expected = copy guide.languages
+  for position in [11, 0, 5] {
+    tab.click(expected[position].name)
+    for kind in Edit.all {
+      make_edit(tab, kind, edit expected[position])
+      expect saved_guide(tab).languages == expected
+    }
+
+    tab.click("Remove Renamed")
+    _ = expected.remove(position)
+    expect saved_guide(tab).languages == expected and saved_guide(tab).board == guide.board
+  }
+}
+
+test "what's half typed doesn't follow the producer to another language" {
+  tab = open_tab("/")
+  tab.click("Edit English")
+  begin_typing(tab, cell(each("timings", "adjustments"), 1, 2), "0.7")
+  tab.click("Turkish")
+  tab.press("enter")
+  expect tab.texts(css(".preview h2")) == ["Turkish"]
+  expect saved_guide(tab).languages[1..] == card_renewal().languages[1..]
+}
+
+test "an edit to a language that another tab removes doesn't go to its stand-in" {
+  (one, two) = (open_tab("/"), open_tab("/"))
+  one.click("Edit Turkish")
+  if each(true, false) {
+    begin_typing(one, cell("timings", 1, 2), "0.7")
+  } else {
+    one.click("Rename")
+    one.type("Name", "Türkçe")
+  }
+
+  two.click("Edit Turkish")
+  two.click("Remove Turkish")
+  one.press("enter")
+  expect one.texts(css(".preview h2")) == ["English"]
+  expect saved_guide(one).languages == card_renewal().languages.filter(it => it.code != "tr")
+}
+
+test "two tabs that edit two languages at once both keep their work" {
+  (one, two) = (open_tab("/"), open_tab("/"))
+  one.click("Edit English")
+  two.click("Edit Turkish")
+  begin_typing(one, cell("timings", 1, 2), "0.7")
+  enter(two, cell("adjustments", 1, 2), "0.4")
+  one.press("enter")
+  var expected = card_renewal().languages
+  expected[0].lines[1].start = 700
+  expected[9].adjustments[1] = Adjustment { delay: 400 }
+  expect saved_guide(one).languages == expected
 }
