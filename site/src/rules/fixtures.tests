@@ -1,5 +1,6 @@
-import ./language { Adjustment, Language, Line }
-import ./storyboard { Action, Phrase, Storyboard }
+import ./guide { Guide }
+import ./language { Adjustment, Code, Language, Line }
+import ./storyboard { Action, Name, Phrase, Storyboard }
 import ./times { Length, Time }
 
 // Three actions of two seconds, each tied to the phrase that has its id. Send must follow Pay.
@@ -63,4 +64,62 @@ pub fn Seed.language(self) -> Language {
   }
 
   language
+}
+
+// Pieces of text that mean something in one of the exported formats.
+pub table Piece   | text: Str {
+  word            | "pay"
+  arabic          | "ادفع"
+  space           | " "
+  comma           | ","
+  quote           | "\""
+  backslash       | "\\"
+  line_feed       | "\n"
+  carriage_return | "\r"
+  formula         | "=1+1"
+  arrow           | "-->"
+  tag             | "<b>"
+  entity          | "&lt;"
+}
+
+// A generated guide in up to three languages, whose names and words are awkward to export.
+pub data GuideSeed { first: Seed, others: [Seed?; 2], texts: [List<Piece>; 6], pace: Few }
+
+// Most paces give times that aren't round, and the slowest runs to minutes.
+fn GuideSeed.stretched(self, time: Time) -> Time {
+  Time(time / 500 * [500, 1, 333, 510, 1007, 20_011][@pace])
+}
+
+fn GuideSeed.text(self, index: Int) -> Text { @texts[index % 6].map(piece => piece.text).join("") }
+
+pub fn GuideSeed.guide(self) -> Guide {
+  plain = @first.board()
+  board = Storyboard(
+    plain.phrases.map(it => Phrase { ..it, name: Name("{@text(it.id)}{it.name}") }),
+    plain.actions.map(it => Action { ..it, name: Name("{@text(it.id)}{it.name}") }),
+  ) catch _ {
+    panic("a generated storyboard is sound")
+  }
+
+  var guide = Guide(Name("{@text(0)}Guide"), board)
+  var seeds: List<Seed> = [@first]
+  seeds.append(@others.filter_map(seed => seed))
+  for index, seed in seeds {
+    var language = Language {
+      ..seed.language(),
+      code: Code("x{index}"),
+      name: Name("{@text(index)}Test {index}"),
+    }
+
+    for id in 1..=6 {
+      edit line = language.lines[id]
+      line.words = @text(id + index + 1)
+      line.start = line.start.map(time => @stretched(time))
+      line.end = line.end.map(time => @stretched(time))
+    }
+
+    expect guide.add(language)
+  }
+
+  guide
 }
