@@ -9,6 +9,13 @@ pub fn position_at(timeline: Timeline, time: Int) -> Size {
 }
 
 pub fn cue_at(timeline: Timeline, time: Int) -> Cue? {
+  claim (result is none) == timeline.cues.is_empty()
+  claim every position, cue in timeline.cues {
+    has_come = position == 0 or cue.start <= time
+    has_gone = timeline.cues.get(position + 1) is some(next) and next.start <= time
+    if has_come and not has_gone { result == cue }
+  }
+
   timeline.cues.get(position_at(timeline, time))
 }
 

@@ -1,4 +1,4 @@
-import ./fixtures { small_board, timed }
+import ./fixtures { Seed, small_board, timed }
 import ./language { Language }
 import ./timeline
 
@@ -40,4 +40,24 @@ test "a mismatch says whether it's a reversal, or follows from one" {
 test "waiting for an untimed action is a mismatch too" {
   expect sentences(small_board(), timed([(0, 2000), (0, 0), (3000, 5000)]), :mismatch)
     == ["“Send” must follow “Pay”, whose phrase has no timing. It waits its turn."]
+}
+
+test "an overlap is reported for each phrase that starts during an earlier one" (seed: Seed) {
+  recording = seed.language().recording(seed.board())
+  found = sentences(seed.board(), seed.language(), :overlap)
+  for slot, recorded in recording {
+    is_overlapping = recording[..slot].any(earlier => recorded.start < earlier.end)
+    expect found.any(it => it.starts_with("“{recorded.phrase.name}”")) == is_overlapping
+  }
+}
+
+test "a timed action is reported as reordered just when it overtakes another" (seed: Seed) {
+  built = timeline.build(seed.board(), seed.language())
+  cues = built.cues.filter(cue => seed.spans[cue.action.phrase - 1].1 > 0)
+  found = sentences(seed.board(), seed.language(), :reordered)
+  for cue in cues {
+    // A generated action's id is its position in the storyboard.
+    overtakes = cues.any(other => other.action.id < cue.action.id and cue.start < other.start)
+    expect found.any(it => it.starts_with("“{cue.action.name}”")) == overtakes
+  }
 }
