@@ -183,7 +183,12 @@ pub fn Timeline.is_held(self, action: Action) -> Bool {
   @mismatches.any(it => it.action.id == action.id)
 }
 
-pub fn Timeline.pauses(self) -> List<Speech> { @speeches.filter(speech => speech.pause > 0) }
+pub fn Timeline.pauses(self) -> List<Speech> {
+  claim every speech in @speeches { result.has(speech) == (speech.pause != 0) }
+  claim result.size == @speeches.count(speech => speech.pause != 0)
+
+  @speeches.filter(speech => speech.pause > 0)
+}
 
 // Returns the action that the narrator pauses for before `speech`. There's none if the pause is
 // only there because two phrases were given overlapping times.
@@ -271,6 +276,7 @@ spec fn plays(laid: Tracks, position: Int, step: Step) -> Bool {
     and cue.start == max(due, stage_free(laid.cues, position))
 }
 
+// The cue plays once the phrase in `slot` has begun, and is over before the next one begins.
 spec fn is_within_slot(cue: Cue, speeches: [Speech], slot: Int) -> Bool {
   every other, speech in speeches {
     if other < slot {
