@@ -258,10 +258,7 @@ fn lay_out(steps: [Step], recording: [Recorded]) -> Tracks {
     invariant every i in 0..at { is_within_slot(laid.cues[i], laid.speeches, steps[i].slot) }
 
     laid.narrate(recording, step.slot + 1)
-    prove every i in 0..at { plays(laid, i, steps[i]) }
-    prove every i in 0..at { is_within_slot(laid.cues[i], laid.speeches, steps[i].slot) }
     laid.play(step)
-    prove is_within_slot(laid.cues[at], laid.speeches, step.slot)
   }
 
   laid.narrate(recording, recording.size)
