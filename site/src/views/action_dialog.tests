@@ -48,3 +48,16 @@ test "a half-filled dialog says what's wrong, and leaves nothing behind when it'
   tab.click("Edit Pay fee")
   expect tab.value("Name") == "Pay fee" and tab.value("Seconds") == "1.8"
 }
+
+test "a dialog that was left open doesn't erase an action that another tab has added" {
+  (one, two) = (open_tab("/"), open_tab("/"))
+  for tab in [one, two] { tab.click("Storyboard") }
+  one.click("Edit Deliver card")
+  two.click("Remove Deliver card")
+  two.click("Add action")
+  two.type("Name", "Stamp")
+  two.click("Save")
+  one.click("Save")
+  expect two.texts(css(".action strong"))[6..] == ["Send", "Stamp"]
+  expect one.is_visible("Another tab has changed or removed this action. Cancel to see how.")
+}
