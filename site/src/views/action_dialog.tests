@@ -1,5 +1,8 @@
+import json
 import test_tabs { css, open_tab, role }
-import ./steps { cue_of, report_labels }
+import ../rules/sample { card_renewal }
+import ../rules/storyboard { Action, Change }
+import ./steps { cue_of, report_labels, saved_guide }
 
 with test_tabs
 
@@ -60,4 +63,39 @@ test "a dialog that was left open doesn't erase an action that another tab has a
   one.click("Save")
   expect two.texts(css(".action strong"))[6..] == ["Send", "Stamp"]
   expect one.is_visible("Another tab has changed or removed this action. Cancel to see how.")
+}
+
+// Every kind of change that another tab can make to one action.
+fn changes_to(action: Action) -> List<Change> {
+  [
+    :put_action(Action { ..action, name: "Renamed" }),
+    :put_action(Action { ..action, phrase: 1 }),
+    :put_action(Action { ..action, length: 700 }),
+    :put_action(Action { ..action, scene: :calendar }),
+    :put_action(Action { ..action, after: [1, 2] }),
+    :move_action(action.id, 2),
+    :remove_action(action.id),
+  ]
+}
+
+test "whatever another tab does, Save is refused just when it would undo that" {
+  set_time_limit(2m)
+  (edited, other) = (card_renewal().board.actions[4], card_renewal().board.actions[3])
+  tab = open_tab("/")
+  tab.click("Storyboard")
+  for change in changes_to(each(edited, other)) {
+    var expected = card_renewal()
+    tab.store(:local, "guide", json.encode(expected))
+    tab.click("Edit {edited.name}")
+    tab.type("Seconds", "9")
+    expected.change_board(change)
+    tab.store(:local, "guide", json.encode(expected))
+    tab.click("Save")
+    if expected.board.actions.has(edited) {
+      expected.change_board(:put_action(Action { ..edited, length: 9000 }))
+    }
+
+    expect saved_guide(tab) == expected
+    if not expected.board.actions.any(it => it.length == 9000) { tab.click("Cancel") }
+  }
 }

@@ -1,9 +1,8 @@
 import json
 import test_tabs { BrowserTab, css, open_tab, role, wait }
-import ../rules/guide { Guide }
 import ../rules/language { Adjustment }
 import ../rules/sample { card_renewal }
-import ./steps { begin_typing, cell, cue_of, enter, paste_rows }
+import ./steps { begin_typing, cell, cue_of, enter, paste_rows, saved_guide }
 
 with test_tabs
 
@@ -65,11 +64,6 @@ test "Watch plays a language from its start, under its new name" {
   wait(1s)
   expect tab.texts(css(".braid strong")) == ["English", "Deutsch"]
   expect tab.has_text(css(".monitor.second"), "Leading") and tab.is_visible(role(:button, "Pause"))
-}
-
-fn saved_guide(tab: BrowserTab) -> Guide {
-  text = tab.stored(:local, "guide") else return card_renewal()
-  json.try_decode<Guide>(text) else panic("what the page saves can be read")
 }
 
 type Edit =

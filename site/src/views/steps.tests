@@ -1,5 +1,8 @@
 // Steps and questions that several page tests share.
+import json
 import test_tabs { BrowserTab, css }
+import ../rules/guide { Guide }
+import ../rules/sample { card_renewal }
 
 // Rows and columns count from 1.
 pub fn cell(panel: Str, row: Int, column: Int) -> Text {
@@ -32,3 +35,8 @@ pub fn cue_of(tab: BrowserTab, name: Str) -> Text? {
 }
 
 pub fn report_labels(tab: BrowserTab) -> Text { tab.texts(css(".findings .badge")).join(", ") }
+
+pub fn saved_guide(tab: BrowserTab) -> Guide {
+  text = tab.stored(:local, "guide") else return card_renewal()
+  json.try_decode<Guide>(text) else panic("what the page saves can be read")
+}
