@@ -17,6 +17,11 @@ pub view ActionDialog(original: Action, is_new: Bool, on.close) {
   fn refuse(reason: Str) { @problem = reason }
 
   fn save() {
+    // The draft is a whole action, so it would put back all that has changed since it was begun.
+    if not is_new and not project.guide.board.actions.has(original) {
+      return refuse("Another tab has changed or removed this action. Cancel to see how.")
+    }
+
     saved = Action {
       ..@draft,
       // Another tab may have used this id since the dialog opened.
