@@ -2,7 +2,7 @@ import json
 import test_tabs { BrowserTab, css, open_tab, role, wait }
 import ../rules/language { Adjustment }
 import ../rules/sample { card_renewal }
-import ./steps { begin_typing, cell, cue_of, enter, paste_rows, saved_guide }
+import ./steps { begin_typing, cell, cue_of, enter, paste_rows, rows_of, saved_guide }
 
 with test_tabs
 
@@ -188,4 +188,13 @@ test "two tabs that edit two languages at once both keep their work" {
   expected[0].lines[1].start = 700
   expected[9].adjustments[1] = Adjustment { delay: 400 }
   expect saved_guide(one).languages == expected
+}
+
+test "a start that's being typed doesn't erase the words that another tab enters" {
+  (one, two) = (open_tab("/"), open_tab("/"))
+  for tab in [one, two] { tab.click("Edit English") }
+  begin_typing(one, cell("timings", 1, 2), "0.7")
+  enter(two, cell("timings", 1, 4), "New words")
+  one.press("enter")
+  expect rows_of(two, "timings")[0] == "letter|0.7|2.6|New words"
 }
