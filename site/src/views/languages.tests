@@ -198,3 +198,21 @@ test "a start that's being typed doesn't erase the words that another tab enters
   one.press("enter")
   expect rows_of(two, "timings")[0] == "letter|0.7|2.6|New words"
 }
+
+test "edits to any two cells of a row, made at once in two tabs, are both kept" {
+  set_time_limit(2m)
+  (panel, last_column) = each(("timings", 4), ("adjustments", 3))
+  (one, two) = (open_tab("/"), open_tab("/"))
+  for tab in [one, two] { tab.click("Edit English") }
+  for mine in 2..=last_column {
+    for theirs in 2..=last_column {
+      if mine == theirs { continue }
+      (my_entry, their_entry) = ("1.{mine}{theirs}", "2.{mine}{theirs}")
+      begin_typing(one, cell(panel, 1, mine), my_entry)
+      enter(two, cell(panel, 1, theirs), their_entry)
+      one.press("enter")
+      expect two.texts(cell(panel, 1, mine)) == [my_entry]
+      expect two.texts(cell(panel, 1, theirs)) == [their_entry]
+    }
+  }
+}
