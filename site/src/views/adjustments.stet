@@ -46,11 +46,11 @@ fn to_row(action: Action, edition: Edition) -> Row {
   }
 }
 
-fn Row.adjustment(self) -> Adjustment {
-  Adjustment {
-    delay: times.parse(@delay else "") else 0,
-    length: times.parse_length(@length else ""),
-  }
+// Takes only the cells that were edited, since another tab may have changed the rest of the row.
+fn enter_cells(edit adjustment: Adjustment, change: grid.Edit<Row>) {
+  row = change.after
+  if change.fields.has("delay") { adjustment.delay = times.parse(row.delay else "") else 0 }
+  if change.fields.has("length") { adjustment.length = times.parse_length(row.length else "") }
 }
 
 pub view Adjustments(edition: Edition) {
@@ -62,7 +62,7 @@ pub view Adjustments(edition: Edition) {
   fn save(edits: [grid.Edit<Row>]) {
     project.revise(edition.language.code, revised => {
       for change in edits {
-        revised.adjustments[change.after.id] = change.after.adjustment()
+        enter_cells(edit revised.adjustments.get_or_insert(change.after.id, Adjustment {}), change)
       }
 
       revised.adjustments.retain((_, adjustment) => adjustment != Adjustment {})

@@ -32,12 +32,12 @@ fn to_row(phrase: Phrase, line: Line) -> Row {
   }
 }
 
-fn Row.line(self) -> Line {
-  Line {
-    words: (@words else "").trim(),
-    start: times.parse(@start else ""),
-    end: times.parse(@end else ""),
-  }
+// Takes only the cells that were edited, since another tab may have changed the rest of the row.
+fn enter_cells(edit line: Line, change: grid.Edit<Row>) {
+  row = change.after
+  if change.fields.has("start") { line.start = times.parse(row.start else "") }
+  if change.fields.has("end") { line.end = times.parse(row.end else "") }
+  if change.fields.has("words") { line.words = (row.words else "").trim() }
 }
 
 pub view Timings(language: Language) {
@@ -47,7 +47,9 @@ pub view Timings(language: Language) {
 
   fn save(edits: [grid.Edit<Row>]) {
     project.revise(language.code, revised => {
-      for change in edits { revised.lines[change.after.id] = change.after.line() }
+      for change in edits {
+        enter_cells(edit revised.lines.get_or_insert(change.after.id, Line {}), change)
+      }
     })
   }
 
