@@ -1,7 +1,7 @@
 import json
 import test_tabs { BrowserTab, css, open_tab }
 import ../rules/storyboard { Phrase }
-import ../views/steps { saved_guide }
+import ../views/steps { cell, enter, paste_rows, saved_guide }
 
 with test_tabs
 
@@ -25,4 +25,96 @@ test "a tab that has missed another's new phrase doesn't erase it" {
   _ = miss_a_change(tab)
   tab.click(each("Undo", "Add phrase"))
   expect saved_guide(tab).board.phrases.any(it => it.name == "theirs 9")
+}
+
+// Every control that saves the guide, and the screen that it's on.
+table Control     | screen: Str {
+  undo            | "Storyboard"
+  redo            | "Storyboard"
+  start_empty     | "Storyboard"
+  title           | "Storyboard"
+  add_phrase      | "Storyboard"
+  rename_phrase   | "Storyboard"
+  remove_phrase   | "Storyboard"
+  add_action      | "Storyboard"
+  edit_action     | "Storyboard"
+  move_action     | "Storyboard"
+  remove_action   | "Storyboard"
+  add_language    | "Languages"
+  rename_language | "Languages"
+  remove_language | "Languages"
+  timing          | "Languages"
+  named_row       | "Languages"
+  spoken_order    | "Languages"
+  adjustment      | "Languages"
+  reset           | "Languages"
+}
+
+fn submit(tab: BrowserTab, field: Str, text: Str) {
+  tab.type(field, text)
+  tab.press("enter")
+}
+
+fn use_control(tab: BrowserTab, control: Control) {
+  match control {
+    :undo => tab.click("Undo")
+    :redo => tab.click("Redo")
+    :start_empty => {
+      tab.click("More")
+      tab.click("Start an empty guide")
+    }
+    :title => submit(tab, "Title", "Mine")
+    :add_phrase => submit(tab, "New phrase", "mine")
+    :rename_phrase => submit(tab, "Phrase fee", "mine")
+    :remove_phrase => tab.click("Remove phrase send")
+    :add_action | :edit_action => {
+      tab.click(if control == :add_action { "Add action" } else { "Edit Pay fee" })
+      submit(tab, "Name", "Mine")
+    }
+    :move_action => tab.drag(css("strong", text: "Add photo"), css("strong", text: "Fill in form"))
+    :remove_action => tab.click("Remove Pay fee")
+    :add_language => {
+      tab.click("Add language")
+      tab.type("Name", "Welsh")
+      submit(tab, "Code", "cy")
+    }
+    :rename_language => {
+      tab.click("Rename")
+      submit(tab, "Name", "Mine")
+    }
+    :remove_language => tab.click("Remove Turkish")
+    :timing => enter(tab, cell("timings", 1, 2), "0.7")
+    :named_row => {
+      tab.click(cell("timings", 1, 1))
+      paste_rows(tab, "timings", "fee|17")
+    }
+    :spoken_order => tab.drag(css(".phrase", text: "fee"), css(".phrase", text: "send"))
+    :adjustment => enter(tab, cell("adjustments", 1, 2), "0.7")
+    :reset => tab.click("Reset")
+  }
+}
+
+test "no control saves over a guide that its tab hasn't shown, or says that it has" {
+  set_time_limit(5m)
+  control = each(Control.all)
+
+  // This leaves an adjustment to reset, a phrase to remove, and steps to undo and redo.
+  tab = open_tab("/")
+  tab.click("Languages")
+  enter(tab, cell("adjustments", 2, 2), "0.1")
+  tab.click("Storyboard")
+  tab.click("Remove Send")
+  submit(tab, "Title", "Undone")
+  tab.click("Undo")
+  tab.click(control.screen)
+
+  theirs = miss_a_change(tab)
+  use_control(tab, control)
+  expect saved_guide(tab) == theirs and tab.is_disabled("Undo") and tab.is_disabled("Redo")
+  expect tab.is_visible(
+    "Nothing was changed, since another tab had changed the guide. This tab has now caught up."
+  )
+  for news in ["Opened", "Removed", "Pasted", "already"] {
+    expect not tab.has_text(css("body"), news)
+  }
 }
