@@ -19,14 +19,30 @@ pub live is_unreadable = @store.is_unreadable
 pub live can_undo = @history.can_undo()
 pub live can_redo = @history.can_redo()
 
-// Makes a change as one step. If it fails, nothing is changed.
-fn change<R: Owned, E>(scope: Scope, make_change: fn(edit Guide) -> R fails E) -> R fails E {
+// A frozen tab may miss another's change, and what's chosen from the old guide could erase it. If
+// that has happened, this catches up, tells the person and returns false.
+fn was_up_to_date() -> Bool {
+  shown = copy @guide
   @store.read_again()
+  if @guide == shown { return true }
+  toasts.show(
+    "Nothing was changed, since another tab had changed the guide. This tab has now caught up.",
+    kind: :error,
+    duration: 10s,
+  )
+
+  false
+}
+
+// Makes a change as one step. If it fails, nothing is changed. This, and each function that calls
+// it, returns false if it changed nothing because the tab was out of date.
+fn change<E>(scope: Scope, make_change: fn(edit Guide) fails E) -> Bool fails E {
+  if not was_up_to_date() { return false }
   before = copy @guide
   var changed = copy before
-  outcome = make_change(edit changed)
+  make_change(edit changed)
   if changed != before { save(scope, before, changed) }
-  outcome
+  true
 }
 
 // Every edit is saved here, so each has to prove that it stays within the part that it's for.
@@ -38,7 +54,7 @@ fn save(scope: Scope, before: Guide, changed: Guide) {
 }
 
 // Changes the language that has this code, and no other, whatever `make_change` does.
-pub fn revise<E>(code: Str, make_change: fn(edit Language) fails E) fails E {
+pub fn revise<E>(code: Str, make_change: fn(edit Language) fails E) -> ignorable Bool fails E {
   change(:language(code), whole => {
     found = whole.languages.first_where(it => it.code == code) else return
     var revised = copy found
@@ -47,33 +63,34 @@ pub fn revise<E>(code: Str, make_change: fn(edit Language) fails E) fails E {
   })
 }
 
-pub fn remove_language(code: Str) { change(:language(code), whole => whole.remove(code)) }
+pub fn remove_language(code: Str) -> Bool { change(:language(code), whole => whole.remove(code)) }
 
-// Returns false if another language has its code.
+pub data CodeInUse {}
+
 pub fn add_language(added: Language) -> Bool {
-  change(:language(added.code), whole => whole.add(added))
+  change(:language(added.code), whole => if not whole.add(added) { fail CodeInUse {} })
 }
 
-pub fn retitle(title: Name) { change(:title, whole => whole.title = title) }
+pub fn retitle(title: Name) -> ignorable Bool { change(:title, whole => whole.title = title) }
 
-pub fn replace_guide(next: Guide) { change(:everything, whole => whole = next) }
+pub fn replace_guide(next: Guide) -> Bool { change(:everything, whole => whole = next) }
 
-// Returns false, and tells the person why, if the storyboard refuses the change.
+// Also returns false, and tells the person why, if the storyboard refuses the change.
 pub fn change_board(wanted: Change) -> ignorable Bool {
   change(:board, whole => whole.change_board(wanted)) catch refusal {
     toasts.show(refusal.message, kind: :error)
-    return false
+    false
   }
-
-  true
 }
 
 pub fn undo_change() {
+  if not was_up_to_date() { return }
   var restored = copy @guide
   if @history.undo(edit restored) { @store.set(restored) }
 }
 
 pub fn redo_change() {
+  if not was_up_to_date() { return }
   var restored = copy @guide
   if @history.redo(edit restored) { @store.set(restored) }
 }

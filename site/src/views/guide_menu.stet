@@ -33,7 +33,7 @@ pub view GuideMenu() {
 
 fn switch_to(next: Guide) {
   if next == project.guide { return toasts.show("That guide is already open.") }
-  project.replace_guide(next)
+  if not project.replace_guide(next) { return }
   player.seek(:first, 0)
   toasts.show("Opened “{next.title}”. Undo brings back the guide that you had.")
 }

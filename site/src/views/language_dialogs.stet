@@ -21,8 +21,11 @@ view AddLanguage(on.close) {
       if other.code == @source { added.lines = other.lines }
     }
 
-    if not project.add_language(added) { return refuse("Another language already has that code.") }
+    is_added = project.add_language(added) catch project.CodeInUse(_) {
+      return refuse("Another language already has that code.")
+    }
 
+    if not is_added { return }
     navigation.edit_language(added.code)
     on.close()
   }
@@ -55,8 +58,7 @@ pub view RenameLanguage(language: Language, on.close) {
 
   fn rename() {
     valid_name = Name.of(@name.trim()) else return
-    project.revise(language.code, revised => revised.name = valid_name)
-    on.close()
+    if project.revise(language.code, revised => revised.name = valid_name) { on.close() }
   }
 
   <Dialog aria-label="New name" on.close={on.close()}>

@@ -75,8 +75,9 @@ view Tools(language: Language) {
   var is_renaming = false
 
   fn remove() {
-    toasts.show("Removed {language.name}. Undo brings it back.")
-    project.remove_language(language.code)
+    if project.remove_language(language.code) {
+      toasts.show("Removed {language.name}. Undo brings it back.")
+    }
   }
 
   <div class="row end">

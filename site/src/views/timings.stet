@@ -56,13 +56,14 @@ pub view Timings(language: Language) {
   fn paste_by_name(event: ClipboardEvent) {
     pasted = pastes.named_rows(@cursor, event) else return
     pastes.keep_from_grid(@cursor, event)
-    project.revise(
+    is_entered = project.revise(
       language.code,
       revised => sheet.enter(edit revised, project.guide.board, pasted),
     ) catch bad_row {
       return pastes.show_refusal(bad_row.message())
     }
 
+    if not is_entered { return }
     count = pasted.count(row => not sheet.is_blank(row))
     toasts.show("Pasted {count.with_noun("row", "rows")} by name.")
   }
