@@ -104,3 +104,13 @@ test "own pace begins at the matching point, or from the start of both" {
   tab.type("Position", "0")
   expect tab.texts(css(".stage-title span")) == ["Add photo", "Add address"]
 }
+
+test "choosing the first language leaves the second alone, in a guide without Turkish" {
+  tab = open_tab("/")
+  tab.click("Edit Turkish")
+  tab.click("Remove Turkish")
+  tab.click("Compare")
+  expect tab.texts(css(".braid strong")) == ["English", "Arabic"]
+  tab.type("First language", "French")
+  expect tab.texts(css(".braid strong")) == ["French", "Arabic"]
+}
