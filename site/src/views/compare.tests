@@ -1,4 +1,7 @@
+import json
 import test_tabs { css, open_tab, wait }
+import ../rules/guide { Guide }
+import ../rules/sample { card_renewal }
 
 with test_tabs
 
@@ -113,4 +116,29 @@ test "choosing the first language leaves the second alone, in a guide without Tu
   expect tab.texts(css(".braid strong")) == ["English", "Arabic"]
   tab.type("First language", "French")
   expect tab.texts(css(".braid strong")) == ["French", "Arabic"]
+}
+
+test "any guide opens with two languages, and a side changes only when it's chosen" {
+  set_time_limit(2m)
+
+  // The player would like English first and Turkish second. These guides have both, one or neither.
+  codes = each("tr en fr", "en fr de", "fr de en", "tr fr de", "fr de tr", "fr de it")
+  sample = card_renewal()
+  var guide = Guide(sample.title, sample.board)
+  for code in codes.words() {
+    expect guide.add(sample.languages.first_where(it => it.code == code) else panic("no {code}"))
+  }
+
+  tab = open_tab("/")
+  for side, picker in ["First language", "Second language"] {
+    tab.store(:local, "guide", json.encode(guide))
+    tab.reload()
+    var expected = tab.texts(css(".braid strong"))
+    expect expected[0] != expected[1]
+    for language in guide.languages {
+      tab.type(picker, language.name)
+      expected[side] = language.name
+      expect tab.texts(css(".braid strong")) == expected
+    }
+  }
 }
