@@ -27,11 +27,16 @@ var elapsed = 0
 
 pub live pair = choose_pair(project.editions, @codes)
 
-// A chosen language may have been removed since, and then another stands in for it.
+// A wanted language may not be in the guide, and then one that isn't on the other side stands in.
 fn choose_pair(editions: [Edition], wanted: [Text; 2]) -> Pair? {
-  first = editions.first_where(it => it.language.code == wanted[0]) else try editions.first()
-  spare = editions.first_where(it => it.language.code != first.language.code) else first
-  Pair { first, second: editions.first_where(it => it.language.code == wanted[1]) else spare }
+  first = try choose(editions, wanted[0], wanted[1])
+  Pair { first, second: try choose(editions, wanted[1], first.language.code) }
+}
+
+fn choose(editions: [Edition], wanted: Str, other_side: Str) -> Edition? {
+  editions.first_where(it => it.language.code == wanted)
+    else editions.first_where(it => it.language.code != other_side)
+    else try editions.first()
 }
 
 pub fn Pair.at(self, side: Side) -> read Edition {
@@ -77,6 +82,8 @@ pub fn show(side: Side, code: Str) {
     seek(side, matching_time(shown.at(side).timeline, time(side), next.timeline))
   }
 
+  // A stand-in on the other side has to stay, unless it's only there for want of a second language.
+  if project.editions.size > 1 { @codes[Int(side.other())] = shown.at(side.other()).language.code }
   @codes[Int(side)] = code
 }
 

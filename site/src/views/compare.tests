@@ -142,3 +142,19 @@ test "any guide opens with two languages, and a side changes only when it's chos
     }
   }
 }
+
+test "a second language joins the one that was watched alone" {
+  tab = open_tab("/")
+  tab.click("More")
+  tab.click("Start an empty guide")
+  for (name, code) in [("Welsh", "cy"), ("Irish", "ga")] {
+    tab.click("Languages")
+    tab.click("Add language")
+    tab.type("Name", name)
+    tab.type("Code", code)
+    tab.click("Add")
+    tab.click(if code == "cy" { "Watch" } else { "Compare" })
+  }
+
+  expect tab.texts(css(".braid strong")) == ["Welsh", "Irish"]
+}
