@@ -1,6 +1,8 @@
 import random
 import test_tabs { BrowserTab, css, open_tab }
-import ./steps { begin_typing, cell, cue_of, enter, paste_rows, report_labels, rows_of }
+import ./steps {
+  begin_typing, cell, cue_of, enter, paste_rows, report_labels, rows_of, saved_guide,
+}
 
 with test_tabs
 
@@ -242,4 +244,14 @@ test "a sheet changes just the cells that it gives, wherever it's pasted" {
     paste_rows(tab, "timings", pasted)
     expect rows_of(tab, "timings") == expected.chunks(4).map(row => row.join("|"))
   }
+}
+
+test "editing words that were pasted on two lines doesn't run them together" {
+  tab = open_tab("/")
+  tab.click("Edit English")
+  tab.click(cell("timings", 1, 1))
+  paste_rows(tab, "timings", "fee|13.3|15|\"Pay the\nrenewal fee\"")
+  tab.double_click(cell("timings", 6, 4))
+  for key in ["end", "!", "enter"] { tab.press(key) }
+  expect saved_guide(tab).languages[0].lines[6].words == "Pay the renewal fee!"
 }
