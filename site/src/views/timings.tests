@@ -255,3 +255,22 @@ test "editing words that were pasted on two lines doesn't run them together" {
   for key in ["end", "!", "enter"] { tab.press(key) }
   expect saved_guide(tab).languages[0].lines[6].words == "Pay the renewal fee!"
 }
+
+test "whatever parts two pasted words, they're still apart after an edit" {
+  set_time_limit(2m)
+  tab = open_tab("/")
+  tab.click("Edit English")
+  for gap in [" ", "\t", "\n", "\r", "\r\n", "\n\n", " \n "] {
+    tab.click(cell("timings", 1, 4))
+    paste_rows(tab, "timings", "\"one{gap}two\"")
+    pasted = saved_guide(tab).languages[0].lines[1].words
+
+    // An edit to another cell leaves even the line break.
+    enter(tab, cell("timings", 1, 2), "0.{gap.bytes[0]}{gap.size}")
+    expect saved_guide(tab).languages[0].lines[1].words == pasted
+
+    tab.double_click(cell("timings", 1, 4))
+    for key in ["end", "!", "enter"] { tab.press(key) }
+    expect saved_guide(tab).languages[0].lines[1].words.words().list() == ["one", "two!"]
+  }
+}
