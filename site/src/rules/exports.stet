@@ -3,6 +3,7 @@ import csv
 import json { Json }
 import ./edition { Edition }
 import ./guide { Guide }
+import ./language { on_one_line }
 import ./report { pause_reason }
 import ./times { seconds }
 
@@ -143,6 +144,5 @@ fn timestamp(time: Int) -> Text {
 
 // In WebVTT, a blank line ends a caption, and these characters are markup.
 fn caption_text(words: Str) -> Text {
-  one_line = words.replace("\r", " ").replace("\n", " ")
-  one_line.replace("&", "&amp;").replace("<", "&lt;").replace(">", "&gt;")
+  on_one_line(words).replace("&", "&amp;").replace("<", "&lt;").replace(">", "&gt;")
 }

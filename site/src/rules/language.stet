@@ -104,6 +104,9 @@ pub fn Recorded.caption(self) -> Text {
   if @words.is_blank() { "[{@phrase.name}]" } else { @words }
 }
 
+// Pasted words may have line breaks, which some places can't take.
+pub fn on_one_line(words: Str) -> Text { words.replace("\r", " ").replace("\n", " ") }
+
 // Moves a phrase to another position in the spoken order, and retimes the recording to suit. Each
 // phrase keeps its length, and the silences between phrases stay in their order. Returns none if
 // the recording would then be too long, which takes phrases that overlapped.

@@ -4,7 +4,7 @@ import fields
 import extra/data_table
 import extra/data_table/grid
 import widgets/toasts
-import ../rules/language { Language, Line }
+import ../rules/language { Language, Line, on_one_line }
 import ../rules/sheet
 import ../rules/storyboard { Phrase }
 import ../rules/times
@@ -28,7 +28,7 @@ fn to_row(phrase: Phrase, line: Line) -> Row {
     phrase: phrase.name,
     start: time_entry(line.start),
     end: time_entry(line.end),
-    words: line.words,
+    words: on_one_line(line.words),  // The grid's field would drop a break, and join two words.
   }
 }
 
