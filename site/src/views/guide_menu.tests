@@ -82,3 +82,17 @@ test "a guide can be made from nothing" {
   enter(tab, cell("timings", 1, 3), "4")
   expect cue_of(tab, "Greet") == "Greet, 1.0 to 3.0 s" and report_labels(tab) == "Fits"
 }
+
+test "a guide that the browser holds can be mended even if it repeats two names" {
+  tab = open_tab("/")
+  text = json.encode(sample.card_renewal())
+  broken = text.replace(`"name":"fee"`, `"name":"Letter"`).replace(`"name":"send"`, `"name":"Form"`)
+  tab.store(:local, "guide", broken)
+  tab.click("Storyboard")
+  for (repeated, own) in [("Letter", "fee"), ("Form", "send")] {
+    tab.type("Phrase {repeated}", own)
+    tab.press("enter")
+  }
+
+  expect tab.stored(:local, "guide") == text
+}
