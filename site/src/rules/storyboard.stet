@@ -107,6 +107,13 @@ pub fn Storyboard.apply(edit self, take change: Change) {
   claim if fails { identical(self, old self) } else { is_outcome(change, old self, self) }
   claim if have_own_names(old @phrases) { have_own_names(@phrases) }
 
+  // A change answers for the name that it gives, and not for any that were already repeated.
+  claim if fails refusal {
+    (refusal == :repeated_phrase) == gives_used_name(change, old @phrases)
+  } else {
+    not gives_used_name(change, old @phrases)
+  }
+
   var phrases = @phrases, actions = @actions
   match change {
     :put_phrase(phrase) => put(edit phrases, phrases.find_where(it => it.id == phrase.id), phrase)
@@ -136,6 +143,12 @@ pub fn Storyboard.apply(edit self, take change: Change) {
   }
 
   self = Storyboard(phrases, actions)
+}
+
+spec fn gives_used_name(change: Change, phrases: [Phrase]) -> Bool {
+  change is :put_phrase(phrase) and any other in phrases {
+    other.id != phrase.id and unicode.name_key(other.name) == unicode.name_key(phrase.name)
+  }
 }
 
 // What each change does, and all that it leaves alone.
