@@ -83,7 +83,10 @@ pub fn show(side: Side, code: Str) {
   }
 
   // A stand-in on the other side has to stay, unless it's only there for want of a second language.
-  if project.editions.size > 1 { @codes[Int(side.other())] = shown.at(side.other()).language.code }
+  if project.editions.size > 1 {
+    @codes[Int(side.other())] = shown.at(side.other()).language.code
+  }
+
   @codes[Int(side)] = code
 }
 
