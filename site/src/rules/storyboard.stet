@@ -81,6 +81,12 @@ pub fn Storyboard.new(take phrases: List<Phrase>, take actions: List<Action>) ->
   claim if succeeds { have_own_names(result.phrases) }
 
   if not are_distinct(phrases) or has_repeated_name(phrases) { fail Refusal.repeated_phrase }
+  with_sound_actions(phrases, actions)
+}
+
+fn with_sound_actions(take phrases: List<Phrase>, take actions: List<Action>) -> Storyboard {
+  proved require are_distinct(phrases)
+
   if not are_in_order(actions) { fail Refusal.out_of_order }
   if not has_all_required(actions) { fail Refusal.missing_action }
   if not are_tied(actions, phrases) { fail Refusal.untied_action }
@@ -116,7 +122,14 @@ pub fn Storyboard.apply(edit self, take change: Change) {
 
   var phrases = @phrases, actions = @actions
   match change {
-    :put_phrase(phrase) => put(edit phrases, phrases.find_where(it => it.id == phrase.id), phrase)
+    :put_phrase(phrase) => {
+      key = unicode.name_key(phrase.name)
+      if phrases.any(it => it.id != phrase.id and unicode.name_key(it.name) == key) {
+        fail Refusal.repeated_phrase
+      }
+
+      put(edit phrases, phrases.find_where(it => it.id == phrase.id), phrase)
+    }
     :remove_phrase(id) => phrases.retain(phrase => phrase.id != id)
     :put_action(action) => put(edit actions, actions.find_where(it => it.id == action.id), action)
     :remove_action(id) => {
@@ -142,7 +155,7 @@ pub fn Storyboard.apply(edit self, take change: Change) {
     }
   }
 
-  self = Storyboard(phrases, actions)
+  self = with_sound_actions(phrases, actions)
 }
 
 spec fn gives_used_name(change: Change, phrases: [Phrase]) -> Bool {
