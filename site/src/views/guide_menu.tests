@@ -96,3 +96,15 @@ test "a guide that the browser holds can be mended even if it repeats two names"
 
   expect tab.stored(:local, "guide") == text
 }
+
+test "a phrase can be added to a guide whose file has the largest id" {
+  tab = open_tab("/")
+  phrases = `[{"id":9223372036854775807,"name":"last"}]`
+  text = "\{\"title\":\"Ids\",\"board\":\{\"phrases\":{phrases},\"actions\":[]},\"languages\":[]}"
+  tab.add_file("a.json", "application/json", text.bytes)
+  tab.type(css("input[type=file]"), "a.json")
+  tab.click("Storyboard")
+  tab.type("New phrase", "more")
+  tab.click("Add phrase")
+  expect tab.is_visible("Phrase last") and tab.is_visible("Phrase more")
+}
