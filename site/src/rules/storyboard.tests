@@ -29,3 +29,12 @@ test "two phrases can't share a name, whatever its case" {
   board.apply(:put_phrase(Phrase { id: 2, name: "PAY" }))
   expect board.phrase_name(board.actions[1]) == "PAY"
 }
+
+test "there's an unused id, whichever are in use" (drawn: List<Int>) {
+  ids = Set.of(drawn).map(id => id)
+  board = Storyboard(
+    ids.map(id => Phrase { id, name: "phrase {id}" }),
+    ids.map(id => Action { id, name: "Action", phrase: id, length: 100, scene: :form }),
+  )
+  expect not ids.has(board.unused_phrase_id()) and not ids.has(board.unused_action_id())
+}
