@@ -235,13 +235,21 @@ pub spec fn Storyboard.lists_before(self, phrase: Int, other: Int) -> Bool {
 pub fn Storyboard.unused_phrase_id(self) -> Int {
   claim every phrase in @phrases { phrase.id != result }
 
-  (@phrases.map(it => it.id).max() else 0) + 1
+  unused_id(@phrases.map(it => it.id))
 }
 
 pub fn Storyboard.unused_action_id(self) -> Int {
   claim every action in @actions { action.id != result }
 
-  (@actions.map(it => it.id).max() else 0) + 1
+  unused_id(@actions.map(it => it.id))
+}
+
+// A file may have any ids, so there may be none after the largest.
+fn unused_id(used: [Int]) -> Int {
+  var id = used.size + 1
+  while used.has(id) { id += 1 }
+
+  id
 }
 
 pub fn Storyboard.phrase_name(self, action: Action) -> Text {
