@@ -118,3 +118,15 @@ test "no control saves over a guide that its tab hasn't shown, or says that it h
     expect not tab.has_text(css("body"), news)
   }
 }
+
+test "a tab that can't save isn't taken for one that has missed a change" {
+  tab = open_tab("/")
+  tab.click("Storyboard")
+  if each(true, false) { submit(tab, "Title", "Saved") }
+  tab.set_storage_full(true)
+  for name in ["one", "two"] { submit(tab, "New phrase", name) }
+  expect tab.is_visible("Phrase one") and tab.is_visible("Phrase two")
+  expect tab.has_text(css("body"), "couldn't be saved")
+  tab.click("Undo")
+  expect tab.is_visible("Phrase one") and not tab.is_visible("Phrase two")
+}
