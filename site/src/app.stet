@@ -14,7 +14,12 @@ import ./views/languages { Languages }
 import ./views/storyboard_screen { StoryboardScreen }
 
 // No handler can go round `save`, which keeps each edit to the part of the guide that it's for.
-claim never uses Storage.set except [project.save, project.undo_change, project.redo_change]
+claim never uses Storage.set except [
+  project.save,
+  project.replace_guide,
+  project.undo_change,
+  project.redo_change,
+]
 claim never uses project.save except [project.change]
 
 // Only opening another guide may replace all of this one.

@@ -58,8 +58,9 @@ fn has_code(languages: [Language], code: Str) -> Bool {
   languages.any(it => it.code.lower_ascii() == code.lower_ascii())
 }
 
-// The part of a guide that an edit is for.
-pub type Scope = language(code: Text) | title | board | everything
+// The part of a guide that an edit is for. There's no case for all of it, since an edit that named
+// that would have nothing to prove.
+pub type Scope = language(code: Text) | title | board
 
 pub spec fn Guide.differs_only_in(self, scope: Scope, before: Guide) -> Bool {
   match scope {
@@ -72,7 +73,6 @@ pub spec fn Guide.differs_only_in(self, scope: Scope, before: Guide) -> Bool {
       and every i, language in @languages {
         keeps_entries(before.languages[i], language, before.board, @board)
       }
-    :everything => true
   }
 }
 

@@ -73,14 +73,20 @@ pub fn add_language(added: Language) -> Bool {
 
 pub fn retitle(title: Name) -> ignorable Bool { change(:title, whole => whole.title = title) }
 
-pub fn replace_guide(next: Guide) -> Bool { change(:everything, whole => whole = next) }
-
 // Also returns false, and tells the person why, if the storyboard refuses the change.
 pub fn change_board(wanted: Change) -> ignorable Bool {
   change(:board, whole => whole.change_board(wanted)) catch refusal {
     toasts.show(refusal.message, kind: :error)
     false
   }
+}
+
+// This isn't an edit, so it has no scope. app.stet says who may call it.
+pub fn replace_guide(next: Guide) -> Bool {
+  if not was_up_to_date() { return false }
+  @history.record(copy @guide)
+  @store.set(next)
+  true
 }
 
 pub fn undo_change() {

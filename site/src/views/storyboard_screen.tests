@@ -1,4 +1,5 @@
 import test_tabs { css, open_tab }
+import ./steps { cell, cue_of, enter, saved_guide }
 
 with test_tabs
 
@@ -53,4 +54,17 @@ test "an action can be dragged, but not above one that it must follow" {
   tab.drag(css("strong", text: "Add photo"), css("strong", text: "Fill in form"))
   expect tab.texts(css(".action strong"))[..4]
     == ["Open letter", "Sign in", "Add photo", "Fill in form"]
+}
+
+test "a new title leaves the adjustments, and all else, as they were" {
+  tab = open_tab("/")
+  tab.click("Edit Turkish")
+  enter(tab, cell("adjustments", 2, 3), "1.5")
+  var expected = saved_guide(tab)
+  expected.title = "Passports"
+  tab.click("Storyboard")
+  tab.type("Title", "Passports")
+  tab.press("enter")
+  tab.click("Languages")
+  expect cue_of(tab, "Sign in") == "Sign in, 3.8 to 5.3 s" and saved_guide(tab) == expected
 }
