@@ -45,9 +45,12 @@ pub spec fn waits_its_turn(step: Step, others: [Step]) -> Bool {
   }
 }
 
+// A step keeps its own turn, or else shares that of an action that it must follow. So its own delay
+// never puts it further back than that action.
 pub spec fn has_cause_to_wait(step: Step, others: [Step]) -> Bool {
-  step.slot == step.own_slot
-    or others.any(it => step.action.after.has(it.action.id) and it.slot == step.slot)
+  (step.slot == step.own_slot and step.delay == step.own_delay) or others.any(
+    it => step.action.after.has(it.action.id) and it.slot == step.slot and it.delay == step.delay
+  )
 }
 
 // Whether the action at `rank`, or one in a chain that it must follow, has its phrase after `slot`.
@@ -80,6 +83,8 @@ pub fn steps(board: Storyboard, language: Language, recording: [Recorded]) -> Li
       and step.own_delay == language.adjustment(step.action).delay
   }
 
+  // A step's turn is the latest of its own and those of the actions that it must follow.
+  claim every step in result { step.slot > step.own_slot or step.delay >= step.own_delay }
   claim every step in result { has_cause_to_wait(step, result) }
   claim every step in result { waits_its_turn(step, result) }
 
@@ -112,6 +117,7 @@ fn place(action: Action, placed: [Step], language: Language, recording: [Recorde
   claim result.slot >= own_slot(action, recording) and result.length == language.length_of(action)
   claim result.own_slot == own_slot(action, recording)
     and result.own_delay == language.adjustment(action).delay
+  claim result.slot > result.own_slot or result.delay >= result.own_delay
   claim has_cause_to_wait(result, placed)
 
   (slot, delay) = (own_slot(action, recording), language.adjustment(action).delay)
@@ -146,6 +152,11 @@ pub fn running_order(steps: [Step]) -> List<Step> {
     every j, second in result {
       if second.action.after.has(first.action.id) { i < j }
     }
+  }
+
+  // Nothing gets ahead of a step whose turn comes sooner.
+  claim every later, step in result {
+    every earlier in 0..later { not step.is_due_before(result[earlier]) }
   }
 
   claim are_in_slot_order(result)

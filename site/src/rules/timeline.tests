@@ -1,5 +1,6 @@
 import ./fixtures { Seed, small_board, timed }
 import ./language { Adjustment }
+import ./storyboard { Action }
 import ./times { Time }
 
 fn spans(timeline: Timeline) -> Text {
@@ -71,6 +72,26 @@ test "the free actions of one phrase go by their delays, and then by the storybo
     ids = free.filter(it => it.phrase == phrase.id).map(it => it.id)
     expect ids == ids.sorted_by(id => (seed.actions[id].delay, id))
   }
+}
+
+// When an action is due: by its phrase, and then by its delay. An untimed phrase comes last.
+fn own_turn(seed: Seed, action: Action) -> (Int, Int, Int) {
+  (start, length) = seed.spans[action.phrase - 1]
+  delay = seed.actions[action.id].delay
+  if length == 0 { (Int.max_value(), 0, delay) } else { (start, action.phrase, delay) }
+}
+
+test "an action that waits goes with the last that it waits for, whatever its delay" (seed: Seed) {
+  actions = seed.board().actions
+  var turns = List<(Int, Int, Int)>()
+  for action in actions {
+    // A generated action's id is its position in the storyboard.
+    awaited = action.after.map(id => turns[id])
+    turns.push((awaited + [own_turn(seed, action)]).max() else panic("it has a turn of its own"))
+  }
+
+  played = build(seed.board(), seed.language()).cues.map(cue => cue.action)
+  expect played == actions.sorted_by(action => turns[action.id])
 }
 
 test "a pause ends as soon as what it waits for does" (seed: Seed) {

@@ -27,6 +27,21 @@ test "a delay moves an action into its phrase, until it's reset" {
   expect tab.texts(cell("adjustments", 4, 4)) == ["11.5 to 13.3 s, then still for 3.8 s"]
 }
 
+test "a delay that's over lets nothing get ahead of an action that has waited" {
+  tab = open_tab("/")
+  tab.click("Storyboard")
+  tab.click("Add action")
+  tab.type("Name", "Receipt")
+  tab.type("Tied to phrase", "fee")
+  tab.type("Seconds", "1")
+  tab.click("Save")
+  tab.click("Languages")
+  enter(tab, cell("adjustments", 7, 2), "1")
+  expect cue_of(tab, "Pay fee") == "Pay fee, 17.1 to 18.9 s"
+  expect cue_of(tab, "Send") == "Send, 18.9 to 20.9 s"
+  expect cue_of(tab, "Receipt") == "Receipt, 20.9 to 21.9 s"
+}
+
 test "an action can't be shortened to nothing" {
   tab = open_tab("/")
   tab.click("Edit English")
