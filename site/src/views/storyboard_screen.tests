@@ -1,5 +1,6 @@
 import test_tabs { css, open_tab }
-import ./steps { cell, cue_of, enter, saved_guide }
+import ../rules/sample { card_renewal }
+import ./steps { cell, cue_of, enter, paste_rows, report_labels, saved_guide }
 
 with test_tabs
 
@@ -35,6 +36,36 @@ test "a phrase stays until its action is removed, which removes that from every 
   tab.click("Compare")
   expect tab.count(css(".overview .cue")) == 84 and tab.count(css(".overview .speech")) == 84
   expect tab.count(css(".overview .badge", text: "1 mismatch")) == 1
+}
+
+test "without Send, the card still isn't delivered before the fee is paid" {
+  tab = open_tab("/")
+  tab.click("Storyboard")
+  tab.click("Remove Send")
+  expect tab.texts(css(".action .required")).last()
+    == "Must follow Fill in form, Add photo, Add address, Pay fee"
+  tab.click("Languages")
+  tab.click("English")
+  tab.click(cell("timings", 1, 1))
+  paste_rows(tab, "timings", "delivery|13.3|15\nfee|18.6|20.9")
+  expect cue_of(tab, "Pay fee") == "Pay fee, 18.6 to 20.4 s"
+  expect cue_of(tab, "Deliver card") == "Deliver card, 20.4 to 23.0 s"
+  expect report_labels(tab) == "Mismatch"
+  for _ in 0..2 { tab.click("Undo") }
+  expect saved_guide(tab) == card_renewal()
+}
+
+test "an order that's taken on twice is listed once, and can be taken off" {
+  tab = open_tab("/")
+  tab.click("Storyboard")
+  for name in ["Pay fee", "Fill in form"] { tab.click("Remove {name}") }
+  expect tab.texts(css(".action .required"))[3..]
+    == ["Must follow Sign in, Add photo, Add address", "Must follow Send"]
+  expect saved_guide(tab).board.actions[4].after.sorted() == [2, 4, 5]
+  tab.click("Edit Send")
+  tab.click("Remove Sign in")
+  tab.click("Save")
+  expect tab.texts(css(".action .required"))[3] == "Must follow Add photo, Add address"
 }
 
 test "a new phrase is untimed in every language" {
