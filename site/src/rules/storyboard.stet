@@ -113,6 +113,9 @@ pub fn Storyboard.apply(edit self, take change: Change) {
   claim if fails { identical(self, old self) } else { is_outcome(change, old self, self) }
   claim if have_own_names(old @phrases) { have_own_names(@phrases) }
 
+  // A removal frees no action that stays from an order, and binds none to a new one.
+  claim if change is :remove_action(_) { have_same_orders(old @actions, @actions) }
+
   // A change answers for the name that it gives, and not for any that were already repeated.
   claim if fails refusal {
     (refusal == :repeated_phrase) == gives_used_name(change, old @phrases)
@@ -198,6 +201,27 @@ spec fn is_removal(id: Int, before: [Action], now: [Action]) -> Bool {
 // An action loses nothing but the required order that named the one that's gone.
 spec fn is_freed_of(id: Int, before: Action, now: Action) -> Bool {
   now == Action { ..before, after: now.after } and now.after == before.after.filter(it => it != id)
+}
+
+// Whether the action at `rank` must follow the one that has `id`, directly or through a chain.
+spec fn must_follow(actions: [Action], rank: Int, id: Int) -> Bool {
+  decreases max(rank, 0)
+
+  action = actions.get(rank) else return false
+  action.after.has(id) or any above in 0..rank {
+    action.after.has(actions[above].id) and must_follow(actions, above, id)
+  }
+}
+
+// Of any two actions that stay, one must follow the other just if it had to before.
+spec fn have_same_orders(before: [Action], now: [Action]) -> Bool {
+  every old_rank, earlier in before {
+    every rank, action in now {
+      action.id != earlier.id or every other in now {
+        must_follow(now, rank, other.id) == must_follow(before, old_rank, other.id)
+      }
+    }
+  }
 }
 
 // The other actions keep their order, and no action is altered.

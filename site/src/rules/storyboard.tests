@@ -1,4 +1,4 @@
-import ./fixtures { small_board }
+import ./fixtures { Few, Seed, small_board }
 
 test "an action can move, but not past one that it must follow" {
   var board = small_board()
@@ -21,6 +21,28 @@ test "a phrase can only be removed once no action is tied to it" {
   board.apply(:remove_phrase(2))
   expect board.phrases.map(it => it.id) == [1, 3]
   expect board.actions.all(action => action.after.is_empty())
+}
+
+// The ids of all the actions that the one with `id` must follow, directly or through a chain.
+fn all_required(board: Storyboard, id: Int) -> List<Int> {
+  var found: List<Int> = [id]
+  for action in reverse board.actions {
+    if found.has(action.id) { found.extend(action.after) }
+  }
+
+  board.actions.map(it => it.id).filter(it => it != id and found.has(it))
+}
+
+test "any removals are accepted, and keep the orders among the rest" (seed: Seed, ids: List<Few>) {
+  original = seed.board()
+  var board = copy original
+  for id in ids { board.apply(:remove_action(id)) }
+
+  expect board.actions.size == original.actions.count(it => not ids.any(id => id == it.id))
+  for action in board.actions {
+    expect all_required(board, action.id)
+      == all_required(original, action.id).filter(id => board.has_action(id))
+  }
 }
 
 test "two phrases can't share a name, whatever its case" {
