@@ -4,6 +4,8 @@ import json { Json }
 import unicode
 import ./times { Length }
 
+part proofs/storyboard
+
 pub type Name = Text where not it.is_blank(), "can't be blank"
 
 // The pictures that an action can show.
@@ -136,17 +138,13 @@ pub fn Storyboard.apply(edit self, take change: Change) {
     :remove_phrase(id) => phrases.retain(phrase => phrase.id != id)
     :put_action(action) => put(edit actions, actions.find_where(it => it.id == action.id), action)
     :remove_action(id) => {
-      actions.retain(action => action.id != id)
-      spec kept = actions
-      for at, edit action in actions {
-        invariant actions.size == kept.size
-        invariant every i in 0..at { is_freed_of(id, kept[i], actions[i]) }
-        invariant every i in at..kept.size { actions[i] == kept[i] }
-
-        action.after.retain(required => required != id)
-      }
+      rank = actions.find_where(it => it.id == id) else return
+      removed = actions.remove(rank)
+      prove actions == @actions.filter(it => it.id != id)
+      for edit action in actions { action = action.with_orders_of(removed) }
 
       prove is_removal(id, @actions, actions)
+      proof removal_keeps_orders(@actions, actions, rank)
     }
     :move_action(id, position) => {
       action = actions.remove(actions.find_where(it => it.id == id) else return)
@@ -159,6 +157,23 @@ pub fn Storyboard.apply(edit self, take change: Change) {
   }
 
   self = with_sound_actions(phrases, actions)
+}
+
+// If this action had to follow `removed`, it now has to follow all that that one did.
+fn Action.with_orders_of(self, removed: Action) -> Action {
+  claim takes_on_orders(removed, self, result)
+
+  if not @after.has(removed.id) { return self }
+  wanted = @after + removed.after
+  var after = List<Int>()
+  for at, id in wanted {
+    invariant every it: Int { after.has(it) == (it != removed.id and wanted[..at].has(it)) }
+    invariant has_no_repeats(after)
+
+    if id != removed.id and not after.has(id) { after.push(id) }
+  }
+
+  Action { ..self, after }
 }
 
 spec fn gives_used_name(change: Change, phrases: [Phrase]) -> Bool {
@@ -194,13 +209,24 @@ pub spec fn is_outcome(change: Change, before: Storyboard, now: Storyboard) -> B
 }
 
 spec fn is_removal(id: Int, before: [Action], now: [Action]) -> Bool {
+  removed = before.first_where(it => it.id == id) else return now == before
   kept = before.filter(it => it.id != id)
-  now.size == kept.size and every i, action in now { is_freed_of(id, kept[i], action) }
+  now.size == kept.size and every i, action in now { takes_on_orders(removed, kept[i], action) }
 }
 
-// An action loses nothing but the required order that named the one that's gone.
-spec fn is_freed_of(id: Int, before: Action, now: Action) -> Bool {
-  now == Action { ..before, after: now.after } and now.after == before.after.filter(it => it != id)
+// Only an action that followed the removed one changes. It gets that one's required orders in its
+// place, and has none twice.
+spec fn takes_on_orders(removed: Action, before: Action, now: Action) -> Bool {
+  if not before.after.has(removed.id) { return now == before }
+  now == Action { ..before, after: now.after } and has_no_repeats(now.after) and every id: Int {
+    now.after.has(id) == (id != removed.id and (before.after.has(id) or removed.after.has(id)))
+  }
+}
+
+spec fn has_no_repeats(ids: [Int]) -> Bool {
+  every later in 0..ids.size {
+    every earlier in 0..later { ids[earlier] != ids[later] }
+  }
 }
 
 // Whether the action at `rank` must follow the one that has `id`, directly or through a chain.

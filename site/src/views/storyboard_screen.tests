@@ -63,7 +63,7 @@ test "an order that's taken on twice is listed once, and can be taken off" {
     == ["Must follow Sign in, Add photo, Add address", "Must follow Send"]
   expect saved_guide(tab).board.actions[4].after.sorted() == [2, 4, 5]
   tab.click("Edit Send")
-  tab.click("Remove Sign in")
+  tab.click("Remove: Sign in")
   tab.click("Save")
   expect tab.texts(css(".action .required"))[3] == "Must follow Add photo, Add address"
 }
