@@ -1,5 +1,5 @@
-import test_tabs { css, open_tab, wait }
-import ./steps { cell, enter }
+import test_tabs { BrowserTab, css, open_tab, wait }
+import ./steps { cell, enter, report_labels }
 
 with test_tabs
 
@@ -41,4 +41,35 @@ test "each language gets its own captions file" {
   tab.click("Download 12 files")
   wait(3s)
   expect tab.downloads().size == 12 and tab.downloads()[11].name == "captions-vi.vtt"
+}
+
+fn english_file(tab: BrowserTab, format: Str) -> Text {
+  tab.type("Languages to export", "English")
+  tab.click(format)
+  tab.click("Download")
+  (tab.downloads().last() else panic("a file was downloaded")).body.utf8_lossy()
+}
+
+test "a phrase with no words is reported, and the public gets no caption for it" {
+  tab = open_tab("/")
+  tab.click("Edit English")
+  enter(tab, cell("timings", 6, 4), "")
+  expect report_labels(tab) == "No words"
+  expect tab.texts(css(".findings p")) == ["“fee” has no words, so it gets no caption."]
+  expect tab.texts(css(".lane .speech"))[5] == "[fee]"
+  tab.click("Compare")
+  expect tab.texts(css(".overview li:nth-child(1) .badge")) == ["1 with no words"]
+
+  tab.click("Export")
+  expect tab.texts(css(".caution"))
+    == ["No words in English", "Mismatch in French, Polish, Turkish"]
+  timings = english_file(tab, "Captions").lines().filter(line => line.contains("-->"))
+  expect timings.size == 7 and not timings.any(line => line.starts_with("00:00:13.300"))
+  expect english_file(tab, "Narrator’s script").contains("0:13.3  [fee]\n")
+  expect english_file(tab, "Timings JSON").contains("“fee” has no words")
+
+  tab.click("Languages")
+  enter(tab, cell("timings", 6, 2), "")
+  expect tab.texts(css(".findings p"))[0] == "The phrase “fee” needs a start."
+  expect report_labels(tab).starts_with("No timing") and not tab.is_visible("No words")
 }
