@@ -258,17 +258,31 @@ fn read_caption(block: Str) -> (Int, Int, Text)? {
   (try read_timestamp(start), try read_timestamp(end), words)
 }
 
-test "any guide's captions read back as its narration" (seed: GuideSeed) {
+test "any guide's captions read back as just the words that were entered" (seed: GuideSeed) {
   guide = seed.guide()
   tracks = files(:captions, guide, editions_of(guide))
   for i, language in guide.languages {
-    speeches = timeline.build(guide.board, language).speeches
+    speeches =
+      timeline.build(guide.board, language).speeches.filter(it => not it.recorded.words.is_blank())
     blocks = tracks[i].text.split_text("\n\n").list()
     expect blocks[0].trim() == "WEBVTT" and blocks.size == speeches.size + 1
     for slot, speech in speeches {
-      words = words_of(speech).replace("\n", " ").replace("\r", " ")
+      words = speech.recorded.words.replace("\n", " ").replace("\r", " ")
       expect read_caption(blocks[slot + 1]) == (speech.start, speech.end, words)
     }
+  }
+}
+
+test "each timed phrase has a caption, or else the report names it" (seed: GuideSeed) {
+  guide = seed.guide()
+  editions = editions_of(guide)
+  found = json.decode<PortalFeed>(files(:feed, guide, editions)[0].text)
+  for i, track in files(:captions, guide, editions) {
+    starts = track.text.split_text("\n\n").list().filter_map(block => read_caption(block)?.0)
+    left_out = editions[i].timeline.speeches.filter(it => not starts.has(it.start))
+    expect left_out.all(it => it.recorded.words.is_blank())
+    expect found.languages[i].report.filter(it => it.contains("has no words"))
+      == left_out.map(it => "“{it.recorded.phrase.name}” has no words, so it gets no caption.")
   }
 }
 
