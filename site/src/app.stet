@@ -20,6 +20,7 @@ claim never uses Storage.set except [
   project.undo_change,
   project.redo_change,
 ]
+
 claim never uses project.save except [project.change]
 
 // Only opening another guide may replace all of this one.

@@ -48,9 +48,10 @@ pub spec fn waits_its_turn(step: Step, others: [Step]) -> Bool {
 // A step keeps its own turn, or else shares that of an action that it must follow. So its own delay
 // never puts it further back than that action.
 pub spec fn has_cause_to_wait(step: Step, others: [Step]) -> Bool {
-  (step.slot == step.own_slot and step.delay == step.own_delay) or others.any(
-    it => step.action.after.has(it.action.id) and it.slot == step.slot and it.delay == step.delay
-  )
+  (step.slot == step.own_slot and step.delay == step.own_delay)
+    or others.any(
+      it => step.action.after.has(it.action.id) and it.slot == step.slot and it.delay == step.delay
+    )
 }
 
 // Whether the action at `rank`, or one in a chain that it must follow, has its phrase after `slot`.
