@@ -130,8 +130,9 @@ fn script(guide: Guide, edition: Edition) -> Text {
 fn captions(edition: Edition) -> Text {
   var text = "WEBVTT\n"
   for speech in edition.timeline.speeches {
+    if not speech.recorded.has_words() { continue }
     text.add("\n{timestamp(speech.start)} --> {timestamp(speech.end)}\n")
-    text.add("{caption_text(speech.recorded.caption())}\n")
+    text.add("{caption_text(speech.recorded.words)}\n")
   }
 
   text

@@ -53,7 +53,7 @@ test "the script marks the pauses, and keeps the words that aren't timed yet" {
 test "captions are moved by the pauses, and their words can't break the file" {
   var language = hurried()
   language.lines[1].words = "a --> <b>\n\n& c"
-  language.lines[2].words = ""
+  language.lines[2].words = each("", " \n", "\u{a0}\u{3000}")
   expect exported(:captions, language) == """
     WEBVTT
 
@@ -62,9 +62,6 @@ test "captions are moved by the pauses, and their words can't break the file" {
 
     00:00:02.000 --> 00:00:03.000
     Line 3
-
-    00:00:03.500 --> 00:00:04.750
-    [pay]
 
     """
 }

@@ -99,9 +99,12 @@ pub fn Language.recording(self, board: Storyboard) -> List<Recorded> {
   timed.sorted_by(recorded => recorded.start)
 }
 
-// Until its words have been entered, a phrase is shown by its name.
+pub fn Recorded.has_words(self) -> Bool { not @words.is_blank() }
+
+// Until its words have been entered, the producer and the narrator see a phrase by its name. The
+// public mustn't, so this isn't for the captions file.
 pub fn Recorded.caption(self) -> Text {
-  if @words.is_blank() { "[{@phrase.name}]" } else { @words }
+  if @has_words() { @words } else { "[{@phrase.name}]" }
 }
 
 // Pasted words may have line breaks, which some places can't take.

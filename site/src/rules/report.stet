@@ -6,12 +6,13 @@ import ./timeline { Timeline }
 import ./times { seconds }
 import ./tracks { Speech }
 
-pub table Kind | label: Str  | one: Str    | many: Str    | tone: Literal {
-  untimed      | "No timing" | "untimed"   | "untimed"    | "danger"
-  overlap      | "Overlap"   | "overlap"   | "overlaps"   | "danger"
-  mismatch     | "Mismatch"  | "mismatch"  | "mismatches" | "danger"
-  pause        | "Pause"     | "pause"     | "pauses"     | "warning"
-  reordered    | "Reordered" | "reordered" | "reordered"  | "primary"
+pub table Kind | label: Str  | one: Str        | many: Str       | tone: Literal {
+  untimed      | "No timing" | "untimed"       | "untimed"       | "danger"
+  wordless     | "No words"  | "with no words" | "with no words" | "danger"
+  overlap      | "Overlap"   | "overlap"       | "overlaps"      | "danger"
+  mismatch     | "Mismatch"  | "mismatch"      | "mismatches"    | "danger"
+  pause        | "Pause"     | "pause"         | "pauses"        | "warning"
+  reordered    | "Reordered" | "reordered"     | "reordered"     | "primary"
 }
 
 pub data Finding { kind: Kind, text: Text }
@@ -21,6 +22,7 @@ pub fn findings(board: Storyboard, edition: Edition) -> List<Finding> {
   Kind.all.flat_map(kind => {
     sentences = match kind {
       :untimed => untimed_phrases(board, edition)
+      :wordless => wordless_phrases(timeline)
       :overlap => overlaps(timeline)
       :mismatch => timeline.mismatches.map(mismatch => explain_mismatch(timeline, mismatch))
       :pause => timeline.pauses().map(speech => explain_pause(timeline, speech))
@@ -43,6 +45,11 @@ fn untimed_phrases(board: Storyboard, edition: Edition) -> List<Text> {
 
     "The phrase “{phrase.name}” {fault}."
   })
+}
+
+fn wordless_phrases(timeline: Timeline) -> List<Text> {
+  wordless = timeline.speeches.filter(speech => not speech.recorded.has_words())
+  wordless.map(speech => "“{speech.recorded.phrase.name}” has no words, so it gets no caption.")
 }
 
 fn overlaps(timeline: Timeline) -> List<Text> {

@@ -80,7 +80,9 @@ test "a guide can be made from nothing" {
   tab.click("Languages")
   enter(tab, cell("timings", 1, 2), "1")
   enter(tab, cell("timings", 1, 3), "4")
-  expect cue_of(tab, "Greet") == "Greet, 1.0 to 3.0 s" and report_labels(tab) == "Fits"
+  expect cue_of(tab, "Greet") == "Greet, 1.0 to 3.0 s" and report_labels(tab) == "No words"
+  enter(tab, cell("timings", 1, 4), "Croeso")
+  expect report_labels(tab) == "Fits"
 }
 
 test "a guide that the browser holds can be mended even if it repeats two names" {

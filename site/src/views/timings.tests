@@ -134,7 +134,7 @@ test "a whole sheet in its spoken order times a new language" {
   )
   expect rows_of(tab, "adjustments") == turkish  // These say when each action plays.
   expect tab.is_visible("az · 0:25.2")
-  expect report_labels(tab) == "Mismatch, Pause, Pause, Reordered"
+  expect report_labels(tab) == "No words, ".repeat(8) + "Mismatch, Pause, Pause, Reordered"
 }
 
 test "case, spaces and blank rows don't matter, and what a sheet leaves out stays" {
