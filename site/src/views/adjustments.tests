@@ -27,6 +27,26 @@ test "a delay moves an action into its phrase, until it's reset" {
   expect tab.texts(cell("adjustments", 4, 4)) == ["11.5 to 13.3 s, then still for 3.8 s"]
 }
 
+test "an action is late from the moment that its phrase ends" {
+  tab = open_tab("/")
+  expect not tab.texts(css(".overview .badge")).any(badge => badge.ends_with(" late"))
+  tab.click("Edit English")
+  for (delay, label, sentence) in [
+    ("2.299", "Fits", "Every action plays with its phrase, and no pause is needed."),
+    ("2.3", "Late", "“Deliver card” is late by 0.0 s, starting just as “delivery” ends."),
+    ("30", "Late", "“Deliver card” is late by 27.7 s, starting after “delivery” has ended."),
+  ] {
+    enter(tab, cell("adjustments", 8, 2), delay)
+    expect report_labels(tab) == label and tab.texts(css(".findings p")) == [sentence]
+  }
+
+  expect cue_of(tab, "Deliver card") == "Deliver card, 48.6 to 51.2 s"
+  tab.click("Compare")
+  expect tab.texts(css(".overview li:nth-child(1) .badge")) == ["1 late"]
+  tab.click("Export")
+  expect tab.texts(css(".caution")) == ["Mismatch in French, Polish, Turkish", "Late in English"]
+}
+
 test "a delay that's over lets nothing get ahead of an action that has waited" {
   tab = open_tab("/")
   tab.click("Storyboard")
