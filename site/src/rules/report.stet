@@ -18,6 +18,15 @@ pub table Kind | label: Str  | one: Str        | many: Str       | tone: Literal
 pub data Finding { kind: Kind, text: Text }
 
 pub fn findings(board: Storyboard, edition: Edition) -> List<Finding> {
+  // With nothing to report, the page says that every action plays with its phrase.
+  claim if result.is_empty() and edition.timeline == timeline.build(board, edition.language) {
+    every cue in edition.timeline.cues {
+      edition.timeline.speeches.any(
+        it => it.recorded.phrase.id == cue.action.phrase and it.start <= cue.start < it.end
+      )
+    }
+  }
+
   timeline = edition.timeline
   Kind.all.flat_map(kind => {
     sentences = match kind {
