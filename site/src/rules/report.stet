@@ -4,13 +4,14 @@ import ./order { Mismatch }
 import ./storyboard { Action, Storyboard }
 import ./timeline { Timeline }
 import ./times { seconds }
-import ./tracks { Speech }
+import ./tracks { Cue, Speech }
 
 pub table Kind | label: Str  | one: Str        | many: Str       | tone: Literal {
   untimed      | "No timing" | "untimed"       | "untimed"       | "danger"
   wordless     | "No words"  | "with no words" | "with no words" | "danger"
   overlap      | "Overlap"   | "overlap"       | "overlaps"      | "danger"
   mismatch     | "Mismatch"  | "mismatch"      | "mismatches"    | "danger"
+  late         | "Late"      | "late"          | "late"          | "danger"
   pause        | "Pause"     | "pause"         | "pauses"        | "warning"
   reordered    | "Reordered" | "reordered"     | "reordered"     | "primary"
 }
@@ -27,19 +28,35 @@ pub fn findings(board: Storyboard, edition: Edition) -> List<Finding> {
     }
   }
 
-  timeline = edition.timeline
-  Kind.all.flat_map(kind => {
-    sentences = match kind {
-      :untimed => untimed_phrases(board, edition)
-      :wordless => wordless_phrases(timeline)
-      :overlap => overlaps(timeline)
-      :mismatch => timeline.mismatches.map(mismatch => explain_mismatch(timeline, mismatch))
-      :pause => timeline.pauses().map(speech => explain_pause(timeline, speech))
-      :reordered => reorderings(board, timeline)
-    }
+  found =
+    Kind.all.flat_map(kind => explain(board, edition, kind).map(text => Finding { kind, text }))
+  prove if found.is_empty() {
+    every kind in Kind.all { explain(board, edition, kind).is_empty() }
+  }
 
-    sentences.map(text => Finding { kind, text })
-  })
+  prove if found.is_empty() {
+    every phrase in board.phrases { edition.language.recorded(phrase) is not none }
+  }
+
+  prove if found.is_empty() { edition.timeline.mismatches.is_empty() }
+  prove if found.is_empty() {
+    every cue in edition.timeline.cues { edition.timeline.lateness(cue) is none }
+  }
+
+  found
+}
+
+fn explain(board: Storyboard, edition: Edition, kind: Kind) -> List<Text> {
+  timeline = edition.timeline
+  match kind {
+    :untimed => untimed_phrases(board, edition)
+    :wordless => wordless_phrases(timeline)
+    :overlap => overlaps(timeline)
+    :mismatch => timeline.mismatches.map(mismatch => explain_mismatch(timeline, mismatch))
+    :late => timeline.cues.filter_map(cue => explain_lateness(board, timeline, cue))
+    :pause => timeline.pauses().map(speech => explain_pause(timeline, speech))
+    :reordered => reorderings(board, timeline)
+  }
 }
 
 fn untimed_phrases(board: Storyboard, edition: Edition) -> List<Text> {
@@ -86,6 +103,13 @@ fn explain_mismatch(timeline: Timeline, mismatch: Mismatch) -> Text {
   }
 
   "“{mismatch.action.name}” must follow “{mismatch.required.name}”, {cause}. It waits its turn."
+}
+
+fn explain_lateness(board: Storyboard, timeline: Timeline, cue: Cue) -> Text? {
+  gap = try timeline.lateness(cue)
+  phrase = board.phrase_name(cue.action)
+  moment = if gap == 0 { "just as “{phrase}” ends" } else { "after “{phrase}” has ended" }
+  "“{cue.action.name}” is late by {seconds(gap)} s, starting {moment}."
 }
 
 // Says what a pause is for, in words that can follow "Pause".

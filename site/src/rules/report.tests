@@ -61,3 +61,24 @@ test "a timed action is reported as reordered just when it overtakes another" (s
     expect found.any(it => it.starts_with("“{cue.action.name}”")) == overtakes
   }
 }
+
+test "an action is reported as late just when it misses its phrase, unless it's held" (seed: Seed) {
+  built = timeline.build(seed.board(), seed.language())
+  var expected = List<Text>()
+  for cue in built.cues {
+    if built.mismatches.any(it => it.action == cue.action) { continue }
+    for speech in built.speeches {
+      (phrase, gap) = (speech.recorded.phrase, cue.start - speech.end)
+      if phrase.id != cue.action.phrase or gap < 0 { continue }
+      moment = if gap > 0 {
+        "after “{phrase.name}” has ended"
+      } else {
+        "just as “{phrase.name}” ends"
+      }
+
+      expected.push("“{cue.action.name}” is late by {seconds(gap)} s, starting {moment}.")
+    }
+  }
+
+  expect sentences(seed.board(), seed.language(), :late) == expected
+}

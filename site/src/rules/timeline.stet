@@ -21,6 +21,12 @@ pub type Timeline {
   }
   claim every cue in @cues { cue.end < @length }
   claim tracks.is_recording_with_pauses(@speeches)
+  // No phrase is spoken twice.
+  claim every later in 0..@speeches.size {
+    every earlier in 0..later {
+      @speeches[earlier].recorded.phrase.id != @speeches[later].recorded.phrase.id
+    }
+  }
   claim @length == max(@cues.last()?.end else 0, @speeches.last()?.end else 0) + 1000
 
 pub fn build(board: Storyboard, language: Language) -> Timeline {
@@ -181,6 +187,24 @@ pub fn Timeline.still_end(self, position: Size) -> Int {
 
 pub fn Timeline.is_held(self, action: Action) -> Bool {
   @mismatches.any(it => it.action.id == action.id)
+}
+
+// Returns how long after the end of its phrase a late action starts, or none if it isn't late.
+pub fn Timeline.lateness(self, cue: Cue) -> Int? {
+  claim (result is not none)
+    == (not @is_held(cue.action) and any it in @speeches {
+      it.recorded.phrase.id == cue.action.phrase and it.end <= cue.start
+    })
+
+  claim every it in @speeches {
+    if result is some(gap) and it.recorded.phrase.id == cue.action.phrase {
+      it.end + gap == cue.start
+    }
+  }
+
+  speech = try @speeches.first_where(it => it.recorded.phrase.id == cue.action.phrase)
+  if cue.start < speech.end or @is_held(cue.action) { return none }
+  cue.start - speech.end
 }
 
 pub fn Timeline.pauses(self) -> List<Speech> {

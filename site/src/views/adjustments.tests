@@ -60,6 +60,11 @@ test "a delay that's over lets nothing get ahead of an action that has waited" {
   expect cue_of(tab, "Pay fee") == "Pay fee, 17.1 to 18.9 s"
   expect cue_of(tab, "Send") == "Send, 18.9 to 20.9 s"
   expect cue_of(tab, "Receipt") == "Receipt, 20.9 to 21.9 s"
+  expect report_labels(tab) == "Mismatch, Late, Pause, Pause, Reordered, Reordered"
+  expect tab.texts(css(".findings p"))[..2] == [
+    "“Send” must follow “Pay fee”, but their phrases come the other way round. It waits its turn.",
+    "“Receipt” is late by 1.7 s, starting after “fee” has ended.",
+  ]
 }
 
 test "an action can't be shortened to nothing" {

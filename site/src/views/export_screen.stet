@@ -32,7 +32,7 @@ pub view ExportScreen() {
 }
 
 view Warnings(editions: [Edition]) {
-  for kind in [report.Kind.untimed, :wordless, :overlap, :mismatch] {
+  for kind in [report.Kind.untimed, :wordless, :overlap, :mismatch, :late] {
     affected = editions.filter(
       it => report.findings(project.guide.board, it).any(finding => finding.kind == kind)
     )
