@@ -33,24 +33,27 @@ fn named(format: Format, scope: Str, take text: Text) -> Export {
 
 type Kind = pause | phrase | action | still
 
-// Anything that takes time on a timeline.
-data Span { kind: Kind, name: Text, start_ms: Int, end_ms: Int, note: Text? = none }
+// Anything that takes time on a timeline. `id` is the action's for an action or its still, and the
+// phrase's for a phrase or the pause before it.
+data Span { kind: Kind, id: Int, name: Text, start_ms: Int, end_ms: Int, note: Text? = none }
 
 fn spans(edition: Edition) -> List<Span> {
   timeline = edition.timeline
   var all = List<Span>()
   for speech in timeline.speeches {
-    (name, note) = (speech.recorded.phrase.name, pause_reason(timeline, speech))
+    (id, name) = (speech.recorded.phrase.id, speech.recorded.phrase.name)
     all.push(Span {
       kind: :pause,
+      id,
       name,
       start_ms: speech.start - speech.pause,
       end_ms: speech.start,
-      note,
+      note: pause_reason(timeline, speech),
     })
 
     all.push(Span {
       kind: :phrase,
+      id,
       name,
       start_ms: speech.start,
       end_ms: speech.end,
@@ -59,10 +62,16 @@ fn spans(edition: Edition) -> List<Span> {
   }
 
   for position, cue in timeline.cues {
-    name = cue.action.name
+    (id, name) = (cue.action.id, cue.action.name)
     note: Text? = if timeline.is_held(cue.action) { "held back by a required order" } else { none }
-    all.push(Span { kind: :action, name, start_ms: cue.start, end_ms: cue.end, note })
-    all.push(Span { kind: :still, name, start_ms: cue.end, end_ms: timeline.still_end(position) })
+    all.push(Span { kind: :action, id, name, start_ms: cue.start, end_ms: cue.end, note })
+    all.push(Span {
+      kind: :still,
+      id,
+      name,
+      start_ms: cue.end,
+      end_ms: timeline.still_end(position),
+    })
   }
 
   all.filter(span => span.start_ms < span.end_ms).sorted_by(span => span.start_ms)
@@ -70,7 +79,7 @@ fn spans(edition: Edition) -> List<Span> {
 
 fn sheet(editions: [Edition]) -> Text {
   var writer = csv.Writer.for_people(',')
-  writer.write_row(["language", "kind", "name", "start", "end", "note"])
+  writer.write_row(["language", "kind", "name", "start", "end", "note", "id"])
   for edition in editions {
     for span in spans(edition) {
       (start, end) = (seconds(span.start_ms), seconds(span.end_ms))
@@ -81,6 +90,7 @@ fn sheet(editions: [Edition]) -> Text {
         start,
         end,
         span.note else "",
+        "{span.id}",
       ])
     }
   }

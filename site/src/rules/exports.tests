@@ -1,6 +1,7 @@
 import ./edition { editions_of }
 import ./fixtures { GuideSeed, small_board, timed }
-import ./language { Language }
+import ./language { Language, Line }
+import ./storyboard { Action, Phrase, Storyboard }
 import ./timeline { Timeline }
 import ./tracks { Speech }
 
@@ -15,16 +16,16 @@ fn hurried() -> Language { timed([(0, 1000), (3000, 4250), (1500, 2500)]) }
 
 test "the sheet has every phrase, pause, action and still" {
   expect exported(:sheet, hurried()).replace("\r", "") == """
-    \u{feff}language,kind,name,start,end,note
-    xx,phrase,photo,0.0,1.0,Line 1
-    xx,action,Photo,0.0,2.0,
-    xx,pause,send,1.5,2.0,to let “Photo” finish
-    xx,phrase,send,2.0,3.0,Line 3
-    xx,still,Photo,2.0,3.5,
-    xx,phrase,pay,3.5,4.75,Line 2
-    xx,action,Pay,3.5,5.5,
-    xx,action,Send,5.5,7.5,held back by a required order
-    xx,still,Send,7.5,8.5,
+    \u{feff}language,kind,name,start,end,note,id
+    xx,phrase,photo,0.0,1.0,Line 1,1
+    xx,action,Photo,0.0,2.0,,1
+    xx,pause,send,1.5,2.0,to let “Photo” finish,3
+    xx,phrase,send,2.0,3.0,Line 3,3
+    xx,still,Photo,2.0,3.5,,1
+    xx,phrase,pay,3.5,4.75,Line 2,2
+    xx,action,Pay,3.5,5.5,,2
+    xx,action,Send,5.5,7.5,held back by a required order,3
+    xx,still,Send,7.5,8.5,,3
 
     """
 }
@@ -32,7 +33,8 @@ test "the sheet has every phrase, pause, action and still" {
 test "the JSON has the same times in milliseconds, and the report" {
   language = json.decode<Feed>(exported(:feed, hurried())).languages[0]
   expect language.length_ms == 8500 and language.spans.size == 9
-  expect language.spans[6] == Span { kind: :action, name: "Pay", start_ms: 3500, end_ms: 5500 }
+  expect language.spans[6]
+    == Span { kind: :action, id: 2, name: "Pay", start_ms: 3500, end_ms: 5500 }
   expect language.report[0].starts_with("“Send” must follow “Pay”")
 }
 
@@ -100,12 +102,14 @@ fn check_narration(take found: List<Span>, timeline: Timeline) {
       pause = found.remove(0)
       expect pause.kind == :pause and pause.is_from(recorded.start + paused, speech.start)
       expect pause.name == recorded.phrase.name and pause.note == reason_for(timeline, speech)
+      expect pause.id == recorded.phrase.id
       paused += pause.end_ms - pause.start_ms
     }
 
     phrase = found.remove(0)
     expect phrase.kind == :phrase and phrase.is_from(recorded.start + paused, recorded.end + paused)
     expect phrase.name == recorded.phrase.name and (phrase.note else "") == recorded.words
+    expect phrase.id == recorded.phrase.id
   }
 
   expect found.is_empty()
@@ -116,6 +120,7 @@ fn check_animation(take found: List<Span>, timeline: Timeline) {
   for cue in timeline.cues {
     action = found.remove(0)
     expect action.kind == :action
+      and action.id == cue.action.id
       and action.name == cue.action.name
       and action.is_from(cue.start, cue.end)
     expect (action.note is not none) == timeline.mismatches.any(it => it.action == cue.action)
@@ -123,7 +128,8 @@ fn check_animation(take found: List<Span>, timeline: Timeline) {
     var shown_until = action.end_ms
     if found.first()?.kind == Kind.still {
       still = found.remove(0)
-      expect still.name == action.name
+      expect still.id == action.id
+        and still.name == action.name
         and shown_until == still.start_ms
         and shown_until < still.end_ms
       shown_until = still.end_ms
@@ -136,9 +142,10 @@ fn check_animation(take found: List<Span>, timeline: Timeline) {
 }
 
 fn read_span(row: [Text]) -> Span? {
-  [_, kind, name, start, end, note] = row else return none
+  [_, kind, name, start, end, note, id] = row else return none
   Span {
     kind: try Kind.from_name(kind),
+    id: try id.to_int(),
     name: csv.unescape_formula(name),
     start_ms: try ((try start.to_float()) * 1000.0).round().to_int(),
     end_ms: try ((try end.to_float()) * 1000.0).round().to_int(),
@@ -172,10 +179,10 @@ data PortalLanguage {
   spans: List<PortalSpan>,
 }
 
-data PortalSpan { kind: Kind, name: Text, start_ms: Int, end_ms: Int, note: Text? = none }
+data PortalSpan { kind: Kind, id: Int, name: Text, start_ms: Int, end_ms: Int, note: Text? = none }
 
 fn PortalSpan.span(self) -> Span {
-  Span { kind: @kind, name: @name, start_ms: @start_ms, end_ms: @end_ms, note: @note }
+  Span { kind: @kind, id: @id, name: @name, start_ms: @start_ms, end_ms: @end_ms, note: @note }
 }
 
 test "any guide's JSON reads back as its timelines, and reports what's amiss" (seed: GuideSeed) {
@@ -302,4 +309,17 @@ test "times keep their milliseconds, even when pauses take them past the hour" {
   expect exported(:script, language)
     .contains("[Pause 0.999 s longer, to finish the phrase before.]\n60:00.0 ")
   expect exported(:captions, language).contains("01:00:00.000 --> 01:00:00.998")
+}
+
+test "whatever ids a guide file has are exported as they are" {
+  id = each(0, -7, Int.max_value(), Int.min_value())
+  action = Action { id, name: "Act", phrase: id, length: 100, scene: :form }
+  var guide = Guide("Guide", Storyboard([Phrase { id, name: "say" }], [action]))
+  var language = Language { code: "xx", name: "Test" }
+  language.lines[id] = Line { words: "Hello", start: 0, end: 500 }
+  expect guide.add(language)
+  rows = csv.rows(files(:sheet, guide, editions_of(guide))[0].text, ',')[1..]
+  expect rows.map(row => row[6]) == List.filled(3, "{id}")
+  lines = files(:feed, guide, editions_of(guide))[0].text.lines()
+  expect lines.count(line => line.trim() == "\"id\": {id},") == 3
 }

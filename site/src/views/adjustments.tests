@@ -1,5 +1,5 @@
 import test_tabs { css, open_tab }
-import ./steps { cell, cue_of, enter, paste_rows, report_labels, rows_of }
+import ./steps { add_receipt, cell, cue_of, enter, paste_rows, report_labels, rows_of }
 
 with test_tabs
 
@@ -49,12 +49,7 @@ test "an action is late from the moment that its phrase ends" {
 
 test "a delay that's over lets nothing get ahead of an action that has waited" {
   tab = open_tab("/")
-  tab.click("Storyboard")
-  tab.click("Add action")
-  tab.type("Name", "Receipt")
-  tab.type("Tied to phrase", "fee")
-  tab.type("Seconds", "1")
-  tab.click("Save")
+  add_receipt(tab)
   tab.click("Languages")
   enter(tab, cell("adjustments", 7, 2), "1")
   expect cue_of(tab, "Pay fee") == "Pay fee, 17.1 to 18.9 s"

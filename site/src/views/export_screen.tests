@@ -1,5 +1,6 @@
+import json { Json }
 import test_tabs { BrowserTab, css, open_tab, wait }
-import ./steps { cell, enter, report_labels }
+import ./steps { add_receipt, cell, enter, report_labels }
 
 with test_tabs
 
@@ -43,8 +44,9 @@ test "each language gets its own captions file" {
   expect tab.downloads().size == 12 and tab.downloads()[11].name == "captions-vi.vtt"
 }
 
-fn english_file(tab: BrowserTab, format: Str) -> Text {
-  tab.type("Languages to export", "English")
+fn download(tab: BrowserTab, languages: Str, format: Str) -> Text {
+  tab.click("Export")
+  tab.type("Languages to export", languages)
   tab.click(format)
   tab.click("Download")
   (tab.downloads().last() else panic("a file was downloaded")).body.utf8_lossy()
@@ -63,13 +65,61 @@ test "a phrase with no words is reported, and the public gets no caption for it"
   tab.click("Export")
   expect tab.texts(css(".caution"))
     == ["No words in English", "Mismatch in French, Polish, Turkish"]
-  timings = english_file(tab, "Captions").lines().filter(line => line.contains("-->"))
+  timings = download(tab, "English", "Captions").lines().filter(line => line.contains("-->"))
   expect timings.size == 7 and not timings.any(line => line.starts_with("00:00:13.300"))
-  expect english_file(tab, "Narrator’s script").contains("0:13.3  [fee]\n")
-  expect english_file(tab, "Timings JSON").contains("“fee” has no words")
+  expect download(tab, "English", "Narrator’s script").contains("0:13.3  [fee]\n")
+  expect download(tab, "English", "Timings JSON").contains("“fee” has no words")
 
   tab.click("Languages")
   enter(tab, cell("timings", 6, 2), "")
   expect tab.texts(css(".findings p"))[0] == "The phrase “fee” needs a start."
   expect report_labels(tab).starts_with("No timing") and not tab.is_visible("No words")
+}
+
+data Feed is Json { languages: List<FeedLanguage> }
+data FeedLanguage { report: List<Text>, spans: List<Span> }
+data Span { kind: Text, id: Int, name: Text, start_ms: Int, end_ms: Int }
+
+test "the exported timings tell two actions with one name apart" {
+  tab = open_tab("/")
+  tab.click("Storyboard")
+  for name in ["Add photo", "Add address"] {
+    tab.click("Edit {name}")
+    tab.type("Name", "Upload")
+    tab.click("Save")
+  }
+
+  rows = download(tab, "All languages", "Timings CSV").lines()
+  expect rows[0] == "language,kind,name,start,end,note,id"
+  expect rows.has("en,action,Upload,8.0,9.8,,4") and rows.has("en,action,Upload,9.9,12.1,,5")
+  expect rows.has("tr,action,Upload,8.9,11.1,,5")
+
+  tab.click("Storyboard")
+  tab.click(css(".action:has([data-scene=photo]) [aria-label='Edit Upload']"))
+  tab.type("Tied to phrase", "form")
+  tab.click("Save")
+  english = json.decode<Feed>(download(tab, "English", "Timings JSON")).languages[0]
+  for span in [
+    Span { kind: "action", id: 4, name: "Upload", start_ms: 7800, end_ms: 9600 },
+    Span { kind: "phrase", id: 3, name: "form", start_ms: 5400, end_ms: 7200 },
+    Span { kind: "pause", id: 4, name: "photo", start_ms: 8000, end_ms: 9600 },
+  ] {
+    expect english.spans.has(span)
+  }
+
+  expect english.report[0] == "“Upload” is late by 0.6 s, starting after “form” has ended."
+}
+
+test "a new action has one id in every language, which isn't its phrase's" {
+  tab = open_tab("/")
+  add_receipt(tab)
+  tab.click("Languages")
+  enter(tab, cell("adjustments", 7, 2), "1")
+  languages = json.decode<Feed>(download(tab, "All languages", "Timings JSON")).languages
+  expect languages.size == 12
+  for language in languages {
+    named = language.spans.filter(it => it.kind is "action" | "phrase")
+    expect named.filter(it => it.name == "Receipt").map(it => it.id) == [9]
+    expect named.filter(it => it.name == "fee").map(it => it.id) == [6]
+  }
 }

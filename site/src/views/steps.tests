@@ -24,6 +24,16 @@ pub fn paste_rows(tab: BrowserTab, panel: Str, rows: Str) {
   tab.paste(css(".{panel} [role=grid]"), rows.replace("|", "\t"))
 }
 
+// Adds a last action, which shares Pay fee's phrase and has no required order.
+pub fn add_receipt(tab: BrowserTab) {
+  tab.click("Storyboard")
+  tab.click("Add action")
+  tab.type("Name", "Receipt")
+  tab.type("Tied to phrase", "fee")
+  tab.type("Seconds", "1")
+  tab.click("Save")
+}
+
 // What a grid shows, with | between the cells.
 pub fn rows_of(tab: BrowserTab, panel: Str) -> List<Text> {
   tab.texts(css(".{panel} tr[aria-rowindex] td")).chunks(4).map(row => row.join("|"))
