@@ -1,9 +1,45 @@
 import json
-import test_tabs { css, open_tab }
+import test_tabs { BrowserTab, css, open_tab }
 import ../rules/sample
-import ./steps { cell, cue_of, enter, report_labels }
+import ./steps { cell, cue_of, enter, report_labels, saved_guide }
 
 with test_tabs
+
+fn retitle(tab: BrowserTab, title: Str) {
+  tab.click("Storyboard")
+  tab.type("Title", title)
+  tab.press("enter")
+}
+
+fn choose(tab: BrowserTab, item: Str) {
+  tab.click("More")
+  tab.click(item)
+}
+
+fn open_file(tab: BrowserTab, bytes: [u8]) {
+  tab.add_file("a.json", "application/json", bytes)
+  tab.type(css("input[type=file]"), "a.json")
+}
+
+fn questions(tab: BrowserTab) -> List<Text> { tab.texts(css("dialog h2")) }
+
+test "the sample doesn't replace my guide until I say so, and I can download mine first" {
+  tab = open_tab("/")
+  retitle(tab, "Passports")
+  choose(tab, "Load the sample")
+  expect questions(tab) == ["Replace “Passports”?"]
+  tab.click("Cancel")
+  tab.reload()
+  expect tab.texts(css("h1")) == ["Passports"]
+
+  choose(tab, "Load the sample")
+  tab.click("Download and replace")
+  expect saved_guide(tab) == sample.card_renewal()
+    and tab.texts(css("h1")) == ["Renew your ID card"]
+  expect tab.downloads().map(file => file.name) == ["Passports.guide.json"]
+  open_file(tab, tab.downloads()[0].body)
+  expect questions(tab).is_empty() and tab.texts(css("h1")) == ["Passports"]
+}
 
 test "a guide that's saved to a file opens in another browser" {
   tab = open_tab("/")
