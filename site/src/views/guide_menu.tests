@@ -1,6 +1,8 @@
 import json
 import test_tabs { BrowserTab, css, open_tab }
+import ../rules/language { Adjustment, Language }
 import ../rules/sample
+import ../rules/storyboard { Phrase, Storyboard }
 import ./steps { cell, cue_of, enter, report_labels, saved_guide }
 
 with test_tabs
@@ -39,6 +41,114 @@ test "the sample doesn't replace my guide until I say so, and I can download min
   expect tab.downloads().map(file => file.name) == ["Passports.guide.json"]
   open_file(tab, tab.downloads()[0].body)
   expect questions(tab).is_empty() and tab.texts(css("h1")) == ["Passports"]
+}
+
+// Every way to open another guide.
+type Way = file | sample | empty
+
+fn Way.guide(self) -> Guide {
+  match self {
+    :file => Guide("From a file", sample.card_renewal().board)
+    :sample => sample.card_renewal()
+    :empty => Guide("Untitled guide", Storyboard.empty())
+  }
+}
+
+fn Way.use(self, tab: BrowserTab) {
+  match self {
+    :file => open_file(tab, json.encode(@guide()).bytes)
+    :sample => choose(tab, "Load the sample")
+    :empty => choose(tab, "Start an empty guide")
+  }
+}
+
+// The sample and the empty guide, with one small change to each of their parts in turn.
+fn guides_with_work() -> List<Guide> {
+  var guides = List.filled(5, Way.sample.guide()) + List.filled(3, Way.empty.guide())
+  var reworded = guides[0].languages[11], adjusted = guides[0].languages[3]
+  reworded.lines[8].words.add("!")
+  adjusted.adjustments[2] = Adjustment { delay: 1 }
+  guides[0].title = "Passports"
+  guides[1].revise(reworded)
+  guides[2].revise(adjusted)
+  guides[3].remove("el")
+  guides[4].change_board(:move_action(4, 2))
+  guides[5].title = "Passports"
+  guides[6].change_board(:put_phrase(Phrase { id: 1, name: "hello" }))
+  expect guides[7].add(Language { code: "cy", name: "Welsh" })
+  guides
+}
+
+test "whatever the work and whatever would replace it, the page asks and does as it's told" {
+  set_time_limit(3m)
+  way = each(Way.all)
+  tab = open_tab("/")
+  tab.click("Storyboard")
+  for count, mine in guides_with_work() {
+    tab.store(:local, "guide", json.encode(mine))
+    for answer in ["Cancel", "Replace", "Download and replace"] {
+      way.use(tab)
+      expect questions(tab) == ["Replace “{mine.title}”?"] and saved_guide(tab) == mine
+      expect tab.downloads().size == count
+      tab.click(answer)
+      if answer != "Cancel" {
+        expect saved_guide(tab) == way.guide()
+        tab.click("Undo")
+      }
+
+      expect questions(tab).is_empty() and saved_guide(tab) == mine and tab.is_disabled("Undo")
+    }
+
+    expect Guide.from_file(tab.downloads()[count].body.utf8_lossy()) == mine
+  }
+}
+
+test "nothing is asked when there's no work to lose" {
+  (first, second) = (each(Way.sample, Way.empty), each(Way.all))
+  tab = open_tab("/")
+  for way in [first, second] {
+    way.use(tab)
+    expect questions(tab).is_empty() and saved_guide(tab) == way.guide()
+  }
+}
+
+test "nothing is asked about a file that's identical, or that's refused" {
+  tab = open_tab("/")
+  retitle(tab, "Passports")
+  mine = saved_guide(tab)
+  (text, news) = each(
+    (json.pretty(json.encode(mine)), "That guide is already open."),
+    (json.encode([1]), "That file isn't a guide that this page can open."),
+  )
+  open_file(tab, text.bytes)
+  expect questions(tab).is_empty() and tab.is_visible(news) and saved_guide(tab) == mine
+}
+
+test "canceling leaves the screen, Undo and Redo as they were" {
+  tab = open_tab("/")
+  for title in ["Passports", "Visas"] { retitle(tab, title) }
+  tab.click("Undo")
+  tab.click("Export")
+  choose(tab, "Start an empty guide")
+  if each(true, false) { tab.click("Cancel") } else { tab.press("escape") }
+  expect questions(tab).is_empty() and tab.is_visible("Where narrators pause")
+  tab.click("Redo")
+  expect tab.texts(css("h1")) == ["Visas"]
+  for _ in 0..2 { tab.click("Undo") }
+  expect saved_guide(tab) == sample.card_renewal()
+}
+
+test "an answer doesn't cover work that another tab has done since the question" {
+  (answer, is_heard) = (each("Replace", "Download and replace"), each(true, false))
+  tab = open_tab("/")
+  retitle(tab, "Passports")
+  var theirs = saved_guide(tab)
+  theirs.remove("el")
+  choose(tab, "Load the sample")
+  tab.store(:local, "guide", json.encode(theirs), is_heard: is_heard)
+  tab.click(answer)
+  expect saved_guide(tab) == theirs and tab.downloads().is_empty()
+  expect tab.has_text(css("body"), "Nothing was changed")
 }
 
 test "a guide that's saved to a file opens in another browser" {
