@@ -2,6 +2,7 @@ import icons { Icon }
 import widgets/tabs
 import widgets/toasts
 import widgets/tooltips
+import ./rules/sample
 import ./state/navigation { Screen }
 import ./state/project
 import ./views/compare { Compare }
@@ -11,6 +12,7 @@ import ./views/help { Help }
 import ./state/keys
 import ./views/language_dialogs { NoLanguages }
 import ./views/languages { Languages }
+import ./views/replace_dialog { ReplaceDialog }
 import ./views/storyboard_screen { StoryboardScreen }
 
 // No handler can go round `save`, which keeps each edit to the part of the guide that it's for.
@@ -25,6 +27,13 @@ claim never uses project.save except [project.change]
 
 // Only opening another guide may replace all of this one.
 claim never uses project.replace_guide except [guide_menu.switch_to]
+
+// A guide that holds work goes only if the producer was asked about that one, and didn't cancel.
+claim before project.replace_guide(going, next) {
+  not sample.holds_work(going) or any replace_dialog.ask(named, offered) returned answer {
+    answer != :cancel and identical(named, going) and identical(offered, next)
+  }
+}
 
 view Page() {
   <div id="top" on.keydown={keys.press(event)}>
@@ -46,6 +55,7 @@ view Page() {
       </tabs.Panel>
     </main>
     if navigation.is_help_open { <Help on.close={navigation.show_help(false)}/> }
+    <ReplaceDialog/>
     <toasts.ToastList/>
     <tooltips.Tooltips/>
   </div>

@@ -20,6 +20,10 @@ pub fn Guide.new(take title: Name, take board: Storyboard) -> Guide {
   Guide { title, board, languages: [] }
 }
 
+pub fn Guide.empty() -> Guide { Guide("Untitled guide", Storyboard.empty()) }
+
+pub fn Guide.to_file(self) -> Text { json.pretty(json.encode(self)) }
+
 pub table BadFile | message: Str {
   unreadable      | "That file isn't a guide that this page can open."
   repeated_name   | "That file can't be opened, since two of its phrases have the same name."

@@ -14,6 +14,9 @@ pub fn card_renewal() -> Guide {
   read_guide() catch _ { panic("the sample is sound") }
 }
 
+// The sample and an empty guide can be had again at any time. Any other guide is somebody's work.
+pub fn holds_work(guide: Guide) -> Bool { guide != card_renewal() and guide != Guide.empty() }
+
 fn read_guide() -> Guide {
   board = sample_board()
   var languages = Map<Text, Language>()

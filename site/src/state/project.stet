@@ -25,14 +25,14 @@ fn was_up_to_date() -> Bool {
   shown = copy @guide
   @store.read_again()
   if @guide == shown { return true }
-  toasts.show(
-    "Nothing was changed, since another tab had changed the guide. This tab has now caught up.",
-    kind: :error,
-    duration: 10s,
+  show_refusal(
+    "Nothing was changed, since another tab had changed the guide. This tab has now caught up."
   )
 
   false
 }
+
+fn show_refusal(reason: Str) { toasts.show(reason, kind: :error, duration: 10s) }
 
 // Makes a change as one step. If it fails, nothing is changed. This, and each function that calls
 // it, returns false if it changed nothing because the tab was out of date.
@@ -81,10 +81,18 @@ pub fn change_board(wanted: Change) -> ignorable Bool {
   }
 }
 
-// This isn't an edit, so it has no scope. app.stet says who may call it.
-pub fn replace_guide(next: Guide) -> Bool {
+// Returns false, and tells the person, if the guide isn't the one that they chose to replace.
+pub fn is_still_open(going: Guide) -> Bool {
   if not was_up_to_date() { return false }
-  @history.record(copy @guide)
+  if @guide == going { return true }
+  show_refusal("Nothing was changed, since the guide had changed after you were asked about it.")
+  false
+}
+
+// This isn't an edit, so it has no scope. app.stet says who may call it, and when.
+pub fn replace_guide(going: Guide, next: Guide) -> Bool {
+  if not is_still_open(going) { return false }
+  @history.record(going)
   @store.set(next)
   true
 }

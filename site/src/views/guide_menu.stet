@@ -1,16 +1,15 @@
 // Opening, saving and replacing the whole guide.
 import browser
 import icons { Icon }
-import json
 import uploads
 import widgets/menus
 import widgets/toasts
 import ../rules/guide { BadFile, Guide }
 import ../rules/sample
-import ../rules/storyboard { Storyboard }
-import ../state/navigation
+import ../state/navigation { Screen }
 import ../state/player
 import ../state/project
+import ./replace_dialog
 
 pub view GuideMenu() {
   <uploads.FileButton
@@ -25,28 +24,39 @@ pub view GuideMenu() {
   </uploads.FileButton>
   <menus.Menu class="ghost icon" aria-label="More">
     view label() { <Icon name={icons.ellipsis}/> }
-    <menus.MenuItem on.click={save()}>"Save the guide to a file"</menus.MenuItem>
-    <menus.MenuItem on.click={start_empty()}>"Start an empty guide"</menus.MenuItem>
+    <menus.MenuItem on.click={save(project.guide)}>"Save the guide to a file"</menus.MenuItem>
+    <menus.MenuItem on.click={switch_to(Guide.empty(), screen: :storyboard)}>
+      "Start an empty guide"
+    </menus.MenuItem>
     <menus.MenuItem on.click={switch_to(sample.card_renewal())}>"Load the sample"</menus.MenuItem>
   </menus.Menu>
 }
 
-fn switch_to(next: Guide) {
-  if next == project.guide { return toasts.show("That guide is already open.") }
-  if not project.replace_guide(next) { return }
-  player.seek(:first, 0)
-  toasts.show("Opened “{next.title}”. Undo brings back the guide that you had.")
+// Opens `next`, and goes to `screen` if there is one.
+action switch_to(next: Guide, screen: Screen? = none) {
+  queue if running
+
+  going = copy project.guide
+  if not project.is_still_open(going) { return }
+  if next == going {
+    toasts.show("That guide is already open.")
+  } else {
+    if sample.holds_work(going) {
+      answer = await replace_dialog.ask(going, next)
+      if answer == :cancel or not project.is_still_open(going) { return }
+      if answer == :download_first { save(going) }
+    }
+
+    if not project.replace_guide(going, next) { return }
+    player.seek(:first, 0)
+    toasts.show("Opened “{next.title}”. Undo brings back the guide that you had.")
+  }
+
+  if screen is some(wanted) { navigation.open(wanted) }
 }
 
-fn start_empty() {
-  switch_to(Guide("Untitled guide", Storyboard.empty()))
-  navigation.open(:storyboard)
-}
-
-fn save() {
-  Files.download(
-    File([json.pretty(json.encode(project.guide))], "{project.guide.title}.guide.json")
-  )
+fn save(guide: Guide) {
+  Files.download(File([guide.to_file()], "{guide.title}.guide.json"))
 }
 
 action open(file: File) {

@@ -197,6 +197,16 @@ test "such a guide isn't lost if the browser already holds it, and can be mended
   expect tab.stored(:local, "guide") == text
 }
 
+test "the question warns if the guide's file couldn't be opened again" {
+  code = each("tr", "EN")
+  tab = open_tab("/")
+  text = json.encode(sample.card_renewal()).replace(`"code":"tr"`, "\"code\":\"{code}\"")
+  tab.store(:local, "guide", text)
+  retitle(tab, "Passports")
+  choose(tab, "Load the sample")
+  expect tab.has_text(css("dialog"), "couldn't be opened again") == (code == "EN")
+}
+
 test "a damaged save is reported" {
   tab = open_tab("/")
   tab.store(:local, "guide", "[")

@@ -1,0 +1,1 @@
+.replace-dialog { overflow-wrap: anywhere }
