@@ -1,6 +1,7 @@
 import json
 import test_tabs { css, open_tab, wait }
 import ../rules/guide { Guide }
+import ../rules/language { Adjustment }
 import ../rules/sample { card_renewal }
 
 with test_tabs
@@ -106,6 +107,18 @@ test "own pace begins at the matching point, or from the start of both" {
   tab.click("Compare")
   tab.type("Position", "0")
   expect tab.texts(css(".stage-title span")) == ["Add photo", "Add address"]
+}
+
+test "matched playback skips the follower's introduction, which Own pace plays" {
+  var guide = card_renewal()
+  var turkish = guide.languages[9]
+  turkish.adjustments[1] = Adjustment { delay: 1500 }
+  guide.revise(turkish)
+  tab = open_tab("/")
+  tab.store(:local, "guide", json.encode(guide))
+  expect tab.texts(css(".clock")) == ["0:00.0 / 0:22.2", "0:01.5 / 0:25.2"]
+  tab.click("Own pace")
+  expect tab.texts(css(".clock")) == ["0:00.0 / 0:22.2", "0:00.0 / 0:25.2"]
 }
 
 test "choosing the first language leaves the second alone, in a guide without Turkish" {

@@ -36,6 +36,20 @@ test "a copy of a language is changed without changing the original" {
   expect cue_of(tab, "Open letter") == "Open letter, 0.0 to 2.0 s"
 }
 
+test "a copy of a language takes its words and timings, and no adjustments" {
+  tab = open_tab("/")
+  tab.click("Edit English")
+  enter(tab, cell("adjustments", 1, 2), "0.5")
+  tab.click("Add language")
+  tab.type("Name", "Welsh")
+  tab.type("Code", "cy")
+  tab.type("Start from", "A copy of English")
+  tab.click("Add")
+  (english, welsh) = (saved_guide(tab).languages[0], saved_guide(tab).languages[12])
+  expect welsh.lines == english.lines
+  expect welsh.adjustments.is_empty() and english.adjustments.size == 1
+}
+
 test "a removed language leaves the player, and Undo brings it back" {
   tab = open_tab("/")
   tab.click("Edit Turkish")
