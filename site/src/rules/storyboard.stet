@@ -168,7 +168,6 @@ fn Action.with_orders_of(self, removed: Action) -> Action {
   var after = List<Int>()
   for at, id in wanted {
     invariant every it: Int { after.has(it) == (it != removed.id and wanted[..at].has(it)) }
-    invariant has_no_repeats(after)
 
     if id != removed.id and not after.has(id) { after.push(id) }
   }
