@@ -32,14 +32,14 @@ pub view ExportScreen() {
 }
 
 view Warnings(editions: [Edition]) {
+  reports = editions.map(it => (it.language.name, report.findings(project.guide.board, it)))
+
   for kind in [report.Kind.untimed, :wordless, :overlap, :mismatch, :late] {
-    affected = editions.filter(
-      it => report.findings(project.guide.board, it).any(finding => finding.kind == kind)
-    )
+    affected = reports.filter(((_, found)) => found.any(it => it.kind == kind))
     if affected.is_empty() { continue }
     <span class="caution">
       <span class="badge danger">{kind.label}</span>
-      " in {affected.map(it => "{it.language.name}").join(", ")}"
+      " in {affected.map(((name, _)) => "{name}").join(", ")}"
     </span>
   }
 }
