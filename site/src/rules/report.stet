@@ -30,6 +30,8 @@ pub fn findings(board: Storyboard, edition: Edition) -> List<Finding> {
 
   found =
     Kind.all.flat_map(kind => explain(board, edition, kind).map(text => Finding { kind, text }))
+
+  // An action can only miss its phrase by being untimed, a mismatch or late, and each is reported.
   prove if found.is_empty() {
     every kind in Kind.all { explain(board, edition, kind).is_empty() }
   }
