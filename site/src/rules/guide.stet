@@ -22,7 +22,17 @@ pub fn Guide.new(take title: Name, take board: Storyboard) -> Guide {
 
 pub fn Guide.empty() -> Guide { Guide("Untitled guide", Storyboard.empty()) }
 
-pub fn Guide.to_file(self) -> Text { json.pretty(json.encode(self)) }
+pub fn Guide.has_audio(self) -> Bool { @languages.any(it => it.audio is not none) }
+
+// A guide file holds no recordings. Nor may it name one, which could be another guide's.
+fn Guide.without_audio(self) -> Guide {
+  claim result.title == @title and result.board == @board
+  claim result.languages == @languages.map(it => Language { ..it, audio: none })
+
+  Guide { ..self, languages: @languages.map(it => Language { ..it, audio: none }) }
+}
+
+pub fn Guide.to_file(self) -> Text { json.pretty(json.encode(@without_audio())) }
 
 pub table BadFile | message: Str {
   unreadable      | "That file isn't a guide that this page can open."
@@ -38,7 +48,13 @@ pub fn Guide.from_file(text: Str) -> Guide {
     == (json.try_decode<Guide>(text) is some(found)
       and storyboard.have_own_names(found.board.phrases)
       and have_own_codes(found.languages))
-  claim if succeeds { json.try_decode<Guide>(text) == result }
+  claim if succeeds {
+    json.try_decode<Guide>(text) is some(found) and result == found.without_audio()
+  }
+
+  claim if succeeds {
+    every it in result.languages { it.audio is none }
+  }
 
   opened = json.try_decode<Guide>(text) else fail BadFile.unreadable
   if storyboard.has_repeated_name(opened.board.phrases) { fail BadFile.repeated_name }
@@ -46,7 +62,7 @@ pub fn Guide.from_file(text: Str) -> Guide {
     if has_code(opened.languages[..at], language.code) { fail BadFile.repeated_code }
   }
 
-  opened
+  opened.without_audio()
 }
 
 // Codes name the exported files, and most disks take en and EN for one name.
@@ -87,21 +103,24 @@ spec fn keeps_entries(
   old_board: Storyboard,
   board: Storyboard,
 ) -> Bool {
-  now.code == before.code and now.name == before.name and every id: Int {
-    line = if old_board.has_phrase(id) and board.has_phrase(id) {
-      before.lines.get(id)
-    } else {
-      none
-    }
+  now.code == before.code
+    and now.name == before.name
+    and now.audio == before.audio
+    and every id: Int {
+      line = if old_board.has_phrase(id) and board.has_phrase(id) {
+        before.lines.get(id)
+      } else {
+        none
+      }
 
-    adjustment = if old_board.has_action(id) and board.has_action(id) {
-      before.adjustments.get(id)
-    } else {
-      none
-    }
+      adjustment = if old_board.has_action(id) and board.has_action(id) {
+        before.adjustments.get(id)
+      } else {
+        none
+      }
 
-    now.lines.get(id) == line and now.adjustments.get(id) == adjustment
-  }
+      now.lines.get(id) == line and now.adjustments.get(id) == adjustment
+    }
 }
 
 // Replaces the language that has the same code. Every timing and adjustment is made this way.

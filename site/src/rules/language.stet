@@ -2,6 +2,7 @@
 import json { Json }
 import ./storyboard { Action, Name, Phrase, Storyboard }
 import ./times { Length, Time }
+import ./wav
 
 // A language tag, such as "pt-BR". It also names the language's files.
 pub type Code = Text where is_code(it), "must be a tag such as pt or pt-BR"
@@ -17,12 +18,22 @@ pub data Line { words: Text = "", start: Time? = none, end: Time? = none }
 // `delay` is how far into its phrase an action may start, and `length` replaces the storyboard's.
 pub data Adjustment { delay: Time = 0, length: Length? = none }
 
+// A WAV file that was attached. The browser keeps the file apart from the guide, and never changes
+// it.
+pub data Audio { id: Text, name: Text, sound: wav.Sound }
+
+pub const audio_prefix = "recording/"
+
+// The key that the file is kept under. It has the language's code, so that no other can find it.
+pub fn Audio.key(self, code: Code) -> Text { "{audio_prefix}{code}/{@id}" }
+
 // `lines` is keyed by a phrase's id, and `adjustments` by an action's.
 pub data Language {
   key code: Code,
   name: Name,
   lines: Map<Int, Line> = Map(),
   adjustments: Map<Int, Adjustment> = Map(),
+  audio: Audio? = none,
 }
 
 pub Language is Json

@@ -15,7 +15,9 @@ pub fn Studio.sound(self, samples: Int, voice: Int = 0) -> List<u8> {
   List.filled_by(samples * @sample_size(), i => u8((i + i / 251 + i / 63_001 + voice) % 255 + 1))
 }
 
-pub fn Studio.silence(self, samples: Int) -> List<u8> { List.filled(samples * @sample_size(), u8(0)) }
+pub fn Studio.silence(self, samples: Int) -> List<u8> {
+  List.filled(samples * @sample_size(), u8(0))
+}
 
 // The samples of `sound` from `from` up to `to`.
 pub fn Studio.part(self, sound: [u8], from: Int, to: Int) -> List<u8> {
