@@ -2,6 +2,7 @@ import ./guide { Guide }
 import ./language { Adjustment, Code, Language, Line }
 import ./storyboard { Action, Name, Phrase, Storyboard }
 import ./times { Length, Time }
+import ./wav
 
 // Three actions of two seconds, each tied to the phrase that has its id. Send must follow Pay.
 pub fn small_board() -> Storyboard {
@@ -29,6 +30,11 @@ pub fn timed(spans: [(Time, Time)]) -> Language {
   }
 
   language
+}
+
+// The sound of a recording in 16-bit mono at 8,000 Hz.
+pub fn mono(samples: Int) -> wav.Sound {
+  wav.Sound { format: wav.Format { rate: 8000, channels: 1, bits: 16 }, offset: 44, samples }
 }
 
 // A generated guide. Its times are a few half seconds, so that ties and overlaps are common.

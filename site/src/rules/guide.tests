@@ -1,7 +1,6 @@
-import ./fixtures { Seed, small_board, timed }
+import ./fixtures { Seed, mono, small_board, timed }
 import ./language { Adjustment, Audio }
 import ./storyboard { Action, Change, Phrase }
-import ./wav
 
 fn two_languages() -> Guide {
   var guide = Guide("Test", small_board())
@@ -50,8 +49,7 @@ test "a saved guide reads back the same" (seed: Seed) {
 
 test "the browser's copy of a guide names its recordings, and a guide file doesn't" {
   var guide = two_languages()
-  format = wav.Format { rate: 8000, channels: 1, bits: 16 }
-  audio = Audio { id: "1", name: "voice.wav", sound: wav.Sound { format, offset: 44, samples: 9 } }
+  audio = Audio { id: "1", name: "voice.wav", sound: mono(9) }
   guide.revise(Language { ..guide.languages[1], audio })
   expect json.try_decode<Guide>(json.encode(guide)) == guide
   expect guide.to_file() == two_languages().to_file() and not guide.to_file().contains("audio")

@@ -1,4 +1,4 @@
-import ./fixtures { Seed, small_board, timed }
+import ./fixtures { Seed, mono, small_board, timed }
 import ./language { Adjustment, Language, Line }
 import ./storyboard { Storyboard }
 import ./studio { Studio, StudioSeed, chunk }
@@ -10,10 +10,6 @@ fn voiced(board: Storyboard, language: Language, sound: wav.Sound) -> Edition {
     language: Language { ..language, audio: Audio { id: "1", name: "voice.wav", sound } },
     timeline: timeline.build(board, language),
   }
-}
-
-fn mono(samples: Int) -> wav.Sound {
-  wav.Sound { format: wav.Format { rate: 8000, channels: 1, bits: 16 }, offset: 44, samples }
 }
 
 fn assembled(narration: Narration, file: [u8]) -> List<u8> {

@@ -1,19 +1,21 @@
 // What the producer should know about one language, in sentences.
 import ./edition { Edition }
+import ./narration
 import ./order { Mismatch }
 import ./storyboard { Action, Storyboard }
 import ./timeline { Timeline }
 import ./times { seconds }
 import ./tracks { Cue, Speech }
 
-pub table Kind | label: Str  | one: Str        | many: Str       | tone: Literal {
-  untimed      | "No timing" | "untimed"       | "untimed"       | "danger"
-  wordless     | "No words"  | "with no words" | "with no words" | "danger"
-  overlap      | "Overlap"   | "overlap"       | "overlaps"      | "danger"
-  mismatch     | "Mismatch"  | "mismatch"      | "mismatches"    | "danger"
-  late         | "Late"      | "late"          | "late"          | "danger"
-  pause        | "Pause"     | "pause"         | "pauses"        | "warning"
-  reordered    | "Reordered" | "reordered"     | "reordered"     | "primary"
+pub table Kind | label: Str     | one: Str            | many: Str           | tone: Literal {
+  untimed      | "No timing"    | "untimed"           | "untimed"           | "danger"
+  wordless     | "No words"     | "with no words"     | "with no words"     | "danger"
+  overlap      | "Overlap"      | "overlap"           | "overlaps"          | "danger"
+  unvoiced     | "No narration" | "with no narration" | "with no narration" | "danger"
+  mismatch     | "Mismatch"     | "mismatch"          | "mismatches"        | "danger"
+  late         | "Late"         | "late"              | "late"              | "danger"
+  pause        | "Pause"        | "pause"             | "pauses"            | "warning"
+  reordered    | "Reordered"    | "reordered"         | "reordered"         | "primary"
 }
 
 pub data Finding { kind: Kind, text: Text }
@@ -54,6 +56,7 @@ fn explain(board: Storyboard, edition: Edition, kind: Kind) -> List<Text> {
     :untimed => untimed_phrases(board, edition)
     :wordless => wordless_phrases(timeline)
     :overlap => overlaps(timeline)
+    :unvoiced => if why_no_narration(edition) is some(sentence) { [sentence] } else { [] }
     :mismatch => timeline.mismatches.map(mismatch => explain_mismatch(timeline, mismatch))
     :late => timeline.cues.filter_map(cue => explain_lateness(board, timeline, cue))
     :pause => timeline.pauses().map(speech => explain_pause(timeline, speech))
@@ -91,6 +94,31 @@ fn overlaps(timeline: Timeline) -> List<Text> {
   }
 
   sentences
+}
+
+// A language that has no recording isn't at fault.
+fn why_no_narration(edition: Edition) -> Text? {
+  _ = narration.finished(edition) catch obstacle {
+    if obstacle is not :no_recording {
+      return "No narration can be made, since {reason(obstacle)}."
+    }
+  }
+
+  none
+}
+
+// Says why there's no narration, in words that can follow "since".
+pub fn reason(obstacle: narration.Obstacle) -> Text {
+  match obstacle {
+    :no_recording => "it has no recording"
+    :overlap(earlier, later) => "“{later.name}” overlaps “{earlier.name}”"
+    :past_end(phrases, duration) => {
+      names = phrases.map(it => "“{it.name}”").join(", ")
+      verb = if phrases.size == 1 { "ends" } else { "end" }
+      "{names} {verb} after the recording, which is {seconds(duration)} s long"
+    }
+    :too_large => "its file would be larger than 200 MB"
+  }
 }
 
 fn spoken_at(timeline: Timeline, action: Action) -> Int? {

@@ -1,5 +1,5 @@
-import ./fixtures { Seed, small_board, timed }
-import ./language { Language }
+import ./fixtures { Seed, mono, small_board, timed }
+import ./language { Audio, Language }
 import ./timeline
 
 fn sentences(board: Storyboard, language: Language, kind: Kind) -> List<Text> {
@@ -26,6 +26,20 @@ test "a long phrase overlaps all those that it covers" {
   language = timed([(0, 9000), (1000, 3000), (4000, 6000)])
   expect sentences(small_board(), language, :overlap)
     == ["“pay” starts before “photo” has ended.", "“send” starts before “photo” has ended."]
+}
+
+test "a language with a recording is told why it has no narration, and one without isn't" {
+  (roomy, overlapping) = (timed([(0, 2000), (2000, 4000)]), timed([(0, 2001), (2000, 4000)]))
+  (language, samples, why) = each(
+    (overlapping, 32_000, "“pay” overlaps “photo”"),
+    (roomy, 31_999, "“pay” ends after the recording, which is 3.999 s long"),
+    (roomy, 8000, "“photo”, “pay” end after the recording, which is 1.0 s long"),
+    (roomy, 100_000_000, "its file would be larger than 200 MB"),
+  )
+  audio = Audio { id: "1", name: "voice.wav", sound: mono(samples) }
+  expect sentences(small_board(), Language { ..language, audio }, :unvoiced)
+    == ["No narration can be made, since {why}."]
+  expect sentences(small_board(), language, :unvoiced).is_empty()
 }
 
 test "a mismatch says whether it's a reversal, or follows from one" {
