@@ -5,6 +5,7 @@ import widgets/tooltips
 import ./rules/sample
 import ./state/navigation { Screen }
 import ./state/project
+import ./state/recordings
 import ./views/compare { Compare }
 import ./views/export_screen { ExportScreen }
 import ./views/guide_menu { GuideMenu }
@@ -21,6 +22,7 @@ claim never uses Storage.set except [
   project.replace_guide,
   project.undo_change,
   project.redo_change,
+  recordings.store,
 ]
 
 claim never uses project.save except [project.change]

@@ -22,7 +22,17 @@ pub fn Guide.new(take title: Name, take board: Storyboard) -> Guide {
 
 pub fn Guide.empty() -> Guide { Guide("Untitled guide", Storyboard.empty()) }
 
-pub fn Guide.has_audio(self) -> Bool { @languages.any(it => it.audio is not none) }
+// The keys of its recordings' files.
+pub fn Guide.audio_keys(self) -> List<Text> { @languages.filter_map(it => it.audio?.key(it.code)) }
+
+// Whether the language that had this code in `earlier` is still here, though its entries may have
+// changed. One of another guide, or a new one that has taken its code, isn't the same language.
+pub fn Guide.still_has(self, code: Str, earlier: Guide) -> Bool {
+  was = earlier.languages.first_where(it => it.code == code) else return false
+  @title == earlier.title
+    and @board == earlier.board
+    and @languages.any(it => it.code == code and it.name == was.name)
+}
 
 // A guide file holds no recordings. Nor may it name one, which could be another guide's.
 fn Guide.without_audio(self) -> Guide {

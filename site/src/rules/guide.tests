@@ -56,6 +56,18 @@ test "the browser's copy of a guide names its recordings, and a guide file doesn
   expect Guide.from_file(json.encode(guide)) == two_languages()
 }
 
+test "a language is still there after its entries change, but not once another has its place" {
+  earlier = two_languages()
+  var guides = List.filled(5, earlier)
+  guides[0].revise(Language { ..timed([(5, 6)]), code: "fr" })
+  guides[0].remove("en")
+  guides[1].remove("fr")
+  guides[2].revise(Language { code: "fr", name: "Frisian" })
+  guides[3].title = "Another"
+  guides[4].change_board(:remove_action(1))
+  expect guides.map(it => it.still_has("fr", earlier)) == [true, false, false, false, false]
+}
+
 test "a file that breaks a rule isn't read" {
   saved = json.encode(two_languages())
   (sound, broken) = each(

@@ -32,25 +32,35 @@ fn was_up_to_date() -> Bool {
   false
 }
 
-fn show_refusal(reason: Str) { toasts.show(reason, kind: :error, duration: 10s) }
+pub const no_room = "The browser couldn't store it, and may be out of room."
+
+pub fn show_refusal(reason: Str) { toasts.show(reason, kind: :error, duration: 10s) }
 
 // Makes a change as one step. If it fails, nothing is changed. This, and each function that calls
-// it, returns false if it changed nothing because the tab was out of date.
+// it, returns false if it changed nothing because the tab was out of date or `save` refused.
 fn change<E>(scope: Scope, make_change: fn(edit Guide) fails E) -> Bool fails E {
   if not was_up_to_date() { return false }
   before = copy @guide
   var changed = copy before
   make_change(edit changed)
-  if changed != before { save(scope, before, changed) }
-  true
+  changed == before or save(scope, before, changed)
 }
 
 // Every edit is saved here, so each has to prove that it stays within the part that it's for.
-fn save(scope: Scope, before: Guide, changed: Guide) {
+fn save(scope: Scope, before: Guide, changed: Guide) -> Bool {
   proved require changed.differs_only_in(scope, before)
 
-  @history.record(before)
   @store.set(changed)
+
+  // Other edits can go on unsaved, but a recording that wouldn't outlast a reload isn't taken.
+  if @store.has_failed and changed.audio_keys().any(key => not before.audio_keys().has(key)) {
+    @store.set(before)
+    show_refusal("The recording wasn't attached. {no_room}")
+    return false
+  }
+
+  @history.record(before)
+  true
 }
 
 // Changes the language that has this code, and no other, whatever `make_change` does.
@@ -68,6 +78,8 @@ pub fn remove_language(code: Str) -> Bool { change(:language(code), whole => who
 pub data CodeInUse {}
 
 pub fn add_language(added: Language) -> Bool {
+  proved require added.audio is none
+
   change(:language(added.code), whole => if not whole.add(added) { fail CodeInUse {} })
 }
 

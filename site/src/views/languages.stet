@@ -11,6 +11,7 @@ import ./adjustments { Adjustments }
 import ./findings { Findings }
 import ./lanes { ActionLane, Legend, NarrationLane, Ruler }
 import ./language_dialogs { AddLanguageButton, RenameLanguage }
+import ./recording { Recording }
 import ./remove_button { RemoveButton }
 import ./spoken_order { SpokenOrder }
 import ./timings { Timings }
@@ -56,6 +57,7 @@ view Editor(edition: Edition) {
     </div>
     <Legend/>
   </section>
+  <Recording language={edition.language}/>
   <div class="work">
     <div class="editor">
       <Timings language={edition.language}/>

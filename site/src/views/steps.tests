@@ -1,8 +1,9 @@
 // Steps and questions that several page tests share.
 import json
-import test_tabs { BrowserTab, css }
+import test_tabs { BrowserTab, becomes_true, css, open_tab }
 import ../rules/guide { Guide }
 import ../rules/sample { card_renewal }
+import ../rules/studio { Studio }
 
 // Rows and columns count from 1.
 pub fn cell(panel: Str, row: Int, column: Int) -> Text {
@@ -49,4 +50,24 @@ pub fn report_labels(tab: BrowserTab) -> Text { tab.texts(css(".findings .badge"
 pub fn saved_guide(tab: BrowserTab) -> Guide {
   text = tab.stored(:local, "guide") else return card_renewal()
   json.try_decode<Guide>(text) else panic("what the page saves can be read")
+}
+
+// A recording in 16-bit mono at 8,000 Hz.
+pub fn voice(samples: Int, speaker: Int = 0) -> List<u8> {
+  Studio {}.file(Studio {}.sound(samples, voice: speaker))
+}
+
+// Chooses a file for the language that's being edited, and waits until it's taken or refused.
+pub fn attach(tab: BrowserTab, name: Str, file: [u8]) {
+  tab.add_file(name, "audio/wav", file)
+  tab.type(css(".recording input[type=file]"), name)
+  expect becomes_true(10s, () => not tab.is_visible("Attaching…"))
+}
+
+// Opens the sample at Turkish, and gives that a recording, which lasts 23 s unless it's told.
+pub fn open_with_turkish(samples: Int = 184_000) -> BrowserTab {
+  tab = open_tab("/")
+  tab.click("Edit Turkish")
+  attach(tab, "tr.wav", voice(samples))
+  tab
 }

@@ -1,0 +1,1 @@
+.about { min-width: 0; overflow-wrap: anywhere }
