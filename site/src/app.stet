@@ -23,6 +23,7 @@ claim never uses Storage.set except [
   project.undo_change,
   project.redo_change,
   recordings.store,
+  recordings.with_lock,
 ]
 
 claim never uses project.save except [project.change]

@@ -1,23 +1,31 @@
 // The guide that's open. It's saved in the browser at each change, and each change can be undone.
 import storage
-import extra/undo
 import widgets/toasts
 import ../rules/edition { editions_of }
 import ../rules/guide { Guide, Scope }
+import ../rules/history { History }
 import ../rules/language { Language }
 import ../rules/sample
 import ../rules/storyboard { Change, Name }
 
-var history = undo.History<Guide>.new(max_steps: 200)
+const storage_key = "guide"
+
+var history = History(200)
 
 // Once another tab has changed the guide, an undo here would erase its work.
-live store = storage.slot("guide", sample.card_renewal(), on.outside_change: @history.clear())
+live store = storage.slot(storage_key, sample.card_renewal(), on.outside_change: @history.clear())
 
 pub live guide = @store.value
 pub live editions = editions_of(@guide)
 pub live is_unreadable = @store.is_unreadable
 pub live can_undo = @history.can_undo()
 pub live can_redo = @history.can_redo()
+pub live audio_keys = @history.audio_keys(@guide)
+
+// This goes by what the browser holds, which this tab may have missed, or been unable to read.
+pub fn is_named_in_storage(audio_id: Str) -> Bool {
+  Storage.get(:local, storage_key) is some(text) and text.contains(audio_id)
+}
 
 // A frozen tab may miss another's change, and what's chosen from the old guide could erase it. If
 // that has happened, this catches up, tells the person and returns false.

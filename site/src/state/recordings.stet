@@ -1,9 +1,13 @@
 // The recordings' files, which the browser keeps beside the guide that names them.
+import browser
 import page
 import ../rules/guide { Guide }
-import ../rules/language { Audio, Code }
+import ../rules/language { Audio, Code, audio_prefix }
 import ../rules/wav { BadWav }
 import ./project
+
+// The keys of files that are being stored, and that the guide doesn't name yet.
+var arriving = List<Text>()
 
 // Gives the file to the language that has this code in `chosen_in`, or says why it can't.
 pub action attach(chosen_in: Guide, code: Code, file: File) {
@@ -15,7 +19,11 @@ pub action attach(chosen_in: Guide, code: Code, file: File) {
   sound = wav.read(bytes) catch fault { return refuse(name, fault.message()) }
 
   audio = Audio { id: page.uuid(), name, sound }
-  if not await store(audio.key(code), file) { return refuse(name, project.no_room) }
+  key = audio.key(code)
+  @arriving.push(key)
+  on_exit(() => @arriving.retain(it => it != key))
+  hold(key)
+  if not await store(key, file) { return refuse(name, project.no_room) }
   if not project.guide.still_has(code, chosen_in) {
     return refuse(name, "The guide changed while it was being stored.")
   }
@@ -31,4 +39,50 @@ fn store(key: Str, file: File?) -> Bool {
   claim never uses Storage.set except [Storage.set_file]
 
   await Storage.set_file(key, file)
+}
+
+fn is_needed(key: Str) -> Bool { project.audio_keys.has(key) or @arriving.has(key) }
+
+task hold_needed {
+  restart on project.audio_keys
+
+  for key in project.audio_keys { hold(key) }
+}
+
+// A tab shares a lock on each file that it needs, since no other tab can see what its Undo could
+// bring back. The browser lets go of a tab's locks when it's closed.
+action hold(key: Text) {
+  skip if running for key
+
+  while is_needed(key) {
+    await with_lock(key, LockOptions(mode: :shared), () => { await until not is_needed(key) })
+  }
+
+  sweep()
+}
+
+task sweep_at_start { sweep() }
+
+// Removes the files that no tab needs.
+action sweep() {
+  queue if running
+
+  for (key, _) in await Storage.files(audio_prefix) else [] {
+    if is_needed(key) { continue }
+    await with_lock(key, LockOptions(if_available: true), () => {
+      id = key.cut_last('/').1 else key
+      if not project.is_named_in_storage(id) { _ = await store(key, none) }
+    })
+  }
+}
+
+// Does nothing if the options don't wait for the lock, and another tab has it. A page that isn't
+// served securely has no locks, and then goes ahead without one.
+fn with_lock(key: Str, options: LockOptions, work: fn()) {
+  if not navigator.supports("locks") { return await work() }
+  _ = await navigator.locks.request(key, options, lock => if lock is not none {
+    await work()
+  }) catch _ {
+    await work()
+  }
 }
