@@ -62,6 +62,10 @@ pub fn finished(edition: Edition) -> Narration {
   Narration { key: audio.key(edition.language.code), sound: audio.sound, runs, length }
 }
 
+pub fn if_finished(edition: Edition) -> Narration? {
+  finished(edition) catch _ { return none }
+}
+
 // Each run is placed by its own phrase's time on the timeline, so rounding never adds up.
 fn cut_at_pauses(sound: wav.Sound, speeches: [Speech]) -> List<Run> {
   var runs = List<Run>(), from = 0, at = 0
@@ -75,6 +79,9 @@ fn cut_at_pauses(sound: wav.Sound, speeches: [Speech]) -> List<Run> {
   runs.push(Run { from, to: sound.samples, at })
   runs
 }
+
+// This is rounded down to the millisecond.
+pub fn Narration.duration(self) -> Int { @length * 1000 / @sound.format.rate }
 
 // A part of a narration's file. A `stored` one is these bytes of the recording's file.
 pub type Part = header(List<u8>) | stored(start: Int, end: Int) | zeros(count: Int)

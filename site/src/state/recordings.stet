@@ -3,6 +3,7 @@ import browser
 import page
 import ../rules/guide { Guide }
 import ../rules/language { Audio, Code, audio_prefix }
+import ../rules/narration { Narration }
 import ../rules/wav { BadWav }
 import ./project
 
@@ -39,6 +40,27 @@ fn store(key: Str, file: File?) -> Bool {
   claim never uses Storage.set except [Storage.set_file]
 
   await Storage.set_file(key, file)
+}
+
+// Returns a narration's WAV file, or none if the browser has lost the recording. Its samples are
+// slices of the stored file, so none is read or copied until it's played or downloaded.
+pub fn assemble(narration: Narration, name: Str) -> File? {
+  :found(stored) = await Storage.get_file(narration.key) else return none
+  if Files.size(stored) < narration.sound.end() { return none }
+  var joined = Blob()
+  for part in narration.parts() {
+    joined = match part {
+      :header(bytes) => Blob([joined, Uint8Array(bytes)])
+      :stored(start, end) => Blob([joined, Files.slice(stored, start, end)])
+      :zeros(count) => Blob([joined, Uint8Array(count)])
+    }
+  }
+
+  File([joined], name, type: "audio/wav")
+}
+
+pub fn report_missing(language_name: Str) {
+  project.show_refusal("The browser can't read the recording for {language_name}. Attach it again.")
 }
 
 fn is_needed(key: Str) -> Bool { project.audio_keys.has(key) or @arriving.has(key) }

@@ -10,6 +10,7 @@ import ../rules/exports { Format }
 import ../rules/report { pause_reason }
 import ../rules/times { seconds }
 import ../state/project
+import ./narration_files { NarrationFiles }
 
 pub view ExportScreen() {
   var wanted = ""
@@ -81,9 +82,26 @@ view Pauses(editions: [Edition]) {
   </section>
 }
 
+type Choice = text(Format) | narration
+
 view Downloads(editions: [Edition]) {
-  var format = Format.sheet
-  live files = exports.files(@format, project.guide, editions)
+  var choice = Choice.text(:sheet)
+  live files = if @choice is :text(format) {
+    exports.files(format, project.guide, editions)
+  } else {
+    []
+  }
+
+  live count = if @choice == :narration {
+    narration_files.count_ready(editions)
+  } else {
+    @files.size
+  }
+
+  fn download() {
+    if @choice == :narration { return await narration_files.download(editions) }
+    for file in @files { Files.download(File([file.text], file.name)) }
+  }
 
   <section class="panel">
     <header>
@@ -91,25 +109,26 @@ view Downloads(editions: [Edition]) {
         <h2>"Files"</h2>
         <p>"Their times are those of the finished guide, with the pauses added."</p>
       </hgroup>
-      <button
-        class="primary"
-        on.click={for file in @files { Files.download(File([file.text], file.name)) }}
-      >
+      <button class="primary" disabled={@count == 0} on.click={await download()}>
         <Icon name={icons.download}/>
-        if @files.size == 1 { "Download" } else { "Download {@files.size} files" }
+        if @count <= 1 { "Download" } else { "Download {@count} files" }
       </button>
     </header>
     <tabs.Tabs
       id="formats"
       aria-label="Format"
-      items={Format.all}
-      selected={@format}
-      on.select={@format = value}
+      items={Format.all.map(format => Choice.text(format)) + [Choice.narration]}
+      selected={@choice}
+      on.select={@choice = value}
     >
-      view label(choice) { {choice.label} }
+      view label(item) {
+        if item is :text(format) { {format.label} } else { "Narration" }
+      }
     </tabs.Tabs>
     <tabs.Panel id="formats" class="file">
-      if @files.first() is some(file) {
+      if @choice == :narration {
+        <NarrationFiles editions={editions}/>
+      } else if @files.first() is some(file) {
         <code_view.Code
           text={file.text.strip_prefix("\u{feff}") else file.text}
           title={file.name}

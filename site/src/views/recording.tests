@@ -1,7 +1,10 @@
 import test_tabs { BrowserTab, css, open_tab }
 import ../rules/sample
 import ../rules/studio { Studio }
-import ./steps { attach, cell, enter, open_with_turkish, report_labels, saved_guide, voice }
+import ./steps {
+  attach, cell, enter, exported_narration, open_with_turkish, report_labels, saved_guide,
+  turkish_narration, voice,
+}
 
 with test_tabs
 
@@ -77,6 +80,8 @@ test "a file that can't be taken is refused with its reason, and changes nothing
   expect tab.has_text(css(".toasts"), "The browser couldn't store it")
   expect saved_guide(tab) == before and about(tab) == turkish
   tab.set_storage_full(false)
+  expect exported_narration(tab, "Turkish") == turkish_narration()
+  tab.click("Languages")
   tab.click("Undo")
   expect about(tab) == no_recording and tab.is_disabled("Undo")
 }

@@ -71,3 +71,27 @@ pub fn open_with_turkish(samples: Int = 184_000) -> BrowserTab {
   attach(tab, "tr.wav", voice(samples))
   tab
 }
+
+pub fn exported_narration(tab: BrowserTab, language: Str) -> List<u8> {
+  count = tab.downloads().size
+  tab.click("Export")
+  tab.type("Languages to export", language)
+  tab.click("Narration")
+  tab.click("Download")
+  expect becomes_true(10s, () => tab.downloads().size == count + 1)
+  tab.downloads()[count].body
+}
+
+// What the ticket says that the recording of `open_with_turkish` becomes.
+pub fn turkish_narration() -> List<u8> {
+  studio = Studio {}
+  sound = studio.sound(184_000)
+  studio.file(concat([
+    studio.part(sound, 0, 42_400),
+    studio.silence(4000),
+    studio.part(sound, 42_400, 156_000),
+    studio.silence(7200),
+    studio.part(sound, 156_000, 184_000),
+    studio.silence(6400),
+  ]))
+}
