@@ -57,6 +57,7 @@ action switch_to(next: Guide, screen: Screen? = none) {
 
 fn save(guide: Guide) {
   Files.download(File([guide.to_file()], "{guide.title}.guide.json"))
+  toasts.show("A guide file holds no recordings, so keep your WAV files with it.")
 }
 
 action open(file: File) {

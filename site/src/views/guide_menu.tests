@@ -3,7 +3,10 @@ import test_tabs { BrowserTab, css, open_tab }
 import ../rules/language { Adjustment, Language }
 import ../rules/sample
 import ../rules/storyboard { Phrase, Storyboard }
-import ./steps { cell, cue_of, enter, report_labels, saved_guide }
+import ./steps {
+  cell, cue_of, enter, exported_narration, open_with_turkish, report_labels, saved_guide,
+  turkish_narration,
+}
 
 with test_tabs
 
@@ -30,6 +33,7 @@ test "the sample doesn't replace my guide until I say so, and I can download min
   retitle(tab, "Passports")
   choose(tab, "Load the sample")
   expect questions(tab) == ["Replace “Passports”?"]
+  expect not tab.has_text(css("dialog"), "recordings")
   tab.click("Cancel")
   tab.reload()
   expect tab.texts(css("h1")) == ["Passports"]
@@ -265,4 +269,37 @@ test "a phrase can be added to a guide whose file has the largest id" {
   tab.type("New phrase", "more")
   tab.click("Add phrase")
   expect tab.is_visible("Phrase last") and tab.is_visible("Phrase more")
+}
+
+test "a copy takes no recording, and Undo brings one back with its language or its guide" {
+  tab = open_with_turkish()
+  tab.click("Add language")
+  tab.type("Name", "Azeri")
+  tab.type("Code", "az")
+  tab.type("Start from", "A copy of Turkish")
+  tab.click("Add")
+  expect tab.is_visible("az · 0:25.2") and tab.is_visible("Attach a recording")
+  tab.click("Turkish")
+  tab.click("Remove Turkish")
+  for _ in 0..2 { tab.click("Undo") }
+
+  choose(tab, "Load the sample")
+  expect tab.has_text(css("dialog"), "A guide file holds no recordings.")
+  tab.click("Replace")
+  tab.click("Turkish")
+  expect tab.is_visible("Attach a recording") and saved_guide(tab) == sample.card_renewal()
+  tab.click("Undo")
+  expect exported_narration(tab, "Turkish") == turkish_narration()
+}
+
+test "a guide file neither takes a recording away nor brings one in" {
+  tab = open_with_turkish(samples: 800)
+  choose(tab, "Save the guide to a file")
+  expect tab.is_visible("A guide file holds no recordings, so keep your WAV files with it.")
+  expect tab.downloads()[0].text() == sample.card_renewal().to_file()
+
+  tab.click("Compare")
+  open_file(tab, json.encode(saved_guide(tab)).bytes)
+  tab.click("Replace")
+  expect saved_guide(tab) == sample.card_renewal()
 }

@@ -4,7 +4,7 @@ import ../rules/guide { Guide }
 
 pub type Answer = cancel | replace | download_first
 
-data Question { going: Text, coming: Text, can_reopen: Bool }
+data Question { going: Text, coming: Text, can_reopen: Bool, has_audio: Bool }
 
 var question: Question? = none
 var answer: Answer? = none
@@ -12,7 +12,7 @@ var answer: Answer? = none
 // Shows the question in the page's one ReplaceDialog, and waits for the answer.
 pub fn ask(going: Guide, next: Guide) -> Answer {
   @answer = none
-  @question = Question { going: going.title, coming: next.title, can_reopen: can_reopen(going) }
+  @question = Question { going: going.title, coming: next.title, can_reopen: can_reopen(going), has_audio: not going.audio_keys().is_empty() }
   await until @answer is not none
   @question = none
   @answer else panic("it has been answered")
@@ -35,6 +35,11 @@ pub view ReplaceDialog() {
         <bdi>{asked.coming}</bdi>
         "” will take its place. This browser keeps only one guide, so after a reload Undo can't bring yours back."
       </p>
+      if asked.has_audio {
+        <p class="alert warning" role="alert">
+          "A guide file holds no recordings. If you open yours from a file, you'll have to attach them again."
+        </p>
+      }
       if not asked.can_reopen {
         <p class="alert warning" role="alert">
           "Your guide repeats a phrase's name or a language's code, so its file couldn't be opened again. Cancel, and mend that first."

@@ -1,6 +1,8 @@
 import extra/sortable { Sortable }
 import widgets/toasts
 import ../rules/edition { Edition }
+import ../rules/storyboard { Phrase }
+import ../rules/timeline { Timeline }
 import ../state/project
 import ./look { phrase_hue }
 
@@ -17,22 +19,41 @@ pub view SpokenOrder(edition: Edition) {
   <section class="panel spoken-order">
     <hgroup>
       <h3>"Spoken order"</h3>
-      <p>"Drag a phrase to try another word order. Its timings move with it."</p>
-    </hgroup>
-    <Sortable
-      items={@phrases}
-      id={phrase => phrase.id}
-      name={phrase => phrase.name}
-      label="Spoken order"
-      flow={:across}
-      on.move={move_phrase(value)}
-    >
-      view row(phrase) {
-        tint = phrase_hue(edition.timeline, phrase)
-        <span class="phrase" class.tinted={tint is not none} style.--hue={tint else 0}>
-          {phrase.name}
-        </span>
+      if edition.language.audio is none {
+        <p>"Drag a phrase to try another word order. Its timings move with it."</p>
+      } else {
+        <p>
+          "Phrases can't be dragged in a language that has a recording, since their timings would no longer match it."
+        </p>
       }
-    </Sortable>
+    </hgroup>
+    if edition.language.audio is none {
+      <Sortable
+        items={@phrases}
+        id={phrase => phrase.id}
+        name={phrase => phrase.name}
+        label="Spoken order"
+        flow={:across}
+        on.move={move_phrase(value)}
+      >
+        view row(phrase) {
+          <PhraseName timeline={edition.timeline} phrase={phrase}/>
+        }
+      </Sortable>
+    } else {
+      <ol class="row fixed" aria-label="Spoken order">
+        for phrase in @phrases key phrase.id {
+          <li><PhraseName timeline={edition.timeline} phrase={phrase}/></li>
+        }
+      </ol>
+    }
   </section>
+}
+
+view PhraseName(timeline: Timeline, phrase: Phrase) {
+  tint = phrase_hue(timeline, phrase)
+
+  <span class="phrase" class.tinted={tint is not none} style.--hue={tint else 0}>
+    {phrase.name}
+  </span>
 }
