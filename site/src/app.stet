@@ -6,6 +6,7 @@ import ./rules/sample
 import ./state/navigation { Screen }
 import ./state/project
 import ./state/recordings
+import ./state/speaker { BrowserSpeaker, Speaker }
 import ./views/compare { Compare }
 import ./views/export_screen { ExportScreen }
 import ./views/guide_menu { GuideMenu }
@@ -15,6 +16,8 @@ import ./views/language_dialogs { NoLanguages }
 import ./views/languages { Languages }
 import ./views/replace_dialog { ReplaceDialog }
 import ./views/storyboard_screen { StoryboardScreen }
+
+with Speaker = BrowserSpeaker {}
 
 // No handler can go round `save`, which keeps each edit to the part of the guide that it's for.
 claim never uses Storage.set except [

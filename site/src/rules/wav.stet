@@ -62,13 +62,10 @@ pub fn Format.sample_at(self, time: Int) -> Int {
 // This is rounded down to the millisecond.
 pub fn Sound.duration(self) -> Int { @samples * 1000 / @format.rate }
 
-// Where its last sample ends in the file.
-pub fn Sound.end(self) -> Int { @offset + @samples * @format.sample_size() }
-
 pub fn read(file: [u8]) -> Sound {
   // No sample that it promises is missing.
   claim if succeeds {
-    result.end() <= file.size
+    result.offset + result.samples * result.format.sample_size() <= file.size
   }
 
   if file.size > max_file_size { fail BadWav.too_large }

@@ -1,6 +1,7 @@
 // The two languages that are side by side, and how far they have played.
 import ../rules/edition { Edition }
 import ../rules/matching { matching_time }
+import ../rules/sync
 import ./project
 
 pub table Side | label: Str {
@@ -20,6 +21,7 @@ var codes: [Text; 2] = ["en", "tr"]
 pub var leader = Side.first
 pub var pace = Pace.matched
 pub var is_playing = false
+pub var is_muted = false
 
 // Playback began at `origin` in the leader's timeline, and has run for `elapsed` since.
 var origin = 0
@@ -111,6 +113,8 @@ pub fn play_or_pause() {
 
 pub fn stop() { @is_playing = false }
 
+pub fn mute_or_unmute() { @is_muted = not @is_muted }
+
 pub fn play_from_start(code: Str) {
   is_first = @pair is some(shown) and shown.first.language.code == code
   side: Side = if is_first { :first } else { :second }
@@ -127,7 +131,7 @@ task advance {
     frame = await Window.next_frame()
 
     // A hidden tab gets no frames, and shouldn't skip ahead when it's shown again.
-    @elapsed += (frame.round() - last_frame.round()).to_int_clamped(0, 250)
+    @elapsed += (frame.round() - last_frame.round()).to_int_clamped(0, sync.longest_frame)
     last_frame = frame
   }
 

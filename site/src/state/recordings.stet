@@ -3,7 +3,7 @@ import browser
 import page
 import ../rules/guide { Guide }
 import ../rules/language { Audio, Code, audio_prefix }
-import ../rules/narration { Narration }
+import ../rules/narration { Part }
 import ../rules/wav { BadWav }
 import ./project
 
@@ -44,13 +44,13 @@ fn store(key: Str, file: File?) -> Bool {
 
 // Returns a narration's WAV file, or none if the browser has lost the recording. Its samples are
 // slices of the stored file, so none is read or copied until it's played or downloaded.
-pub fn assemble(narration: Narration, name: Str) -> File? {
-  :found(stored) = await Storage.get_file(narration.key) else return none
-  if Files.size(stored) < narration.sound.end() { return none }
+pub fn assemble(key: Str, parts: [Part], name: Str) -> File? {
+  :found(stored) = await Storage.get_file(key) else return none
   var joined = Blob()
-  for part in narration.parts() {
+  for part in parts {
     joined = match part {
       :header(bytes) => Blob([joined, Uint8Array(bytes)])
+      :stored(_, end) if end > Files.size(stored) => return none
       :stored(start, end) => Blob([joined, Files.slice(stored, start, end)])
       :zeros(count) => Blob([joined, Uint8Array(count)])
     }

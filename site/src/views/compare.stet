@@ -1,6 +1,7 @@
 // The screen that plays two languages side by side.
 import icons { Icon }
 import ../rules/edition { Edition }
+import ../rules/narration
 import ../rules/times { clock }
 import ../state/navigation
 import ../state/player { Pace, Pair, Side }
@@ -9,6 +10,7 @@ import ./braid { Braid }
 import ./findings { Findings }
 import ./lanes { Legend }
 import ./overview { Overview }
+import ./sound { Sound }
 import ./stage { Stage }
 
 pub view Compare() {
@@ -24,6 +26,7 @@ pub view Compare() {
     <Transport pair={pair}/>
     <Braid pair={pair}/>
     <Legend/>
+    <Narrator edition={pair.at(player.leader)}/>
   </div>
   <div class="columns">
     for side in Side.all {
@@ -40,6 +43,22 @@ pub view Compare() {
     }
   </div>
   <Overview/>
+}
+
+view Narrator(edition: Edition) {
+  live finished = narration.if_finished(edition)
+
+  // At their own pace, the leader's picture stops at its end while the other side goes on.
+  time = player.time(player.leader)
+
+  if @finished is some(narration) {
+    <Sound
+      narration={narration}
+      language_name={edition.language.name}
+      time={time}
+      is_playing={player.is_playing and not player.is_muted and time < edition.timeline.length}
+    />
+  }
 }
 
 view Monitor(side: Side, edition: Edition) {
@@ -91,6 +110,15 @@ view Transport(pair: Pair) {
       on.click={player.go_to_next_action()}
     >
       <Icon name={icons.skip_forward}/>
+    </button>
+    <button
+      class="icon"
+      aria-label="Mute"
+      data-tip="Mute"
+      aria-pressed={player.is_muted}
+      on.click={player.mute_or_unmute()}
+    >
+      <Icon name={if player.is_muted { icons.volume_x } else { icons.volume_2 }}/>
     </button>
     <input
       type="range"

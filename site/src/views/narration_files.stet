@@ -1,7 +1,7 @@
 // The finished narrations, on the Export screen.
 import widgets/toasts
 import ../rules/edition { Edition }
-import ../rules/narration { Narration }
+import ../rules/narration
 import ../rules/report
 import ../rules/times { clock }
 import ../state/recordings
@@ -22,7 +22,7 @@ pub fn download(editions: List<Edition>) {
       continue
     }
 
-    match await recordings.assemble(finished, file_name(edition)) {
+    match await recordings.assemble(finished.key, finished.parts(), file_name(edition)) {
       some(file) => Files.download(file)
       none => recordings.report_missing(name)
     }

@@ -12,7 +12,13 @@ var answer: Answer? = none
 // Shows the question in the page's one ReplaceDialog, and waits for the answer.
 pub fn ask(going: Guide, next: Guide) -> Answer {
   @answer = none
-  @question = Question { going: going.title, coming: next.title, can_reopen: can_reopen(going), has_audio: not going.audio_keys().is_empty() }
+  @question = Question {
+    going: going.title,
+    coming: next.title,
+    can_reopen: can_reopen(going),
+    has_audio: not going.audio_keys().is_empty(),
+  }
+
   await until @answer is not none
   @question = none
   @answer else panic("it has been answered")
