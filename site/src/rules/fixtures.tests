@@ -32,6 +32,29 @@ pub fn timed(spans: [(Time, Time)]) -> Language {
   language
 }
 
+// 45 phrases with an action each. One starts every 3 s in English, and every 3.3 s in Turkish.
+pub fn long_guide() -> Guide {
+  board = Storyboard(
+    List.filled_by(45, i => Phrase { id: i + 1, name: "phrase {i + 1}" }),
+    List.filled_by(45, i => Action {
+      id: i + 1,
+      name: "Action {i + 1}",
+      phrase: i + 1,
+      length: 2000,
+      scene: :form,
+    }),
+  ) catch _ {
+    panic("the long storyboard is sound")
+  }
+
+  var guide = Guide("Long", board)
+  english = timed(List.filled_by(45, i => (Time(i * 3000), Time(i * 3000 + 2500))))
+  turkish = timed(List.filled_by(45, i => (Time(i * 3300), Time(i * 3300 + 2800))))
+  expect guide.add(Language { ..english, code: "en", name: "English" })
+  expect guide.add(Language { ..turkish, code: "tr", name: "Turkish" })
+  guide
+}
+
 // The sound of a recording in 16-bit mono at 8,000 Hz.
 pub fn mono(samples: Int) -> wav.Sound {
   wav.Sound { format: wav.Format { rate: 8000, channels: 1, bits: 16 }, offset: 44, samples }

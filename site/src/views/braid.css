@@ -1,41 +1,27 @@
 .braid {
   display: grid;
-  grid-template-columns: 6rem 1fr;
-  align-items: center;
+  grid-template: repeat(4, auto) / 6rem minmax(0, 1fr);
   padding-right: 2px;
 }
 
 .crowded { --lane-labels: none; --narration-height: 1rem }
-.braid > :global(:not(strong)) { grid-column: 2 }
-strong { grid-column: 1; padding-right: 0.5rem; font-size: 0.85rem; overflow-wrap: anywhere }
 
-.strand {
-  position: relative;
-  display: flex;
-  flex-direction: column;
-  gap: 3px;
-  cursor: ew-resize;
-  touch-action: pan-y pinch-zoom;
-  user-select: none;
-}
+/* Zoomed this far, even a phone has room for the labels. */
+.roomy { --lane-labels: initial; --narration-height: initial }
 
+.braid > :global(.frame) { grid-column: 2 }
+strong { grid-area: 2 / 1; align-self: center; padding-right: 0.5rem; font-size: 0.85rem; overflow-wrap: anywhere }
+strong.second { grid-row: 4 }
+
+.strand { display: flex; flex-direction: column; gap: 3px }
 .strand.second { flex-direction: column-reverse }
-
-.playhead {
-  position: absolute;
-  inset-block: 0;
-  width: 2px;
-  margin-left: -1px;
-  background: var(--foreground);
-  pointer-events: none;
-}
 
 svg { display: block; width: 100%; height: 3.5rem; overflow: visible }
 .ribbon { fill: var(--tone); opacity: 0.35 }
 .thread { fill: none; stroke: var(--foreground); stroke-width: 2; vector-effect: non-scaling-stroke }
 
 @media (width < 44rem) {
-  .braid { grid-template-columns: auto 1fr }
+  .braid { grid-template-columns: auto minmax(0, 1fr) }
   strong { max-width: 5rem; font-size: 0.75rem }
 }
 

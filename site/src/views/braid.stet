@@ -2,46 +2,66 @@
 // languages play their actions in different orders.
 import ../rules/edition { Edition }
 import ../state/player { Pair, Side }
-import ./lanes { ActionLane, NarrationLane, Ruler, percent }
+import ./lanes { ActionLane, NarrationLane, Ruler }
 import ./look { hue }
+import ./zoom { Frame, Playhead, Scrubber, ZoomButtons, most_zoom }
+
+// This outlasts a visit to another screen, as the playheads do.
+var wanted_zoom = 1
+
+fn scale(pair: Pair) -> (Int, Int) {
+  span = max(pair.first.timeline.length, pair.second.timeline.length)
+  (span, min(@wanted_zoom, most_zoom(span)))
+}
+
+// Draw these above the braid, or they'd move from under the pointer as its labels appear.
+pub view BraidZoom(pair: Pair) {
+  (span, zoom) = scale(pair)
+
+  <ZoomButtons zoom={zoom} span={span} on.zoom={@wanted_zoom = value}/>
+}
 
 pub view Braid(pair: Pair) {
-  span = max(pair.first.timeline.length, pair.second.timeline.length)
+  var is_scrubbing = false
 
-  // A long guide drops its labels and doesn't scroll, so that both playheads stay in sight.
-  <div class="braid" class.crowded={pair.first.timeline.cues.size > 16}>
-    <Ruler span={span}/>
-    <Strand side={:first} edition={pair.first} span={span}/>
-    <Ribbons pair={pair} span={span}/>
-    <Strand side={:second} edition={pair.second} span={span}/>
+  (span, zoom) = scale(pair)
+  actions = pair.first.timeline.cues.size
+
+  // A long guide drops its labels until it's zoomed far enough for them to fit.
+  <div
+    class="braid"
+    class.crowded={actions > 16 * zoom}
+    class.roomy={zoom > 1 and actions <= 4 * zoom}
+  >
+    for side in Side.all {
+      <strong class={side.name}>{pair.at(side).language.name}</strong>
+    }
+    <Frame
+      zoom={zoom}
+      span={span}
+      playhead={player.time(player.leader)}
+      other={player.time(player.leader.other())}
+      is_scrubbing={@is_scrubbing}
+    >
+      <Ruler span={span} zoom={zoom}/>
+      <Strand side={:first} edition={pair.first} span={span} is_scrubbing={edit @is_scrubbing}/>
+      <Ribbons pair={pair} span={span}/>
+      <Strand side={:second} edition={pair.second} span={span} is_scrubbing={edit @is_scrubbing}/>
+    </Frame>
   </div>
 }
 
-view Strand(side: Side, edition: Edition, span: Int) {
-  var is_scrubbing = false
-
-  fn scrub(pointer: PointerEvent) {
-    time = pointer.x / pointer.width * F64(span)
-    player.seek(side, time.to_int_clamped(0, edition.timeline.length))
-  }
-
-  <strong>{edition.language.name}</strong>
-  <div
+view Strand(side: Side, edition: Edition, span: Int, edit is_scrubbing: Bool) {
+  <Scrubber
     class="strand {side.name}"
-    on.pointerdown={
-      @is_scrubbing = event.button == 0
-
-      // A finger may be about to scroll, so it only counts once it moves or is lifted.
-      if @is_scrubbing and not event.touch { scrub(event) }
-    }
-    on.pointermove={if @is_scrubbing { scrub(event) }}
-    on.pointerup={if replace(edit @is_scrubbing, false) { scrub(event) }}
-    on.pointercancel={@is_scrubbing = false}
+    span={span}
+    is_scrubbing={edit @is_scrubbing}
+    on.scrub={player.seek(side, min(value, edition.timeline.length))}
   >
     <NarrationLane edition={edition} span={span}/>
     <ActionLane timeline={edition.timeline} span={span}/>
-    <div class="playhead" style.left="{percent(player.time(side), span)}%"></div>
-  </div>
+    <Playhead time={player.time(side)} span={span}/>
+  </Scrubber>
 }
 
 view Ribbons(pair: Pair, span: Int) {

@@ -1,4 +1,7 @@
-import test_tabs { css, open_tab }
+import json
+import test_tabs { BrowserTab, css, open_tab, wait }
+import ../rules/fixtures { long_guide }
+import ./steps { is_in_frame }
 
 with test_tabs
 
@@ -61,4 +64,58 @@ test "the ruler and the playheads are on the timelines' scale" {
   for (target, time) in marks {
     expect (tab.bounding_box(target).x - lane.x - lane.width * time / 25.2).abs() < 1.5
   }
+}
+
+fn open_long_guide() -> BrowserTab {
+  tab = open_tab("/")
+  tab.store(:local, "guide", json.encode(long_guide()))
+  tab
+}
+
+test "a long guide's labels show once it's zoomed, and fit" {
+  tab = open_long_guide()
+  labels = css(".strand.first .cue span")
+  expect tab.texts(labels).is_empty() and tab.is_disabled("Zoom out")
+  for _ in 0..3 { tab.click("Zoom in") }
+  expect tab.texts(labels).size == 45 and not tab.overflows_horizontally(labels)
+  expect tab.texts(css(".braid .ruler span"))[..3] == ["0 s", "5 s", "10 s"]
+  expect not tab.overflows_horizontally(css("html"))
+  tab.click("Show all")
+  expect tab.texts(labels).is_empty() and is_in_frame(tab, css(".strand.first"))
+}
+
+test "the leader's playhead stays in view, and the other's does while both fit" {
+  tab = open_long_guide()
+  tab.set_frame_rate(4)
+  (leading, following) = (css(".strand.first .playhead"), css(".strand.second .playhead"))
+  tab.type("Position", "60000")
+  for _ in 0..3 {
+    tab.click("Zoom in")
+    expect is_in_frame(tab, leading) and is_in_frame(tab, following)
+  }
+
+  for _ in 0..2 { tab.click("Zoom in") }
+  tab.click("Play")
+  for _ in 0..8 {
+    wait(1s)
+    expect is_in_frame(tab, leading)
+  }
+
+  tab.type("Position", "1000")
+  expect is_in_frame(tab, leading) and is_in_frame(tab, following)
+}
+
+test "a drag scrubs a zoomed timeline, which stays still under it" {
+  tab = open_long_guide()
+  tab.type("Position", "60000")
+  for _ in 0..3 { tab.click("Zoom in") }
+  english = css(".strand.first")
+  tab.hover(css(".braid .frame"))
+  before = tab.bounding_box(english)
+  second = before.width / 149.0
+  tab.point_at(english, second * 62.0, 10.0)
+  tab.pointer_down()
+  tab.point_at(english, second * 70.05, 10.0)
+  tab.pointer_up()
+  expect tab.is_visible("1:10.0 / 2:15.5") and tab.bounding_box(english) == before
 }

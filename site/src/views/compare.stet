@@ -6,7 +6,7 @@ import ../rules/times { clock }
 import ../state/navigation
 import ../state/player { Pace, Pair, Side }
 import ../state/project
-import ./braid { Braid }
+import ./braid { Braid, BraidZoom }
 import ./findings { Findings }
 import ./lanes { Legend }
 import ./overview { Overview }
@@ -138,6 +138,7 @@ view Transport(pair: Pair) {
       }
     </div>
     <small class="pace-hint muted">{pace_hint(pair)}</small>
+    <BraidZoom pair={pair}/>
   </div>
 }
 

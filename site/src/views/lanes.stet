@@ -68,12 +68,13 @@ pub view ActionLane(timeline: Timeline, span: Int) {
   </div>
 }
 
-pub view Ruler(span: Int) {
-  step = [1, 2, 5, 10, 30].first_where(it => span <= it * 8000) else span.ceil_div(480_000) * 60
+pub view Ruler(span: Int, zoom: Int = 1) {
+  shown = span / zoom
+  step = [1, 2, 5, 10, 30].first_where(it => shown <= it * 8000) else shown.ceil_div(480_000) * 60
 
   <div class="lane ruler" aria-hidden="true">
     // A mark at the very end would have no room for its number.
-    for second in 0..(span * 96 / 100).ceil_div(1000) by step {
+    for second in 0..(span - (shown * 4).ceil_div(100)).ceil_div(1000) by step {
       <span style.left="{percent(second * 1000, span)}%">"{second} s"</span>
     }
   </div>

@@ -95,3 +95,9 @@ pub fn turkish_narration() -> List<u8> {
     studio.silence(6400),
   ]))
 }
+
+// Whether a zoomed timeline has been scrolled to show all of the target.
+pub fn is_in_frame(tab: BrowserTab, target: Str) -> Bool {
+  (frame, box) = (tab.bounding_box(css(".frame")), tab.bounding_box(target))
+  frame.x <= box.x and box.x + box.width <= frame.x + frame.width
+}

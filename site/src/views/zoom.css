@@ -1,0 +1,23 @@
+.frame { min-width: 0 }
+.zoomed { overflow: auto hidden; padding-bottom: 2px }
+
+/* A frame that spans rows of a grid lays its lanes in those rows. */
+.frame, .stretched { display: grid; grid-row: 1 / -1; grid-template: subgrid / minmax(0, 1fr) }
+
+.scrubber {
+  position: relative;
+  cursor: ew-resize;
+  touch-action: pan-y pinch-zoom;
+  user-select: none;
+}
+
+.playhead {
+  position: absolute;
+  inset-block: 0;
+  width: 2px;
+  margin-left: -1px;
+  background: var(--foreground);
+  pointer-events: none;
+}
+
+.zoom > :global(*) { position: static; display: flex; flex-direction: row }
