@@ -1,6 +1,6 @@
 // Plans a language's finished narration, which is its recording with the timeline's pauses put in.
 import ./edition { Edition }
-import ./language { Audio }
+import ./language { Audio, Language }
 import ./storyboard { Phrase }
 import ./tracks { Speech }
 import ./wav
@@ -64,6 +64,18 @@ pub fn finished(edition: Edition) -> Narration {
 
 pub fn if_finished(edition: Edition) -> Narration? {
   finished(edition) catch _ { return none }
+}
+
+// The recording just as it is, with no pauses.
+pub fn as_recorded(language: Language) -> Narration? {
+  audio = try language.audio
+  samples = audio.sound.samples
+  Narration {
+    key: audio.key(language.code),
+    sound: audio.sound,
+    runs: [Run { from: 0, to: samples, at: 0 }],
+    length: samples,
+  }
 }
 
 // Each run is placed by its own phrase's time on the timeline, so rounding never adds up.

@@ -1,4 +1,5 @@
 import ./player
+import ./project
 
 pub table Screen | label: Str {
   compare        | "Compare"
@@ -10,8 +11,11 @@ pub table Screen | label: Str {
 pub var screen = Screen.compare
 pub var is_help_open = false
 
-// The code of the language that's being edited.
-pub var language = "tr"
+// The language that's being edited. If the guide has none with that code, its first stands in.
+var language = "tr"
+
+pub live edition =
+  project.editions.first_where(it => it.language.code == @language) else project.editions.first()
 
 pub fn open(chosen: Screen) {
   if chosen == @screen { return }

@@ -129,9 +129,7 @@ task advance {
   var last_frame = await Window.next_frame()
   while not is_over() {
     frame = await Window.next_frame()
-
-    // A hidden tab gets no frames, and shouldn't skip ahead when it's shown again.
-    @elapsed += (frame.round() - last_frame.round()).to_int_clamped(0, sync.longest_frame)
+    @elapsed += sync.time_between(last_frame, frame)
     last_frame = frame
   }
 

@@ -4,6 +4,7 @@ import page
 import ../rules/guide { Guide }
 import ../rules/language { Audio, Code, audio_prefix }
 import ../rules/narration { Part }
+import ../rules/peaks
 import ../rules/wav { BadWav }
 import ./project
 
@@ -57,6 +58,23 @@ pub fn assemble(key: Str, parts: [Part], name: Str) -> File? {
   }
 
   File([joined], name, type: "audio/wav")
+}
+
+// Returns none if the browser has lost the recording. It's read in pieces, so that the page stays
+// alive.
+pub fn read_peaks(key: Str, sound: wav.Sound) -> List<u16>? {
+  :found(stored) = await Storage.get_file(key) else return none
+  size = sound.format.sample_size()
+  (end, piece_size) =
+    (sound.offset + sound.samples * size, peaks.stride(sound.format) * size * 4000)
+  if end > Files.size(stored) { return none }
+  var found = List<u16>()
+  for start in sound.offset..end by piece_size {
+    piece = try await Files.read_bytes(Files.slice(stored, start, min(start + piece_size, end)))
+    peaks.add(edit found, sound.format, piece)
+  }
+
+  found
 }
 
 pub fn report_missing(language_name: Str) {

@@ -17,9 +17,7 @@ import ./spoken_order { SpokenOrder }
 import ./timings { Timings }
 
 pub view Languages() {
-  edition = project.editions.first_where(it => it.language.code == navigation.language)
-    else project.editions.first()
-    else return
+  edition = navigation.edition else return
 
   <div class="picker">
     <tabs.Tabs
@@ -57,7 +55,7 @@ view Editor(edition: Edition) {
     </div>
     <Legend/>
   </section>
-  <Recording language={edition.language}/>
+  <Recording edition={edition}/>
   <div class="work">
     <div class="editor">
       <Timings language={edition.language}/>

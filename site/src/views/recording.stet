@@ -1,13 +1,17 @@
-// The panel in which a language's recording is attached.
+// The panel in which a language's recording is attached, heard and marked.
 import icons { Icon }
 import uploads
-import ../rules/language { Audio, Language }
+import ../rules/edition { Edition }
+import ../rules/language { Audio }
 import ../rules/times { clock }
 import ../state/project
 import ../state/recordings
 import ./remove_button { RemoveButton }
+import ./waveform { Waveform }
 
-pub view Recording(language: Language) {
+pub view Recording(edition: Edition) {
+  language = edition.language
+
   <section class="panel recording">
     <div class="row">
       <h3>"Recording"</h3>
@@ -36,6 +40,9 @@ pub view Recording(language: Language) {
         />
       }
     </div>
+    if language.audio is some(audio) {
+      <Waveform key={audio.id} edition={edition} audio={audio}/>
+    }
   </section>
 }
 

@@ -21,7 +21,8 @@ pub view ZoomButtons(zoom: Int, span: Int, on.zoom: Int) {
   </div>
 }
 
-// Scrolls to keep the `playhead` in view, and the `other` one too if both fit.
+// Scrolls to keep the `playhead` in view, and the `other` one too if both fit. `on.turn` gives how
+// many of its own widths it has been scrolled by.
 pub view Frame(
   zoom: Int,
   span: Int,
@@ -29,9 +30,17 @@ pub view Frame(
   other: Int,
   is_scrubbing: Bool,
   children: view(),
-  ...div,
+  on.turn: Int,
 ) {
+  var mounted: HTMLElement? = none
+
+  fn report_turn() {
+    frame = @mounted else return
+    on.turn((frame.scroll_left / F64(frame.client_width)).to_int_clamped(0, zoom))
+  }
+
   fn keep_in_view(frame: HTMLElement) {
+    @mounted = frame
     loop {
       seen = (zoom, span, playhead, other)
       if zoom > 1 {
@@ -50,7 +59,12 @@ pub view Frame(
     }
   }
 
-  <div class="frame" class.zoomed={zoom > 1} on.mount={await keep_in_view(element)} ...>
+  <div
+    class="frame"
+    class.zoomed={zoom > 1}
+    on.mount={await keep_in_view(element)}
+    on.scroll={report_turn()}
+  >
     <div class="stretched" style.width="{zoom * 100}%">children()</div>
   </div>
 }
