@@ -9,6 +9,8 @@
 /* Zoomed this far, even a phone has room for the labels. */
 .roomy { --lane-labels: initial; --narration-height: initial }
 
+/* The lanes scroll, and still share their rows with the names, which don't. */
+.braid :global(:is(.frame, .stretched)) { display: grid; grid-row: 1 / -1; grid-template: subgrid / minmax(0, 1fr) }
 .braid > :global(.frame) { grid-column: 2 }
 strong { grid-area: 2 / 1; align-self: center; padding-right: 0.5rem; font-size: 0.85rem; overflow-wrap: anywhere }
 strong.second { grid-row: 4 }

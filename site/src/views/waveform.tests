@@ -33,6 +33,7 @@ test "the phrases lie over it at their recorded times, with no pauses" {
   tab = open_with_turkish()
   enter(tab, cell("timings", 1, 2), "")
   lane = tab.bounding_box(css(".waveform"))
+  expect not tab.bounding_box(css(".recording .ruler")).overlaps(lane)
   for (name, start, length) in [("form", 5.3, 2.3), ("delivery", 19.5, 3.3), ("letter", 3.0, 0.0)] {
     box = tab.bounding_box(css(".region", text: name))
     expect (box.x - lane.x - lane.width * start / 23.0).abs() < 1.0

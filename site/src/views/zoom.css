@@ -1,9 +1,6 @@
 .frame { min-width: 0 }
 .zoomed { overflow: auto hidden; padding-bottom: 2px }
 
-/* A frame that spans rows of a grid lays its lanes in those rows. */
-.frame, .stretched { display: grid; grid-row: 1 / -1; grid-template: subgrid / minmax(0, 1fr) }
-
 .scrubber {
   position: relative;
   cursor: ew-resize;
