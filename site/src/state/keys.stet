@@ -1,15 +1,22 @@
 // The keyboard shortcuts. Space and the arrows are left to whichever control has the focus.
 import widgets/shortcuts { Command }
+import ./marker
 import ./navigation
 import ./player
 import ./project
 
-pub type Shortcut = play | previous | next | undo | redo | help
+pub type Shortcut = play | previous | next | listen | mark(marker.Edge) | undo | redo | help
 
 const for_player: List<Command<Shortcut>> = [
   Command { id: :play, label: "Play or pause", keys: "k" },
   Command { id: :previous, label: "Previous action", keys: "j" },
   Command { id: :next, label: "Next action", keys: "l" },
+]
+
+const for_waveform: List<Command<Shortcut>> = [
+  Command { id: :listen, label: "Play or pause a recording", keys: "k" },
+  Command { id: :mark(:start), label: "Mark a phrase's start", keys: "i" },
+  Command { id: :mark(:end), label: "Mark a phrase's end", keys: "o" },
 ]
 
 const for_everywhere: List<Command<Shortcut>> = [
@@ -18,18 +25,26 @@ const for_everywhere: List<Command<Shortcut>> = [
   Command { id: :help, label: "Show this help", keys: "?" },
 ]
 
-pub const all = for_player + for_everywhere
+pub const all = for_player + for_waveform + for_everywhere
 
 var listener = shortcuts.Listener()
 
 pub fn press(key: KeyEvent) {
-  commands = if navigation.screen == :compare { all } else { for_everywhere }
+  commands = if navigation.screen == :compare {
+    for_player + for_everywhere
+  } else if marker.is_shown {
+    for_waveform + for_everywhere
+  } else {
+    for_everywhere
+  }
 
   shortcut = @listener.press(key, commands) else return
   match shortcut {
     :play => player.play_or_pause()
     :previous => player.go_to_previous_action()
     :next => player.go_to_next_action()
+    :listen => marker.play_or_pause()
+    :mark(edge) => marker.mark(edge)
     :undo => project.undo_change()
     :redo => project.redo_change()
     :help => navigation.show_help(true)

@@ -1,6 +1,15 @@
-// The playhead on the waveform of the language that's being edited.
+// The playhead on the waveform of the language that's being edited, and the phrase that it marks.
+import ../rules/language { Line }
+import ../rules/storyboard { Phrase }
 import ../rules/sync
+import ../rules/times { Time }
 import ./navigation
+import ./project
+
+pub table Edge | key: Str {
+  start        | "I"
+  end          | "O"
+}
 
 pub var time = 0
 pub var is_playing = false
@@ -8,6 +17,24 @@ pub var is_playing = false
 pub live audio = navigation.edition?.language.audio
 pub live is_shown = navigation.screen == :languages and @audio is not none
 live duration = @audio?.sound.duration() else 0
+
+var wanted_phrase: Int? = none
+
+pub live phrase = project.guide.board.phrases.first_where(it => it.id == @wanted_phrase)
+  else project.guide.board.phrases.first()
+
+pub fn choose(chosen: Phrase) { @wanted_phrase = chosen.id }
+
+pub fn mark(edge: Edge) {
+  code = copy (navigation.edition else return).language.code
+  id = (@phrase else return).id
+  now = Time.of(@time)
+    else return project.show_refusal("Only a time in the first hour can be marked.")
+  project.revise(code, revised => {
+    edit line = revised.lines.get_or_insert(id, Line {})
+    if edge == :start { line.start = now } else { line.end = now }
+  })
+}
 
 task start_over {
   restart on @audio

@@ -13,7 +13,7 @@ pub view Help(on.close) {
         </li>
         <li>
           <strong>"Languages. "</strong>
-          "Enter when each phrase is spoken. A slow narrator gets longer still pictures, and a quick one is asked to pause."
+          "Enter when each phrase is spoken, or attach the recording and mark it. A slow narrator gets longer still pictures, and a quick one is asked to pause."
         </li>
         <li>
           <strong>"Compare. "</strong>
@@ -21,10 +21,12 @@ pub view Help(on.close) {
         </li>
         <li>
           <strong>"Export. "</strong>
-          "Download the timings, the captions, and a script with the pauses marked."
+          "Download the timings, the captions, a script with the pauses marked, and the narration with the pauses in."
         </li>
       </ol>
-      <p class="muted">"Your guide is saved in this browser, and isn't sent anywhere."</p>
+      <p class="muted">
+        "Your guide and its recordings are saved in this browser, and aren't sent anywhere."
+      </p>
       <shortcuts.Sheet commands={keys.all}/>
       <footer><button class="primary">"Close"</button></footer>
     </form>

@@ -17,6 +17,8 @@ input[type="range"] { flex: 1 1 7rem; width: auto; min-width: 0 }
   white-space: nowrap;
 }
 
+.chosen { box-shadow: inset 0 0 0 2px var(--tone, var(--input)) }
+
 svg[preserveAspectRatio="none"] {
   position: absolute;
   bottom: 0.25rem;

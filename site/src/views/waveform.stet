@@ -11,6 +11,7 @@ import ../state/project
 import ../state/recordings
 import ./lanes { Ruler, percent }
 import ./look { phrase_hue }
+import ./marks { Marks }
 import ./sound { Sound }
 import ./zoom { Frame, Playhead, Scrubber, ZoomButtons }
 
@@ -44,30 +45,29 @@ pub view Waveform(edition: Edition, audio: Audio) {
     <Position span={@span}/>
     <ZoomButtons zoom={@zoom} span={@span} on.zoom={@zoom = value}/>
   </div>
-  <div>
-    <Frame
-      zoom={@zoom}
+  <Frame
+    zoom={@zoom}
+    span={@span}
+    playhead={marker.time}
+    other={marker.time}
+    is_scrubbing={@is_scrubbing}
+    on.turn={@page = value}
+  >
+    <Ruler span={@span} zoom={@zoom}/>
+    <Scrubber
+      class="waveform"
       span={@span}
-      playhead={marker.time}
-      other={marker.time}
-      is_scrubbing={@is_scrubbing}
-      on.turn={@page = value}
+      is_scrubbing={edit @is_scrubbing}
+      on.scrub={marker.seek(value)}
     >
-      <Ruler span={@span} zoom={@zoom}/>
-      <Scrubber
-        class="waveform"
-        span={@span}
-        is_scrubbing={edit @is_scrubbing}
-        on.scrub={marker.seek(value)}
-      >
-        <Phrases edition={edition} span={@span}/>
-        if @levels is some(levels) and not levels.is_empty() {
-          <Tiles levels={levels} sound={audio.sound} zoom={@zoom} page={@page}/>
-        }
-        <Playhead time={marker.time} span={@span}/>
-      </Scrubber>
-    </Frame>
-  </div>
+      <Phrases edition={edition} span={@span}/>
+      if @levels is some(levels) and not levels.is_empty() {
+        <Tiles levels={levels} sound={audio.sound} zoom={@zoom} page={@page}/>
+      }
+      <Playhead time={marker.time} span={@span}/>
+    </Scrubber>
+  </Frame>
+  <Marks language={edition.language}/>
   if @recorded is some(recorded) {
     <Sound
       narration={recorded}
@@ -107,6 +107,7 @@ view Phrases(edition: Edition, span: Int) {
       for position, (start, end) in spans key position {
         <div
           class="region"
+          class.chosen={phrase == marker.phrase}
           class.tinted={tint is not none}
           style.--hue={tint else 0}
           style.left="{percent(start, span)}%"

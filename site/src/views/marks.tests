@@ -1,0 +1,65 @@
+import json
+import test_tabs { BrowserTab, css, role, wait }
+import ../rules/fixtures { mono }
+import ../rules/language { Audio, Language }
+import ../state/speaker { Speaker }
+import ./listener { FakeSpeaker }
+import ./steps {
+  cell, enter, exported_narration, open_with_turkish, saved_guide, turkish_narration,
+}
+
+with test_tabs, Speaker = FakeSpeaker {}
+
+fn marked(tab: BrowserTab) -> Text { tab.texts(css(".marked")).join("") }
+
+test "marking a phrase's start retimes the narration, as one step" {
+  tab = open_with_turkish()
+  tab.type("Playhead", "5450")
+  tab.click(role(:radio, "form"))
+  if each(true, false) { tab.click("Mark start") } else { tab.press("i") }
+  expect marked(tab) == "form: 5.45 s to 7.6 s"
+  expect tab.has_text(css(".findings"), "Add 0.35 s before “form”, at 5.45 s in the recording")
+  expect exported_narration(tab, "Turkish").size == 44 + 200_400 * 2
+  tab.click("Undo")
+  expect exported_narration(tab, "Turkish") == turkish_narration()
+}
+
+test "a mark is the same as typing, even if it's the wrong way round" {
+  tab = open_with_turkish()
+  enter(tab, cell("timings", 4, 3), "2.01")
+  typed = saved_guide(tab)
+  tab.click("Undo")
+  tab.click(role(:radio, "photo"))
+  tab.type("Playhead", "2010")
+  if each(true, false) { tab.click("Mark end") } else { tab.press_in("Playhead", "o") }
+  expect saved_guide(tab) == typed and tab.texts(css(".region.chosen")) == ["photo", "photo"]
+}
+
+test "the keys play and mark while it runs, but not from a grid or another screen" {
+  tab = open_with_turkish()
+  tab.press("k")
+  wait(500ms)
+  tab.press("o")
+  expect marked(tab) == "letter: 0.0 s to 0.5 s" and tab.is_visible(css("button", text: "Pause"))
+
+  wait(100ms)
+  before = saved_guide(tab)
+  tab.click(cell("timings", 1, 4))
+  tab.press("o")
+  tab.press("escape")
+  tab.click("Export")
+  tab.press("o")
+  expect saved_guide(tab) == before
+}
+
+test "a time that couldn't be typed can't be marked" {
+  tab = open_with_turkish(samples: 800)
+  var guide = saved_guide(tab)
+  audio = Audio { id: "long", name: "long.wav", sound: mono(8000 * 3700) }
+  guide.revise(Language { ..guide.languages[9], audio })
+  tab.store(:local, "guide", json.encode(guide))
+  tab.type("Playhead", "3600010")
+  tab.click("Mark end")
+  expect saved_guide(tab) == guide
+    and tab.is_visible("Only a time in the first hour can be marked.")
+}
