@@ -24,6 +24,11 @@ h1 { overflow: hidden; margin: 0; font-size: 1.5rem; text-overflow: ellipsis; wh
 main { padding: 1rem var(--margin) 4rem }
 .sheet { display: grid; grid-template-columns: minmax(0, 1fr); gap: 1.25rem; margin: 0; padding: 0 }
 
+/* Notices usually come at the bottom right, which is where Languages has its report. */
+@media (width >= 64rem) {
+  .beside-report { --toasts-inset: auto auto 1rem 1rem }
+}
+
 @media (width < 50rem) {
   .masthead { grid-template-columns: minmax(0, 1fr) auto; padding-bottom: 0 }
   .screen-tabs { grid-area: 2 / 1 / 3 / -1 }

@@ -62,7 +62,7 @@ view Page() {
     </main>
     if navigation.is_help_open { <Help on.close={navigation.show_help(false)}/> }
     <ReplaceDialog/>
-    <toasts.ToastList/>
+    <toasts.ToastList class.beside-report={navigation.screen == :languages}/>
     <tooltips.Tooltips/>
   </div>
 }

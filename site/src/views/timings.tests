@@ -274,3 +274,13 @@ test "whatever parts two pasted words, they're still apart after an edit" {
     expect saved_guide(tab).languages[0].lines[1].words.words().list() == ["one", "two!"]
   }
 }
+
+test "a paste's notice doesn't cover the report, however far the page is scrolled" {
+  tab = open_tab("/")
+  tab.click("Edit Turkish")
+  tab.click(cell("timings", 1, 1))
+  paste_rows(tab, "timings", each("fee|17", "no such phrase|17"))
+  (notice, report) =
+    (tab.bounding_box(css(".toast")), tab.bounding_box(css(".panel:has(> .findings)")))
+  expect notice.x >= 0.0 and notice.x + notice.width <= report.x
+}
