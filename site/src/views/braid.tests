@@ -94,6 +94,8 @@ test "the leader's playhead stays in view, and the other's does while both fit" 
     expect is_in_frame(tab, leading) and is_in_frame(tab, following)
   }
 
+  tab.resize(700, 800)
+  expect is_in_frame(tab, leading)
   for _ in 0..2 { tab.click("Zoom in") }
   tab.click("Play")
   for _ in 0..8 {

@@ -33,6 +33,16 @@ pub view Frame(
   on.turn: Int,
 ) {
   var mounted: HTMLElement? = none
+  var resizes = 0
+
+  task count_resizes {
+    run while zoom > 1
+
+    loop {
+      await Window.wait_for(["resize"])
+      @resizes += 1
+    }
+  }
 
   fn report_turn() {
     frame = @mounted else return
@@ -42,7 +52,7 @@ pub view Frame(
   fn keep_in_view(frame: HTMLElement) {
     @mounted = frame
     loop {
-      seen = (zoom, span, playhead, other)
+      seen = (zoom, span, playhead, other, @resizes)
       if zoom > 1 {
         await next_draw()
         width = F64(frame.client_width)
@@ -55,7 +65,7 @@ pub view Frame(
         }
       }
 
-      await until (zoom, span, playhead, other) != seen
+      await until (zoom, span, playhead, other, @resizes) != seen
     }
   }
 
