@@ -24,9 +24,10 @@ h1 { overflow: hidden; margin: 0; font-size: 1.5rem; text-overflow: ellipsis; wh
 main { padding: 1rem var(--margin) 4rem }
 .sheet { display: grid; grid-template-columns: minmax(0, 1fr); gap: 1.25rem; margin: 0; padding: 0 }
 
-/* Notices usually come at the bottom right, which is where Languages has its report. */
+/* Notices usually come at the bottom right, which is where Languages has its report, 24rem wide. They
+   go just beside it, since at the far left they'd cover the cells where the next paste starts. */
 @media (width >= 64rem) {
-  .beside-report { --toasts-inset: auto auto 1rem 1rem }
+  .beside-report { --toasts-inset: auto calc(var(--margin) + 26rem) 1rem auto }
 }
 
 @media (width < 50rem) {
