@@ -1,7 +1,7 @@
 import json
 import test_tabs { BrowserTab, css, open_tab }
 import ../rules/storyboard { Phrase }
-import ../views/steps { cell, enter, paste_rows, saved_guide }
+import ../views/steps { attach, cell, enter, paste_rows, saved_guide, voice }
 
 with test_tabs
 
@@ -48,6 +48,7 @@ table Control     | screen: Str {
   spoken_order    | "Languages"
   adjustment      | "Languages"
   reset           | "Languages"
+  attach          | "Languages"
 }
 
 fn submit(tab: BrowserTab, field: Str, text: Str) {
@@ -91,6 +92,7 @@ fn use_control(tab: BrowserTab, control: Control) {
     :spoken_order => tab.drag(css(".phrase", text: "fee"), css(".phrase", text: "send"))
     :adjustment => enter(tab, cell("adjustments", 1, 2), "0.7")
     :reset => tab.click("Reset")
+    :attach => attach(tab, "tr.wav", voice(800))
   }
 }
 
