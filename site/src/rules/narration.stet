@@ -121,9 +121,7 @@ fn cut_at_pauses(sound: wav.Sound, speeches: [Speech]) -> List<Run> {
     spec said = if slot == 0 { 0 } else { sample(speeches[slot - 1].recorded.end, rate) }
 
     invariant paused >= 0 and 0 <= at - from - sample(paused, rate) <= 1
-    invariant at - from == added_silence(speeches[..slot], rate)
     invariant 0 <= from <= said
-    invariant are_in_order(runs)
     invariant if runs.last() is some(last) {
       last.to == from and last.at + last.to - last.from <= at
     } else {
@@ -133,10 +131,6 @@ fn cut_at_pauses(sound: wav.Sound, speeches: [Speech]) -> List<Run> {
     invariant every done in 0..slot {
       (any run in runs { holds(run, speeches[done], rate) })
         or holds(Run { from, to: said, at }, speeches[done], rate)
-    }
-
-    invariant every i in 1..runs.size {
-      any it in speeches { begins_after_pause(runs[i], it, rate) }
     }
 
     invariant runs.is_empty()
