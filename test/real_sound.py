@@ -37,7 +37,7 @@ window.listen = async slider => {
 
 
 class Page:
-    def __init__(self, chromium, folder):
+    def __init__(self, chromium, folder, url):
         (commands, self.commands), (self.replies, replies) = os.pipe(), os.pipe()
         flags = ["--headless", "--no-sandbox", "--remote-debugging-pipe", "--window-size=1280,800",
                  f"--user-data-dir={folder}/profile", "--disable-background-networking"]
@@ -45,7 +45,7 @@ class Page:
             ["bash", "-c", f'exec "$@" 3<&{commands} 4>&{replies}', "-", chromium, *flags],
             pass_fds=[commands, replies], stdout=subprocess.DEVNULL, stderr=subprocess.DEVNULL)
         os.close(commands), os.close(replies)
-        self.folder, self.unread, self.count, self.session = folder, b"", 0, {}
+        self.folder, self.url, self.unread, self.count, self.session = folder, url, b"", 0, {}
         self.call("Browser.setDownloadBehavior", behavior="allow", downloadPath=folder)
         target = self.call("Target.createTarget", url="about:blank")
         self.session = self.call("Target.attachToTarget", flatten=True, **target)
@@ -65,6 +65,9 @@ class Page:
                 assert "error" not in reply, reply
                 return reply["result"]
 
+    def open(self):
+        self.call("Page.navigate", url=self.url)
+
     def run(self, code):
         reply = self.call("Runtime.evaluate", expression=code, awaitPromise=True,
                           returnByValue=True, userGesture=True)
@@ -76,7 +79,7 @@ class Page:
         self.run(f"find_control({name!r}).click()")
 
     def wait_for(self, text):
-        until(text, lambda: text in self.run("document.body.innerText"))
+        until(text, lambda: text in self.run("document.body?.innerText ?? ''"))
 
     def attach(self, name, contents):
         with open(f"{self.folder}/{name}", "wb") as file:
@@ -151,7 +154,7 @@ def check_largest(page):
     page.run("""const guide = JSON.parse(localStorage.guide)
       guide.languages.find(it => it.code === "tr").adjustments = [[2, { length: 174200 }]]
       localStorage.guide = JSON.stringify(guide)""")
-    page.call("Page.navigate", url=os.environ["URL"])
+    page.open()
     for control in ["Export", "Narration", "Download"]:
         page.click(control)
     path = f"{page.folder}/narration-tr.wav"
@@ -172,12 +175,12 @@ class Site(http.server.SimpleHTTPRequestHandler):
 def main():
     chromium = os.environ.get("CHROME_PATH") or shutil.which("chromium") or sys.exit("This needs Chromium.")
     site = functools.partial(Site, directory=os.environ["SITE"])
-    server = http.server.ThreadingHTTPServer(("127.0.0.1", int(os.environ["PORT"])), site)
+    server = http.server.ThreadingHTTPServer(("127.0.0.1", 0), site)
     threading.Thread(target=server.serve_forever, daemon=True).start()
     with tempfile.TemporaryDirectory(ignore_cleanup_errors=True) as folder:
-        page = Page(chromium, folder)
+        page = Page(chromium, folder, f"http://127.0.0.1:{server.server_port}")
         try:
-            page.call("Page.navigate", url=os.environ["URL"])
+            page.open()
             page.click("Edit Turkish")
             page.wait_for("Attach a recording")
             check_sound(page)
