@@ -1,5 +1,5 @@
 import test_tabs { css, open_tab, wait }
-import ./views/steps { cell, enter }
+import ./views/steps { cell, enter, open_with_turkish }
 
 with test_tabs
 
@@ -49,5 +49,17 @@ test "clicking and typing at random breaks nothing" {
   tab = open_tab("/")
   tab.set_frame_rate(4)
   tab.click(each("Compare", "Storyboard", "Languages", "Export"))
+  tab.run_random_steps(40)
+}
+
+test "nor does it with a recording, whose screens fit a phone too" {
+  set_time_limit(2m)
+  tab = open_with_turkish()
+  tab.set_frame_rate(4)
+  tab.click(each("Languages", "Watch"))
+  tab.resize(360, 740)
+  tab.click("Zoom in")
+  expect not tab.overflows_horizontally(css("html"))
+  tab.resize(1280, 800)
   tab.run_random_steps(40)
 }

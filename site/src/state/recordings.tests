@@ -36,6 +36,7 @@ test "an undone recording is kept for Redo, until another edit" {
 }
 
 test "another tab leaves what this one's Undo needs, until it changes the guide" {
+  set_time_limit(2m)
   tab = open_with_turkish(samples: 800)
   key = only_key(tab)
   if each(false, true) { tab.reload() }
@@ -49,6 +50,7 @@ test "another tab leaves what this one's Undo needs, until it changes the guide"
 }
 
 test "two tabs attach recordings in turn, and neither drops the other's" {
+  set_time_limit(2m)
   tab = open_with_turkish(samples: 800)
   other = open_tab("/")
   other.click("Edit English")

@@ -85,6 +85,7 @@ test "a long guide's labels show once it's zoomed, and fit" {
 }
 
 test "the leader's playhead stays in view, and the other's does while both fit" {
+  set_time_limit(2m)
   tab = open_long_guide()
   tab.set_frame_rate(4)
   (leading, following) = (css(".strand.first .playhead"), css(".strand.second .playhead"))

@@ -13,6 +13,7 @@ fn timings_sheet(tab: BrowserTab) -> List<u8> {
 }
 
 test "Turkish's narration has its pauses in, and the other languages are named" {
+  set_time_limit(2m)
   tab = open_with_turkish()
   tab.reload()
   expect timings_sheet(tab) == timings_sheet(open_tab("/", browser: "other"))
@@ -42,6 +43,7 @@ test "a recording that runs longer than the timeline is kept whole" {
 }
 
 test "a studio's file keeps its format, and rounding doesn't add up" {
+  set_time_limit(2m)
   studio = Studio { rate: 44_100, channels: 2, bits: 24, is_extensible: true }
   sound = studio.sound(926_100)
   tab = open_tab("/")

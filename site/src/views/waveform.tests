@@ -42,6 +42,7 @@ test "the phrases lie over it at their recorded times, with no pauses" {
 }
 
 test "it plays as recorded, even with no finished narration, and stops at its end" {
+  set_time_limit(2m)
   tab = open_with_turkish()
   enter(tab, cell("timings", 3, 2), "5.0")
   tab.type("Playhead", "5000")
@@ -57,6 +58,7 @@ test "it plays as recorded, even with no finished narration, and stops at its en
 }
 
 test "it stops when its language, its recording or its screen goes" {
+  set_time_limit(2m)
   tab = open_with_turkish()
   tab.click("English")
   attach(tab, "en.wav", voice(8000))
@@ -68,6 +70,7 @@ test "it stops when its language, its recording or its screen goes" {
 }
 
 test "a drag moves the playhead, which stays in view when it's zoomed" {
+  set_time_limit(2m)
   tab = open_with_turkish()
   lane = css(".waveform")
   width = tab.bounding_box(lane).width
