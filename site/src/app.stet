@@ -20,13 +20,14 @@ import ./views/storyboard_screen { StoryboardScreen }
 with Speaker = BrowserSpeaker {}
 
 // No handler can go round `save`, which keeps each edit to the part of the guide that it's for.
+// The two functions of `recordings` have claims of their own, that they don't write the guide.
 claim never uses Storage.set except [
   project.save,
   project.replace_guide,
   project.undo_change,
   project.redo_change,
   recordings.store,
-  recordings.with_lock,
+  recordings.request_lock,
 ]
 
 claim never uses project.save except [project.change]

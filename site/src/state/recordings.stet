@@ -120,9 +120,17 @@ action sweep() {
 // served securely has no locks, and then goes ahead without one.
 fn with_lock(key: Str, options: LockOptions, work: fn()) {
   if not navigator.supports("locks") { return await work() }
-  _ = await navigator.locks.request(key, options, lock => if lock is not none {
-    await work()
-  }) catch _ {
+  await request_lock(key, options, lock => if lock is not none { await work() }) catch _ {
     await work()
   }
+}
+
+// The compiler counts a lock as a write to storage, so app.stet has to let this off. Keep it to the
+// one call, since no claim can tell that from a write through the browser's own `local_storage`.
+fn request_lock(key: Str, options: LockOptions, work: fn(Lock?)) {
+  claim before Storage.set(_, _, _) { false } except [work]
+  claim before Storage.set_if_unchanged(_, _, _, _) { false } except [work]
+  claim before Storage.set_file(_, _) { false } except [work]
+
+  _ = await navigator.locks.request(key, options, work)
 }

@@ -1,3 +1,4 @@
+import json
 import test_tabs { BrowserTab, becomes_true, css, open_tab, wait }
 import ../views/steps { attach, cell, enter, open_with_turkish, saved_guide, voice }
 
@@ -70,4 +71,17 @@ test "the recordings of a guide that can't be read aren't dropped as the page op
   tab.reload()
   expect tab.has_text(css("body"), "couldn't be read")
   expect is_dropped(tab, "recording/tr/stray") and is_kept(tab, key)
+}
+
+test "taking locks, to keep one file and to drop another, doesn't write the guide" {
+  tab = open_with_turkish(samples: 800)
+  key = only_key(tab)
+
+  // The page never saves it with this layout, so even a write of the same guide would show.
+  text = json.pretty(json.encode(saved_guide(tab)))
+  tab.store(:local, "guide", text)
+  tab.store_file("recording/tr/stray", voice(800))
+  tab.reload()
+  expect is_dropped(tab, "recording/tr/stray") and is_kept(tab, key)
+  expect tab.stored(:local, "guide") == text
 }
