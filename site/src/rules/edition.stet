@@ -8,11 +8,8 @@ pub data Edition { language: Language, timeline: Timeline }
 pub fn editions_of(guide: Guide) -> List<Edition> {
   claim result.size == guide.languages.size
   claim every i, language in guide.languages {
-    result[i].language == language and result[i].timeline == timeline.build(guide.board, language)
+    result[i].language == language and result[i].timeline == guide.timeline_of(language)
   }
 
-  guide.languages.map(language => Edition {
-    language,
-    timeline: timeline.build(guide.board, language),
-  })
+  guide.languages.map(language => Edition { language, timeline: guide.timeline_of(language) })
 }

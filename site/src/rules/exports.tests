@@ -323,3 +323,28 @@ test "whatever ids a guide file has are exported as they are" {
   lines = files(:feed, guide, editions_of(guide))[0].text.lines()
   expect lines.count(line => line.trim() == "\"id\": {id},") == 3
 }
+
+test "ending together changes only each length and each last still" (seed: GuideSeed) {
+  apart = seed.guide()
+  var together = copy apart
+  together.end_together()
+  editions = editions_of(together)
+  for format in [Format.script, :captions] {
+    expect files(format, together, editions) == files(format, apart, editions_of(apart))
+  }
+
+  var expected = json.decode<PortalFeed>(files(:feed, apart, editions_of(apart))[0].text)
+  longest = expected.languages.map(it => it.length_ms).max() else panic("there's a language")
+  for edit language in expected.languages {
+    language.length_ms = longest
+    last = language.spans.find_last_where(it => it.kind == :still) else continue
+    language.spans[last].end_ms = longest
+  }
+
+  expect json.decode<PortalFeed>(files(:feed, together, editions)[0].text) == expected
+  rows = csv.rows(files(:sheet, together, editions)[0].text, ',')[1..]
+  for edition in editions {
+    own = rows.filter(row => row[0] == edition.language.code)
+    check_spans(own.map(row => read_span(row) else panic("a row is malformed")), edition.timeline)
+  }
+}

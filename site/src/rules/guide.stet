@@ -2,12 +2,16 @@
 import json { Json }
 import ./language { Language }
 import ./storyboard { Name, Storyboard }
-import ./timeline
+import ./timeline { Timeline }
+import ./times { RunningTime }
 
 pub type Guide {
   pub title: Name,
   pub readonly board: Storyboard,
   pub readonly languages: List<Language>,
+  // When the languages end, if they end together. It's saved, and not worked out from the longest
+  // each time, since an adjustment for one language would then alter all the others.
+  pub readonly running_time: RunningTime? = none,
 }
   // allow(slow-guard): A guide has dozens of languages at most.
   claim every later in 0..@languages.size {
@@ -21,6 +25,49 @@ pub fn Guide.new(take title: Name, take board: Storyboard) -> Guide {
 }
 
 pub fn Guide.empty() -> Guide { Guide("Untitled guide", Storyboard.empty()) }
+
+// A language's timeline, as it's played and exported.
+pub fn Guide.timeline_of(self, language: Language) -> Timeline {
+  // Ending together moves nothing, and never cuts a language short.
+  claim result.plays_like(timeline.build(@board, language))
+  claim result.length >= timeline.build(@board, language).length
+
+  claim match @running_time {
+    some(time) => result.length == max(time, timeline.build(@board, language).length)
+    none => result == timeline.build(@board, language)
+  }
+
+  own = timeline.build(@board, language)
+  if @running_time is some(time) { own.held_until(time) } else { own }
+}
+
+// The longest of the languages' own lengths.
+pub fn Guide.longest(self) -> Int? {
+  @languages.map(it => timeline.build(@board, it).length).max()
+}
+
+// Every language is as long as one of them is by itself. None is cut short, so that's the longest.
+spec fn Guide.ends_with_longest(self) -> Bool {
+  @languages.is_empty() or any longest in @languages {
+    every it in @languages {
+      @timeline_of(it).length == timeline.build(@board, longest).length
+    }
+  }
+}
+
+// Does nothing in a guide that has no languages.
+pub fn Guide.end_together(edit self) {
+  claim @ends_with_longest() and @differs_only_in(:ending, old self)
+  claim (@running_time is none) == (old @running_time is none and @languages.is_empty())
+
+  if @longest() is some(length) { @running_time = RunningTime(length) }
+}
+
+pub fn Guide.end_apart(edit self) {
+  claim @running_time is none and @differs_only_in(:ending, old self)
+
+  @running_time = none
+}
 
 // The keys of its recordings' files.
 pub fn Guide.audio_keys(self) -> List<Text> { @languages.filter_map(it => it.audio?.key(it.code)) }
@@ -36,7 +83,7 @@ pub fn Guide.still_has(self, code: Str, earlier: Guide) -> Bool {
 
 // A guide file holds no recordings. Nor may it name one, which could be another guide's.
 fn Guide.without_audio(self) -> Guide {
-  claim result.title == @title and result.board == @board
+  claim result.title == @title and result.board == @board and result.running_time == @running_time
   claim result.languages == @languages.map(it => Language { ..it, audio: none })
 
   Guide { ..self, languages: @languages.map(it => Language { ..it, audio: none }) }
@@ -90,15 +137,20 @@ fn has_code(languages: [Language], code: Str) -> Bool {
 
 // The part of a guide that an edit is for. There's no case for all of it, since an edit that named
 // that would have nothing to prove.
-pub type Scope = language(code: Text) | title | board
+pub type Scope = language(code: Text) | title | board | ending
 
 pub spec fn Guide.differs_only_in(self, scope: Scope, before: Guide) -> Bool {
   match scope {
     :language(code) => @title == before.title
       and @board == before.board
+      and @running_time == before.running_time
       and @languages.filter(it => it.code != code) == before.languages.filter(it => it.code != code)
-    :title => @board == before.board and @languages == before.languages
+    :title => @board == before.board
+      and @languages == before.languages
+      and @running_time == before.running_time
+    :ending => @title == before.title and @board == before.board and @languages == before.languages
     :board => @title == before.title
+      and (@running_time is none) == (before.running_time is none)
       and @languages.size == before.languages.size
       and every i, language in @languages {
         keeps_entries(before.languages[i], language, before.board, @board)
@@ -145,7 +197,7 @@ pub fn Guide.revise(edit self, take revised: Language) {
   // So nobody who watches in another language can see a difference.
   claim every i, before in old @languages {
     if before.code != revised.code {
-      timeline.build(@board, @languages[i]) == timeline.build(old @board, before)
+      @timeline_of(@languages[i]) == (old self).timeline_of(before)
     }
   }
 
@@ -179,6 +231,7 @@ pub fn Guide.change_board(edit self, take change: storyboard.Change) {
   }
 
   claim if succeeds { @differs_only_in(:board, old self) }
+  claim if @running_time is not none and @board != old @board { @ends_with_longest() }
 
   earlier = copy @board
   @board.apply(change)
@@ -188,4 +241,6 @@ pub fn Guide.change_board(edit self, take change: storyboard.Change) {
     each.lines.retain((id, _) => earlier.has_phrase(id) and @board.has_phrase(id))
     each.adjustments.retain((id, _) => earlier.has_action(id) and @board.has_action(id))
   }
+
+  if @running_time is not none and @board != earlier { @end_together() }
 }

@@ -50,5 +50,5 @@ fn rescale(time: Int, from: (Int, Int), to: (Int, Int)) -> Int {
 
   if time <= from.0 { return to.0 }
   if time >= from.1 { return to.1 }
-  to.0 + (time - from.0) * (to.1 - to.0) / (from.1 - from.0)
+  to.0 + Int(i128(time - from.0) * (to.1 - to.0) / (from.1 - from.0))
 }

@@ -102,3 +102,10 @@ test "a narration's file may be 200 MB, and no more" {
   expect finished(voiced(small_board(), language, mono(most - 8000))).length == most
   expect finished(voiced(small_board(), language, mono(most - 7999))) fails :too_large
 }
+
+test "the silence up to a running time counts toward the 200 MB" {
+  own = voiced(small_board(), timed([(0, 1000)]), mono(8000))
+  most = (200_000_000 - 44) / 16
+  expect finished(Edition { ..own, timeline: own.timeline.held_until(most) }).length == most * 8
+  expect finished(Edition { ..own, timeline: own.timeline.held_until(most + 1) }) fails :too_large
+}

@@ -22,7 +22,8 @@ pub data Finding { kind: Kind, text: Text }
 
 pub fn findings(board: Storyboard, edition: Edition) -> List<Finding> {
   // With nothing to report, the page says that every action plays with its phrase.
-  claim if result.is_empty() and edition.timeline == timeline.build(board, edition.language) {
+  claim if result.is_empty()
+      and edition.timeline.plays_like(timeline.build(board, edition.language)) {
     every cue in edition.timeline.cues {
       edition.timeline.speeches.any(
         it => it.recorded.phrase.id == cue.action.phrase and it.start <= cue.start < it.end

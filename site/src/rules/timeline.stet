@@ -27,7 +27,11 @@ pub type Timeline {
       @speeches[earlier].recorded.phrase.id != @speeches[later].recorded.phrase.id
     }
   }
-  claim @length == max(@cues.last()?.end else 0, @speeches.last()?.end else 0) + 1000
+  claim @length >= @last_end() + 1000
+
+spec fn Timeline.last_end(self) -> Int {
+  max(@cues.last()?.end else 0, @speeches.last()?.end else 0)
+}
 
 pub fn build(board: Storyboard, language: Language) -> Timeline {
   // Every action is shown exactly once, and in full.
@@ -124,6 +128,8 @@ pub fn build(board: Storyboard, language: Language) -> Timeline {
     tracks.has_shortest_pause(result.speeches, slot, result.cues)
   }
 
+  claim result.length == result.last_end() + 1000
+
   recording = language.recording(board)
   steps = order.steps(board, language, recording)
   running = order.running_order(steps)
@@ -174,6 +180,16 @@ pub fn build(board: Storyboard, language: Language) -> Timeline {
     mismatches,
     length: laid.end() + closing_still,
   }
+}
+
+// Holds the last picture until `time`, unless it's already up for longer.
+pub fn Timeline.held_until(take self, time: Int) -> Timeline {
+  Timeline { ..self, length: max(@length, time) }
+}
+
+// Every phrase, pause and action is where the other has it. Only their lengths may differ.
+pub spec fn Timeline.plays_like(self, other: Timeline) -> Bool {
+  @speeches == other.speeches and @cues == other.cues and @mismatches == other.mismatches
 }
 
 pub fn Timeline.position_of(self, action: Action) -> Size {

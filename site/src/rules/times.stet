@@ -8,6 +8,10 @@ pub type Time = Int where 0 <= it <= max_time
 // An action with no length would never be seen.
 pub type Length = Int where 100 <= it <= max_time
 
+// How long a whole guide runs. No guide comes near this bound of 31 years, which is only here so
+// that a damaged file can't overflow the sums on it.
+pub type RunningTime = Int where 0 < it <= 1_000_000_000_000
+
 // Reads seconds as people write them: "4.5", "4,5", ".5" or "1:02.5". Digits after the third
 // decimal place, which audio editors often give, are dropped.
 pub fn parse(text: Str) -> Time? {
