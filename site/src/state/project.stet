@@ -93,6 +93,10 @@ pub fn add_language(added: Language) -> Bool {
 
 pub fn retitle(title: Name) -> ignorable Bool { change(:title, whole => whole.title = title) }
 
+pub fn set_ending(is_together: Bool) -> ignorable Bool {
+  change(:ending, whole => if is_together { whole.end_together() } else { whole.end_apart() })
+}
+
 // Also returns false, and tells the person why, if the storyboard refuses the change.
 pub fn change_board(wanted: Change) -> ignorable Bool {
   change(:board, whole => whole.change_board(wanted)) catch refusal {

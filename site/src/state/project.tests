@@ -49,6 +49,7 @@ table Control     | screen: Str {
   adjustment      | "Languages"
   reset           | "Languages"
   attach          | "Languages"
+  end_together    | "Export"
 }
 
 fn submit(tab: BrowserTab, field: Str, text: Str) {
@@ -93,6 +94,7 @@ fn use_control(tab: BrowserTab, control: Control) {
     :adjustment => enter(tab, cell("adjustments", 1, 2), "0.7")
     :reset => tab.click("Reset")
     :attach => attach(tab, "tr.wav", voice(800))
+    :end_together => tab.click("End together")
   }
 }
 

@@ -10,6 +10,7 @@ import ../rules/exports { Format }
 import ../rules/report { pause_reason }
 import ../rules/times { seconds }
 import ../state/project
+import ./ending { Ending }
 import ./narration_files { NarrationFiles }
 
 pub view ExportScreen() {
@@ -19,6 +20,7 @@ pub view ExportScreen() {
   live code = if project.guide.languages.any(it => it.code == @wanted) { @wanted } else { "" }
   live editions = project.editions.filter(it => @code.is_empty() or it.language.code == @code)
 
+  <Ending/>
   <div class="row">
     <select aria-label="Languages to export" value={@code} on.change={@wanted = value}>
       <option value="">"All languages"</option>

@@ -21,7 +21,7 @@ pub view Help(on.close) {
         </li>
         <li>
           <strong>"Export. "</strong>
-          "Download the timings, the captions, a script with the pauses marked, and the narration with the pauses in."
+          "Download the timings, the captions, a script with the pauses marked, and the narration with the pauses in. “End together” makes every language as long as the longest."
         </li>
       </ol>
       <p class="muted">

@@ -1,0 +1,200 @@
+import json { Json }
+import test_tabs { BrowserTab, becomes_true, css, open_tab, wait }
+import ../rules/sample { card_renewal }
+import ../rules/studio { Studio }
+import ./steps { cell, enter, exported_narration, open_with_turkish, saved_guide }
+
+with test_tabs
+
+data Feed is Json { languages: List<FeedLanguage> }
+data FeedLanguage { length_ms: Int, spans: List<Span> }
+data Span { kind: Text, name: Text, start_ms: Int, end_ms: Int }
+
+fn turn(tab: BrowserTab) {
+  tab.click("Export")
+  tab.click("End together")
+}
+
+// The running time that's shown, or "off".
+fn setting(tab: BrowserTab) -> Text {
+  tab.click("Export")
+  shown = tab.texts(css(".ending strong"))
+  expect tab.is_checked("End together") == not shown.is_empty()
+  shown.first() else "off"
+}
+
+// The text of the files in one format, for the languages that are chosen.
+fn exported(tab: BrowserTab, format: Str, files: Int = 1) -> Text {
+  count = tab.downloads().size
+  tab.click("Export")
+  tab.click(format)
+  tab.click(if files == 1 { "Download" } else { "Download {files} files" })
+  expect becomes_true(10s, () => tab.downloads().size == count + files)
+  tab.downloads()[count..].map(it => it.body.utf8_lossy()).join("")
+}
+
+fn feed(tab: BrowserTab) -> List<FeedLanguage> {
+  json.try_decode<Feed>(exported(tab, "Timings JSON"))?.languages else panic("the JSON can be read")
+}
+
+fn lengths(tab: BrowserTab) -> List<Int> { feed(tab).map(it => it.length_ms) }
+
+// When a language's last span of this kind starts and ends.
+fn FeedLanguage.last(self, kind: Str) -> (Int, Int)? {
+  span = try @spans.last_where(it => it.kind == kind and it.name == "Deliver card")
+  (span.start_ms, span.end_ms)
+}
+
+fn set_delivery(tab: BrowserTab, language: Str, length: Str) {
+  tab.click("Languages")
+  tab.click(language)
+  enter(tab, cell("adjustments", 8, 3), length)
+}
+
+fn words_and_pauses(tab: BrowserTab) -> List<Text> {
+  [
+    exported(tab, "Captions", files: 12),
+    exported(tab, "Narrator’s script", files: 12),
+    tab.texts(css(".pauses bdi")).join("|"),
+  ]
+}
+
+test "every language ends with French, and only the last stills change" {
+  set_time_limit(2m)
+  tab = open_tab("/")
+  expect setting(tab) == "off"
+  (before, untouched) = (exported(tab, "Timings CSV").lines(), words_and_pauses(tab))
+  turn(tab)
+  expect setting(tab) == "27.1 s" and lengths(tab) == List.filled(12, 27_100)
+  english = feed(tab)[0]
+  expect english.last("action") == (18_600, 21_200) and english.last("still") == (21_200, 27_100)
+
+  after = exported(tab, "Timings CSV").lines()
+  expect after.has("en,action,Deliver card,18.6,21.2,,8")
+    and after.has("en,still,Deliver card,21.2,27.1,,8")
+  expect after.size == before.size and words_and_pauses(tab) == untouched
+  for i, row in before {
+    var cells = row.split(',').list().map(it => "{it}")
+    if cells[1] == "still" and cells[2] == "Deliver card" and cells[0] != "fr" { cells[4] = "27.1" }
+    expect after[i] == cells.join(",")
+  }
+}
+
+test "it's for the whole guide, whichever language is chosen for export" {
+  set_time_limit(2m)
+  tab = open_tab("/")
+  tab.click("Export")
+  tab.type("Languages to export", "Turkish")
+  turn(tab)
+  expect lengths(tab) == [27_100] and feed(tab)[0].last("still") == (23_500, 27_100)
+  tab.click("Languages")
+  tab.click("Arabic")
+  expect tab.is_visible("ar · 0:27.1")
+  tab.click("Compare")
+  expect tab.texts(css(".overview .length")) == List.filled(12, "0:27.1")
+}
+
+test "an adjustment that was made before counts toward the longest" {
+  set_time_limit(2m)
+  tab = open_tab("/")
+  set_delivery(tab, "English", "10")
+  turn(tab)
+  expect setting(tab) == "29.6 s" and lengths(tab) == List.filled(12, 29_600)
+  expect feed(tab)[2].last("still") == (25_400, 29_600)
+}
+
+test "a narration is padded with silence, and a long one is kept whole and doesn't count" {
+  set_time_limit(2m)
+  (samples, padding, total) = each((184_000, 21_600, 216_800), (240_000, 0, 251_200))
+  tab = open_with_turkish(samples: samples)
+  turn(tab)
+  expect setting(tab) == "27.1 s"
+  (studio, file) = (Studio {}, exported_narration(tab, "Turkish"))
+  sound = studio.sound(samples)
+  expect file.size == 44 + total * 2
+    and file == studio.file(concat([
+      studio.part(sound, 0, 42_400),
+      studio.silence(4000),
+      studio.part(sound, 42_400, 156_000),
+      studio.silence(7200),
+      studio.part(sound, 156_000, samples),
+      studio.silence(padding),
+    ]))
+}
+
+test "Compare holds English's last frame, and both sides stop together" {
+  set_time_limit(2m)
+  tab = open_tab("/")
+  tab.set_frame_rate(5)
+  turn(tab)
+  tab.click("Compare")
+  tab.click(each("Matched", "Own pace"))
+  for (time, is_still) in [("21150", false), ("21200", true), ("27100", true)] {
+    tab.type("Position", time)
+    expect tab.texts(css(".monitor.first .stage-title span")) == ["Deliver card"]
+    expect tab.is_visible(css(".monitor.first .stage-title small")) == is_still
+  }
+
+  tab.type("Position", "0")
+  tab.click("Play")
+  wait(26_500ms)
+  expect tab.is_visible("Pause") and not tab.is_visible("0:27.1 / 0:27.1")
+  wait(1s)
+  expect tab.is_visible("Play") and tab.texts(css(".clock")) == List.filled(2, "0:27.1 / 0:27.1")
+}
+
+test "the setting outlasts a reload, and each turn is one step to undo" {
+  tab = open_tab("/")
+  at_first = exported(tab, "Timings JSON")
+  turn(tab)
+  tab.reload()
+  expect setting(tab) == "27.1 s"
+  turn(tab)
+  expect setting(tab) == "off" and lengths(tab)[0] == 22_200
+  expect exported(tab, "Timings JSON") == at_first and saved_guide(tab) == card_renewal()
+  tab.click("Undo")
+  expect setting(tab) == "27.1 s" and lengths(tab)[0] == 27_100 and tab.is_disabled("Undo")
+  tab.click("Redo")
+  expect setting(tab) == "off"
+}
+
+test "the setting counts as work, and is kept in a guide file" {
+  tab = open_tab("/")
+  turn(tab)
+  for item in ["Save the guide to a file", "Load the sample"] {
+    tab.click("More")
+    tab.click(item)
+  }
+
+  expect tab.texts(css("dialog h2")) == ["Replace “Renew your ID card”?"]
+  tab.click("Replace")
+  expect setting(tab) == "off"
+  tab.add_file("a.json", "application/json", tab.downloads()[0].body)
+  tab.type(css("input[type=file]"), "a.json")
+  expect setting(tab) == "27.1 s"
+}
+
+test "another tab follows the switch, and a turn that's refused doesn't show" {
+  (tab, other) = (open_tab("/"), open_tab("/"))
+  turn(other)
+  expect setting(tab) == "27.1 s"
+  var theirs = saved_guide(tab)
+  theirs.title = "Theirs"
+  tab.store(:local, "guide", json.encode(theirs), is_heard: false)
+  turn(tab)
+  expect setting(tab) == "27.1 s" and saved_guide(tab) == theirs
+}
+
+test "every screen can draw the latest running time that a file may have" {
+  set_time_limit(2m)
+  tab = open_with_turkish()
+  turn(tab)
+  text = json.encode(saved_guide(tab))
+  tab.store(:local, "guide", text.replace(`"running_time":27100`, `"running_time":1000000000000`))
+  expect setting(tab) == "1000000000.0 s"
+  tab.click("Languages")
+  expect tab.has_text(css(".findings"), "larger than 200 MB")
+  tab.click("Compare")
+  tab.type("Position", "900000000000")
+  expect tab.texts(css(".stage-title span")) == ["Deliver card", "Deliver card"]
+}
