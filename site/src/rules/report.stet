@@ -12,6 +12,7 @@ pub table Kind | label: Str     | one: Str            | many: Str           | to
   wordless     | "No words"     | "with no words"     | "with no words"     | "danger"
   overlap      | "Overlap"      | "overlap"           | "overlaps"          | "danger"
   unvoiced     | "No narration" | "with no narration" | "with no narration" | "danger"
+  overrun      | "Runs over"    | "running over"      | "running over"      | "danger"
   mismatch     | "Mismatch"     | "mismatch"          | "mismatches"        | "danger"
   late         | "Late"         | "late"              | "late"              | "danger"
   pause        | "Pause"        | "pause"             | "pauses"            | "warning"
@@ -30,6 +31,9 @@ pub fn findings(board: Storyboard, edition: Edition) -> List<Finding> {
       )
     }
   }
+
+  // Nor is it empty if the languages should end together, and this one ends later.
+  claim if result.is_empty() and edition.running_time is some(time) { edition.timeline.length <= time }
 
   found =
     Kind.all.flat_map(kind => explain(board, edition, kind).map(text => Finding { kind, text }))
@@ -58,6 +62,7 @@ fn explain(board: Storyboard, edition: Edition, kind: Kind) -> List<Text> {
     :wordless => wordless_phrases(timeline)
     :overlap => overlaps(timeline)
     :unvoiced => if why_no_narration(edition) is some(sentence) { [sentence] } else { [] }
+    :overrun => if explain_overrun(edition) is some(sentence) { [sentence] } else { [] }
     :mismatch => timeline.mismatches.map(mismatch => explain_mismatch(timeline, mismatch))
     :late => timeline.cues.filter_map(cue => explain_lateness(board, timeline, cue))
     :pause => timeline.pauses().map(speech => explain_pause(timeline, speech))
@@ -120,6 +125,13 @@ pub fn reason(obstacle: narration.Obstacle) -> Text {
     }
     :too_large => "its file would be larger than 200 MB"
   }
+}
+
+fn explain_overrun(edition: Edition) -> Text? {
+  time = try edition.running_time
+  over = edition.timeline.length - time
+  if over <= 0 { return none }
+  "It runs {seconds(over)} s past the running time of {seconds(time)} s."
 }
 
 fn spoken_at(timeline: Timeline, action: Action) -> Int? {

@@ -15,11 +15,17 @@ pub view Ending() {
       />
       "End together"
     </label>
-    if running_time is some(time) {
-      <strong>"{seconds(time)} s"</strong>
-    }
-    <small class="muted">
-      "Every language holds its last picture until the longest has ended."
-    </small>
+    if running_time is some(time) { <RunningTime time={time}/> }
+    <small class="muted">"For the whole guide. Shorter languages hold their last picture."</small>
   </div>
+}
+
+// An edit to one language leaves the running time alone, so it may no longer be the longest's.
+view RunningTime(time: Int) {
+  <strong>"{seconds(time)} s"</strong>
+  if project.guide.longest() is some(longest) and longest != time {
+    <button class="small" on.click={project.set_ending(true)}>
+      "End all at {seconds(longest)} s"
+    </button>
+  }
 }

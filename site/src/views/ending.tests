@@ -2,7 +2,7 @@ import json { Json }
 import test_tabs { BrowserTab, becomes_true, css, open_tab, wait }
 import ../rules/sample { card_renewal }
 import ../rules/studio { Studio }
-import ./steps { cell, enter, exported_narration, open_with_turkish, saved_guide }
+import ./steps { cell, enter, exported_narration, open_with_turkish, report_labels, saved_guide }
 
 with test_tabs
 
@@ -197,4 +197,48 @@ test "every screen can draw the latest running time that a file may have" {
   tab.click("Compare")
   tab.type("Position", "900000000000")
   expect tab.texts(css(".stage-title span")) == ["Deliver card", "Deliver card"]
+}
+
+test "a language that grows past the running time alters no other, and is reported" {
+  set_time_limit(2m)
+  tab = open_tab("/")
+  turn(tab)
+  before = feed(tab)
+  expect not tab.is_visible(css(".ending button"))
+  set_delivery(tab, "English", "7.5")
+  expect report_labels(tab) == "Fits"
+  set_delivery(tab, "English", "10")
+  expect tab.texts(css(".findings p")) == ["It runs 2.5 s past the running time of 27.1 s."]
+  expect setting(tab) == "27.1 s" and lengths(tab)[0] == 29_600 and feed(tab)[1..] == before[1..]
+  expect tab.texts(css(".caution")).has("Runs over in English")
+
+  tab.click("End all at 29.6 s")
+  expect setting(tab) == "29.6 s" and lengths(tab) == List.filled(12, 29_600)
+  expect tab.count(css(".caution")) == 1 and not tab.is_visible(css(".ending button"))
+  tab.click("Undo")
+  expect setting(tab) == "27.1 s" and lengths(tab)[0] == 29_600
+}
+
+test "removing the longest language alters no other, and Export offers the shorter time" {
+  set_time_limit(2m)
+  tab = open_tab("/")
+  set_delivery(tab, "English", "10")
+  turn(tab)
+  tab.click("Languages")
+  tab.click("Remove English")
+  expect setting(tab) == "29.6 s" and lengths(tab) == List.filled(11, 29_600)
+  tab.click("End all at 27.1 s")
+  expect lengths(tab) == List.filled(11, 27_100)
+}
+
+test "the languages still end together after a change to the storyboard, which is one step" {
+  tab = open_tab("/")
+  turn(tab)
+  tab.click("Storyboard")
+  tab.click("Edit Deliver card")
+  tab.type("Seconds", "10")
+  tab.click("Save")
+  expect setting(tab) == "33.8 s" and lengths(tab) == List.filled(12, 33_800)
+  tab.click("Undo")
+  expect setting(tab) == "27.1 s" and saved_guide(tab).board == card_renewal().board
 }

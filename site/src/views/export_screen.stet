@@ -37,7 +37,7 @@ pub view ExportScreen() {
 view Warnings(editions: [Edition]) {
   reports = editions.map(it => (it.language.name, report.findings(project.guide.board, it)))
 
-  for kind in [report.Kind.untimed, :wordless, :overlap, :unvoiced, :mismatch, :late] {
+  for kind in [report.Kind.untimed, :wordless, :overlap, :unvoiced, :overrun, :mismatch, :late] {
     affected = reports.filter(((_, found)) => found.any(it => it.kind == kind))
     if affected.is_empty() { continue }
     <span class="caution">
