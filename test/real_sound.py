@@ -151,20 +151,38 @@ def check_largest(page):
     until("its waveform", lambda: page.run("!!document.querySelector('.waveform path')"))
 
     # With Sign in this long, the pauses come to 173.6 s, and the file to just under 200 MB.
-    page.run("""const guide = JSON.parse(localStorage.guide)
-      guide.languages.find(it => it.code === "tr").adjustments = [[2, { length: 174200 }]]
+    ms = 96 * 6
+    first, second, third = sound[:5300 * ms], sound[5300 * ms:19_500 * ms], sound[19_500 * ms:]
+    adjust(page, "tr", [[2, {"length": 174_200}]])
+    check_narration(page, b"".join([first, bytes(172_700 * ms), second, bytes(900 * ms), third]))
+
+    # It's as large when it's padded to end with a French of 347.222 s.
+    adjust(page, "tr", [])
+    adjust(page, "fr", [[8, {"length": 323_422}]])
+    page.run("document.querySelector('.ending input').click()")
+    page.wait_for("347.222 s")
+    paused = b"".join([first, bytes(500 * ms), second, bytes(900 * ms), third])
+    check_narration(page, paused.ljust(347_222 * ms, b"\0"))
+
+
+def adjust(page, code, adjustments):
+    """Sets a language's adjustments, and opens the page again at Export."""
+    page.run(f"""const guide = JSON.parse(localStorage.guide)
+      guide.languages.find(it => it.code === {code!r}).adjustments = {json.dumps(adjustments)}
       localStorage.guide = JSON.stringify(guide)""")
     page.open()
-    for control in ["Export", "Narration", "Download"]:
+    page.click("Export")
+    page.wait_for("End together")
+
+
+def check_narration(page, expected):
+    for control in ["Narration", "Download"]:
         page.click(control)
     path = f"{page.folder}/narration-tr.wav"
     until("its narration", lambda: os.path.exists(path) and os.path.getsize(path) > 0)
-
-    ms = 96 * 6
-    expected = [sound[:5300 * ms], bytes(172_700 * ms), sound[5300 * ms:19_500 * ms],
-                bytes(900 * ms), sound[19_500 * ms:]]
     with open(path, "rb") as file:
-        assert file.read() == wav(96_000, 2, 24, b"".join(expected)), "The narration is wrong."
+        assert file.read() == wav(96_000, 2, 24, expected), "The narration is wrong."
+    os.remove(path)
 
 
 class Site(http.server.SimpleHTTPRequestHandler):
