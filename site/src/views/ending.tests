@@ -242,3 +242,10 @@ test "the languages still end together after a change to the storyboard, which i
   tab.click("Undo")
   expect setting(tab) == "27.1 s" and saved_guide(tab).board == card_renewal().board
 }
+
+test "the undo keys work from the switch" {
+  tab = open_tab("/")
+  turn(tab)
+  tab.press_in("End together", "ctrl+z")
+  expect setting(tab) == "off"
+}
