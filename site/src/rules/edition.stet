@@ -13,5 +13,9 @@ pub fn editions_of(guide: Guide) -> List<Edition> {
       and result[i].running_time == guide.running_time
   }
 
-  guide.languages.map(language => Edition { language, timeline: guide.timeline_of(language), running_time: guide.running_time })
+  guide.languages.map(language => Edition {
+    language,
+    timeline: guide.timeline_of(language),
+    running_time: guide.running_time,
+  })
 }

@@ -33,7 +33,9 @@ pub fn findings(board: Storyboard, edition: Edition) -> List<Finding> {
   }
 
   // Nor is it empty if the languages should end together, and this one ends later.
-  claim if result.is_empty() and edition.running_time is some(time) { edition.timeline.length <= time }
+  claim if result.is_empty() and edition.running_time is some(time) {
+    edition.timeline.length <= time
+  }
 
   found =
     Kind.all.flat_map(kind => explain(board, edition, kind).map(text => Finding { kind, text }))
