@@ -46,3 +46,47 @@ On plain http, a second tab does drop a recording that the first kept for Undo, 
 - Twelve languages of 45, 200 and 1,000 phrases. At 200, no step took a second. At 1,000, the page took 7 s to open and 3 s to show Export.
 
 I didn't listen to the sound, or try another browser.
+
+## 2027-01-08, at fcf9aff, a second review
+
+I drove the built page in Chromium, looking where the review above didn't, and found two more bugs. The code hasn't changed since that review, so its three are still open. Each input starts from the sample.
+
+### Bugs, worst first
+
+**4. While any text on the page is highlighted, a paste misses the chosen cell. It's ignored, or it overwrites the other grid.**
+
+- Input: in English, click letter's Start in Phrase timings, and double-click the heading "Start (s)", which highlights a word. Then click Open letter's Delay in Adjustments, and paste `1` with Ctrl+V.
+- Right answer: Open letter gets a delay of 1.0 s, and no timing changes. README.md says that a paste starts at the top left of the selected cells, and that's what happens when nothing is highlighted.
+- What it did: the delay stayed at 0.0, and the phrase letter's start went from 0.0 to 1.0 s. "Changed 1 cell" appeared under Phrase timings, though Adjustments had the focus.
+- It happens by name too. Double-click in the help text under "Phrase timings", click Send in Adjustments, and paste `Send\t0.5\t1.5\n`. The action wasn't adjusted. The phrase send went from 15.2–17.8 s to 0.5–1.5 s, and the page said "Pasted 1 row by name."
+- The likeliest case: highlight a phrase's words on the timeline at the top, copy them, click a Words cell, and paste. Nothing happened, and nothing was said. Clicking another cell didn't help. After double-clicking in the report, pastes by position and by name were both ignored, until I typed in a cell.
+
+**5. A 24-bit recording whose header says that 16 of its bits are used is accepted, and then plays as loud noise.** Such files are rare.
+
+- Input: attach to Turkish a 24 s WAV, 24-bit stereo at 48,000 Hz, with the extensible header, 16 valid bits and a channel mask of 3. Mine began with a quiet 440 Hz tone, with each sample's low byte zero. Press Play, and then Watch.
+- Right answer: the tone is heard, as it is from the same file with 24 valid bits. README.md says that 24-bit PCM and the extensible header are fine, and that Languages plays a recording as recorded.
+- What it did: the page showed "0:24.0, 24-bit stereo, 48,000 Hz", and gave no warning. In both Languages and Compare, the sound was strongest at about 11,200 Hz, and peaked at 0.54 of full scale where the tone peaks at 0.09. I measured that at the page's audio output, and didn't listen.
+
+### For the owner to decide
+
+I saw each of these. An owner might accept them, but they could hurt.
+
+- **Should the phrases' order be changeable before they're timed?** The narrator's script lists untimed phrases in the storyboard's order, and a new phrase always goes last there, with no way to move it. So an opening "welcome" that's added later ends the script. With its times cleared, Turkish's script also had photo before address and fee before send, which breaks both sentences.
+- **Should an action's dialog save while "Must follow" has text that wasn't chosen?** In Add address, I typed `Pay fee`, which is below it and so isn't offered, and pressed Enter. The dialog closed as if it had saved that, with no order and no message. Typing `Add photo` and clicking Save did the same.
+- **Should removing a phrase say what goes with it?** Once it has no action, one click erases its words and times in all twelve languages. There's no question and no notice, though removing a language gives one. Undo is the only way back, and a reload ends that.
+- **May two languages share a name?** A second "Turkish", with the code tr-CY, is accepted. The list of pauses, the language tabs and Export's warnings give only the name, so nothing there tells the two narrators apart.
+- **Should "Download and replace" go ahead when no file arrives?** The page doesn't learn whether it did. With a Greek title of 167 characters, headless Chromium on Linux saved no file, and the guide was replaced. Shorter titles were saved.
+- **Should matched playback match phrases that have no action?** It goes by actions alone. With Open letter, Add photo and Add address removed, English at 8.5 s speaks of the photo while Turkish beside it speaks of the address.
+
+One small snag: if another tab removes an action that's been chosen in an open dialog's "Must follow", its chip goes, but Save is still refused because of it.
+
+### What else I tried, and found sound
+
+- Typing in a grid with AltGr, Option and Cyrillic keys, composing text in an open cell, Ctrl+Z on a Cyrillic layout, and opening a cell by touch. Bad entries, clearing a block, and scrolling a half-typed cell out of view in a list of 120.
+- Dragging actions and phrases with the mouse, and back again. A drag against a required order, a repeated phrase name, and a double click on Save.
+- Compare at both paces, changing the leader, stepping through the actions, and playing again from the end. At 200 phrases, the picture kept real time.
+- Downloading twelve captions, scripts and narrations at once. Twelve narrations of 64 MB, each with 89 pauses, took about 3 s, and all arrived even when I left Export meanwhile.
+- Playing eight other kinds of WAV, plain and extensible, from 11,025 to 96,000 Hz. Each kept within 0.1 s of the picture by the browser's clock.
+- Quitting the browser and starting it again, after which a narration was the same, byte for byte. Another tab removing the language that was being edited or renamed.
+- Guide files with the largest id, with control characters, and in Windows-1252, which is refused.
+- 850 random clicks and keys, with no error. Undoing and redoing the 25 changes that they made gave back the same guides.
