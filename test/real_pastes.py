@@ -98,7 +98,39 @@ def check_report(page):
         expect_entries(page, expected)
 
 
+def check_highlight(page, place):
+    """Whatever is highlighted, a paste changes the cell that has the focus, and nothing else."""
+    expected = open_sample(page)
+    for clicked, text, changed in [
+        (cell("timings", 2, 1), "fee\t13.4", cell("timings", 6, 2)),
+        (cell("timings", 2, 2), "3.3", cell("timings", 2, 2)),
+        (cell("adjustments", 7, 1), "Send\t0.5", cell("adjustments", 7, 2)),
+        (cell("adjustments", 1, 2), "0.2", cell("adjustments", 1, 2)),
+    ]:
+        highlight(page, place)
+        click(page, clicked)
+        paste(page, text)
+        expected[changed] = text.split("\t")[-1]
+        expect_entries(page, expected)
+
+    # Either grid would take this, but neither has the focus.
+    highlight(page, place)
+    page.run("find_control('Watch').focus()")
+    paste(page, "0.1")
+    expect_entries(page, expected)
+
+    # A cell that's being typed in takes it as text.
+    highlight(page, place)
+    click(page, cell("timings", 1, 4), times=2)
+    paste(page, '"Renew"')
+    click(page, cell("timings", 2, 4))
+    assert '"Renew"' in entries(page)[cell("timings", 1, 4)]
+
+
 with chromium.new_page(HELPERS) as page:
     page.call("Emulation.setFocusEmulationEnabled", enabled=True)  # The clipboard needs the focus.
     check_other_grid(page)
     check_report(page)
+    for place in ["h1", ".lane .speech", ".timings hgroup p", ".timings th:last-child",
+                  ".adjustments hgroup p", ".adjustments th:last-child", ".findings p"]:
+        check_highlight(page, place)
