@@ -70,22 +70,24 @@ pub view Adjustments(edition: Edition) {
   }
 
   // Actions may share a name, so their rows can only go by position.
-  fn refuse_misplaced_rows(event: ClipboardEvent) {
-    pasted = pastes.named_rows(@cursor, event) else return
+  fn paste(event: ClipboardEvent) {
+    pasted = pastes.intercept(@cursor, event) else return
+    if not pastes.starts_in_names(@cursor) { return pastes.by_position(@cursor, pasted) }
     top = @cursor.block?.top else return
     for index, under in @rows[top..] {
       some([name, _, ..]) = pasted.get(index) else continue
       if name.is_blank() or name_key(name) == name_key(under.action) { continue }
-      pastes.keep_from_grid(@cursor, event)
       return pastes.show_refusal(
         "Pasted row {index + 1} names “{name.trim()}”, but lies over “{under.action}”."
       )
     }
+
+    pastes.by_position(@cursor, pasted)
   }
 
   <section
     class="panel adjustments"
-    on.mount={element.on_paste(event => refuse_misplaced_rows(event), capture: true)}
+    on.mount={document.on_paste(event => paste(event), capture: true)}
   >
     <header>
       <hgroup>

@@ -53,9 +53,9 @@ pub view Timings(language: Language) {
     })
   }
 
-  fn paste_by_name(event: ClipboardEvent) {
-    pasted = pastes.named_rows(@cursor, event) else return
-    pastes.keep_from_grid(@cursor, event)
+  fn paste(event: ClipboardEvent) {
+    pasted = pastes.intercept(@cursor, event) else return
+    if not pastes.starts_in_names(@cursor) { return pastes.by_position(@cursor, pasted) }
     is_entered = project.revise(
       language.code,
       revised => sheet.enter(edit revised, project.guide.board, pasted),
@@ -68,10 +68,7 @@ pub view Timings(language: Language) {
     toasts.show("Pasted {count.with_noun("row", "rows")} by name.")
   }
 
-  <section
-    class="panel timings"
-    on.mount={element.on_paste(event => paste_by_name(event), capture: true)}
-  >
+  <section class="panel timings" on.mount={document.on_paste(event => paste(event), capture: true)}>
     <hgroup>
       <h3>"Phrase timings"</h3>
       <p>
