@@ -1,5 +1,7 @@
+import random
 import test_tabs { BrowserTab, open_tab }
-import ./steps { cell, paste_rows, rows_of, saved_guide }
+import ../rules/sample { card_renewal }
+import ./steps { cell, enter, paste_rows, rows_of, saved_guide }
 
 with test_tabs
 
@@ -87,4 +89,53 @@ test "a cell in quotes that holds a tab changes nothing, and the page says which
   expect tab.is_visible(
     "Nothing was changed. Pasted row {row} has a cell in quotes that holds a tab, so its quotation marks may have run several cells together."
   )
+}
+
+// A cell has to be in quotes if it holds a line break or begins with a mark. Any other may be.
+fn as_copied(words: Str, is_quoted: Bool) -> Text {
+  if is_quoted or words.has('\n') or words.starts_with(`"`) {
+    `"` + words.replace(`"`, `""`) + `"`
+  } else {
+    words
+  }
+}
+
+test "whatever words a spreadsheet holds, each pasted cell goes to its own phrase, unchanged" {
+  set_time_limit(2m)
+  is_by_name = each(true, false)
+  var rng = random.new(1)
+  pieces: List<Text> = ["pay", "ödeyin", `"`, `"`, " ", "\n", "\r\n", ","]
+  tab = open_english()
+  var expected = english_words(tab)
+  for _ in 0..20 {
+    var pasted = ""
+    top = rng.below(8)
+    for row in top..=rng.between(top, 7) {
+      words = List.filled_by(rng.below(6), _ => pieces[rng.below(pieces.size)]).join("")
+      expected[row] = words.trim()
+      if is_by_name { pasted.add("{card_renewal().board.phrases[row].name}|||") }
+      pasted.add(as_copied(words, rng.chance(0.2)) + if rng.chance(0.5) { "\n" } else { "\r\n" })
+    }
+
+    tab.click(cell("timings", top + 1, if is_by_name { 1 } else { 4 }))
+    paste_rows(tab, "timings", pasted)
+    expect english_words(tab) == expected
+  }
+}
+
+test "whatever is copied from a grid is pasted back the same, in another language" {
+  tab = open_english()
+  for row, words in ["- Hello", "=1+1", "'=1", "'Tis", `"Renew"`, `5" by 7"`, ""] {
+    enter(tab, cell("timings", row + 1, 4), words)
+  }
+
+  english = rows_of(tab, "timings")
+  column = each(1, 2)
+  tab.click(cell("timings", 1, column))
+  for key in ["ctrl+shift+end", "ctrl+c"] { tab.press(key) }
+  copied = tab.copied() else panic("nothing was copied")
+  tab.click("French")
+  tab.click(cell("timings", 1, column))
+  paste_rows(tab, "timings", copied)
+  expect rows_of(tab, "timings") == english
 }
