@@ -6,9 +6,10 @@ import fields
 import extra/data_table/clipboard_text
 import extra/data_table/grid
 import widgets/toasts
+import ../rules/clipboard
 
-// Keeps a paste from the grid's own handler, and returns its rows if the grid has the focus. A cell
-// that's being typed in is left to take it as text.
+// Keeps a paste from the grid's own handler, and returns its rows if the grid has the focus and
+// they aren't refused. A cell that's being typed in is left to take it as text.
 pub fn intercept<T: fields.Fields + Owned + Copy>(
   cursor: grid.cursor<T>,
   event: ClipboardEvent,
@@ -22,14 +23,18 @@ pub fn intercept<T: fields.Fields + Owned + Copy>(
   event.prevent_default()
   cursor.cancel()  // This clears what the grid said of its last change.
   text = try event.clipboard_data?.get_data("text/plain")
-  if text.is_empty() { [] } else { clipboard_text.read(text) }
+  clipboard.split(text) catch refusal {
+    show_refusal(refusal.message())
+    return none
+  }
 }
 
 pub fn starts_in_names<T: fields.Fields + Owned + Copy>(cursor: grid.cursor<T>) -> Bool {
   cursor.block?.left == 0
 }
 
-// Fills the cells that the rows lie over, and takes no notice of the names in the first column.
+// Fills the cells that the rows lie over, and takes no notice of the names in the first column. The
+// grid splits text by a rule of its own, so it's given the rows as it would have copied them.
 pub fn by_position<T: fields.Fields + Owned + Copy>(cursor: grid.cursor<T>, rows: [List<Text>]) {
   cursor.paste(TextEvent { text: clipboard_text.write(rows) })
 }

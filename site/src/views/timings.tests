@@ -1,3 +1,4 @@
+import json
 import random
 import test_tabs { BrowserTab, css, open_tab }
 import ./steps {
@@ -260,7 +261,7 @@ test "whatever parts two pasted words, they're still apart after an edit" {
   set_time_limit(2m)
   tab = open_tab("/")
   tab.click("Edit English")
-  for gap in [" ", "\t", "\n", "\r", "\r\n", "\n\n", " \n "] {
+  for gap in [" ", "\n", "\r", "\r\n", "\n\n", " \n "] {
     tab.click(cell("timings", 1, 4))
     paste_rows(tab, "timings", "\"one{gap}two\"")
     pasted = saved_guide(tab).languages[0].lines[1].words
@@ -273,6 +274,22 @@ test "whatever parts two pasted words, they're still apart after an edit" {
     for key in ["end", "!", "enter"] { tab.press(key) }
     expect saved_guide(tab).languages[0].lines[1].words.words().list() == ["one", "two!"]
   }
+}
+
+test "so are words with a tab between them, as an older guide may have" {
+  tab = open_tab("/")
+  var guide = saved_guide(tab)
+  var english = copy guide.languages[0]
+  english.lines[1].words = "one\ttwo"
+  guide.revise(english)
+  tab.store(:local, "guide", json.encode(guide))
+  tab.click("Edit English")
+  enter(tab, cell("timings", 1, 2), "0.1")
+  expect saved_guide(tab).languages[0].lines[1].words == "one\ttwo"
+
+  tab.double_click(cell("timings", 1, 4))
+  for key in ["end", "!", "enter"] { tab.press(key) }
+  expect saved_guide(tab).languages[0].lines[1].words.words().list() == ["one", "two!"]
 }
 
 test "a paste's notice doesn't cover the report, however far the page is scrolled" {
