@@ -52,6 +52,24 @@ test "the keys play and mark while it runs, but not from a grid or another scree
   expect saved_guide(tab) == before
 }
 
+test "typing on a cell that can't be edited marks nothing" {
+  tab = open_with_turkish()
+  before = saved_guide(tab)
+  for (target, typed) in [
+    (cell("timings", 2, 1), "login"),
+    (cell("adjustments", 2, 1), "io"),
+    (cell("adjustments", 2, 4), "io"),
+  ] {
+    tab.click(target)
+    for key in typed.chars { tab.press("{key}") }
+    expect marked(tab) == "letter: 0.0 s to 3.0 s" and saved_guide(tab) == before
+  }
+
+  tab.type("Playhead", "2500")
+  tab.press_in("Playhead", "o")
+  expect marked(tab) == "letter: 0.0 s to 2.5 s"
+}
+
 test "a time that couldn't be typed can't be marked" {
   tab = open_with_turkish(samples: 800)
   var guide = saved_guide(tab)
