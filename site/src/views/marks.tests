@@ -70,6 +70,35 @@ test "typing on a cell that can't be edited marks nothing" {
   expect marked(tab) == "letter: 0.0 s to 2.5 s"
 }
 
+test "whatever is typed on a cell changes at most that row, and works no shortcut" {
+  set_time_limit(3m)
+  panel = each("timings", "adjustments")
+  tab = open_with_turkish()
+  tab.type("Playhead", "2500")
+  before = saved_guide(tab)
+  for column in 1..=4 {
+    is_editable = tab.attribute(cell(panel, 2, column), "aria-readonly") == "false"
+    tab.click(cell(panel, 2, column))
+    for key in "abcdefghijklmnopqrstuvwxyzIO?1".chars {
+      tab.press("{key}")
+      if is_editable {
+        tab.press(if key == '1' { "enter" } else { "escape" })
+      }
+
+      expect tab.count(css("dialog")) == 0 and tab.texts(css("button.play")) == ["Play"]
+    }
+
+    var now = saved_guide(tab)
+    var turkish = copy now.languages[9]
+    if is_editable and panel == "timings" { turkish.lines[2] = before.languages[9].lines[2] }
+    if is_editable and panel == "adjustments" { _ = turkish.adjustments.swap_remove(2) }
+    now.revise(turkish)
+    expect now == before
+    if is_editable { tab.press("ctrl+z") }
+    expect saved_guide(tab) == before
+  }
+}
+
 test "a time that couldn't be typed can't be marked" {
   tab = open_with_turkish(samples: 800)
   var guide = saved_guide(tab)
