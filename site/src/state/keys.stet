@@ -1,4 +1,5 @@
 // The keyboard shortcuts. Space and the arrows are left to whichever control has the focus.
+import browser
 import widgets/shortcuts { Command }
 import ./marker
 import ./navigation
@@ -19,23 +20,28 @@ const for_waveform: List<Command<Shortcut>> = [
   Command { id: :mark(:end), label: "Mark a phrase's end", keys: "o" },
 ]
 
-const for_everywhere: List<Command<Shortcut>> = [
+const for_history: List<Command<Shortcut>> = [
   Command { id: :undo, label: "Undo", keys: "mod+z" },
   Command { id: :redo, label: "Redo", keys: "mod+shift+z" },
-  Command { id: :help, label: "Show this help", keys: "?" },
 ]
 
-pub const all = for_player + for_waveform + for_everywhere
+const for_every_screen: List<Command<Shortcut>> =
+  for_history + [Command { id: :help, label: "Show this help", keys: "?" }]
+
+pub const all = for_player + for_waveform + for_every_screen
 
 var listener = shortcuts.Listener()
 
 pub fn press(key: KeyEvent) {
-  commands = if navigation.screen == :compare {
-    for_player + for_everywhere
+  // In a grid a plain key is typing, even on a cell that can't take it.
+  commands = if document.active_element?.closest("[role=grid]") is not none {
+    for_history
+  } else if navigation.screen == :compare {
+    for_player + for_every_screen
   } else if marker.is_shown {
-    for_waveform + for_everywhere
+    for_waveform + for_every_screen
   } else {
-    for_everywhere
+    for_every_screen
   }
 
   shortcut = @listener.press(key, commands) else return
