@@ -123,3 +123,53 @@ test "a new action has one id in every language, which isn't its phrase's" {
     expect named.filter(it => it.name == "fee").map(it => it.id) == [6]
   }
 }
+
+fn english_spans(tab: BrowserTab) -> List<Span> {
+  json.decode<Feed>(download(tab, "English", "Timings JSON")).languages[0].spans
+}
+
+fn english_caption(tab: BrowserTab, time: Int) -> Text {
+  tab.type("Position", "{time}")
+  tab.texts(css(".caption"))[0]
+}
+
+test "a pause covers only the silence after a phrase that was overlapped" {
+  tab = open_tab("/")
+  turkish = download(tab, "Turkish", "Timings CSV")
+  tab.click("Compare")
+  tab.click("Edit English")
+  enter(tab, cell("timings", 3, 2), "3.5")
+  expect tab.has_text(css(".findings"), "Overlap")
+  expect tab.has_text(css(".findings"), "Add 1.9 s before “form”, at 3.5 s in the recording")
+
+  tab.click("Compare")
+  expect [4000, 5100, 5300].map(time => english_caption(tab, time))
+    == ["Sign in to the portal", "Sign in to the portal", "Narrator pauses for 0.2 s"]
+  tab.click("Edit English")
+  expect tab.attribute(css(".lane .pause"), "data-tip") == "Pause for 0.2 s"
+
+  sheet = download(tab, "English", "Timings CSV")
+  expect sheet.contains("en,pause,form,5.2,5.4,") and sheet.contains("en,phrase,form,5.4,9.1,")
+  expect english_spans(tab).filter(it => it.name == "form") == [
+    Span { kind: "pause", id: 3, name: "form", start_ms: 5200, end_ms: 5400 },
+    Span { kind: "phrase", id: 3, name: "form", start_ms: 5400, end_ms: 9100 },
+  ]
+  expect tab.texts(css(".pauses bdi"))[1..3] == ["3.5 s", "1.9 s"]
+  expect download(tab, "English", "Narrator’s script").contains("[Pause 1.9 s longer, ")
+  expect download(tab, "Turkish", "Timings CSV") == turkish
+}
+
+test "a pause with no silence in it is left off the timeline, and still reported" {
+  tab = open_tab("/")
+  tab.click("Edit English")
+  enter(tab, cell("timings", 8, 2), "17")
+  expect tab.has_text(css(".findings"), "Add 0.8 s before “delivery”, at 17.0 s in the recording")
+  expect tab.count(css(".lane .pause")) == 0
+
+  tab.click("Compare")
+  expect english_caption(tab, 17_400) == "before you send your application."
+  sheet = download(tab, "English", "Timings CSV")
+  expect not sheet.contains("en,pause,") and sheet.contains("en,phrase,delivery,17.8,21.7,")
+  expect english_spans(tab).filter(it => it.kind == "pause" or it.name == "delivery")
+    == [Span { kind: "phrase", id: 8, name: "delivery", start_ms: 17_800, end_ms: 21_700 }]
+}
