@@ -40,13 +40,13 @@ data Span { kind: Kind, id: Int, name: Text, start_ms: Int, end_ms: Int, note: T
 fn spans(edition: Edition) -> List<Span> {
   timeline = edition.timeline
   var all = List<Span>()
-  for speech in timeline.speeches {
+  for slot, speech in timeline.speeches {
     (id, name) = (speech.recorded.phrase.id, speech.recorded.phrase.name)
     all.push(Span {
       kind: :pause,
       id,
       name,
-      start_ms: speech.start - speech.pause,
+      start_ms: timeline.pause_start(slot),
       end_ms: speech.start,
       note: pause_reason(timeline, speech),
     })

@@ -1,6 +1,6 @@
 import ./edition { editions_of }
 import ./fixtures { GuideSeed, small_board, timed }
-import ./language { Language, Line }
+import ./language { Adjustment, Language, Line }
 import ./storyboard { Action, Phrase, Storyboard }
 import ./timeline { Timeline }
 import ./tracks { Speech }
@@ -98,14 +98,21 @@ fn check_narration(take found: List<Span>, timeline: Timeline) {
   var paused = 0
   for speech in timeline.speeches {
     recorded = speech.recorded
-    if speech.pause > 0 {
-      pause = found.remove(0)
-      expect pause.kind == :pause and pause.is_from(recorded.start + paused, speech.start)
-      expect pause.name == recorded.phrase.name and pause.note == reason_for(timeline, speech)
-      expect pause.id == recorded.phrase.id
-      paused += pause.end_ms - pause.start_ms
+
+    // A pause covers only the part when no phrase is spoken, and is left out if there's none.
+    var quiet = recorded.start + paused
+    for other in timeline.speeches {
+      if other.start <= quiet < other.end { quiet = other.end }
     }
 
+    if quiet < speech.start {
+      pause = found.remove(0)
+      expect pause.kind == :pause and pause.is_from(quiet, speech.start)
+      expect pause.name == recorded.phrase.name and pause.note == reason_for(timeline, speech)
+      expect pause.id == recorded.phrase.id
+    }
+
+    paused += speech.pause
     phrase = found.remove(0)
     expect phrase.kind == :phrase and phrase.is_from(recorded.start + paused, recorded.end + paused)
     expect phrase.name == recorded.phrase.name and (phrase.note else "") == recorded.words
@@ -302,13 +309,16 @@ test "each file is named for the languages that it holds" (seed: GuideSeed) {
 }
 
 test "times keep their milliseconds, even when pauses take them past the hour" {
-  language = timed([(1, 3_600_000), (3_599_001, 3_599_999)])
-  expect exported(:sheet, language)
-    .contains("xx,pause,pay,3599.001,3600.0,to finish the phrase before")
+  var language = timed([(1, 3_600_000), (3_599_001, 3_599_999)])
+  expect exported(:sheet, language).contains("xx,phrase,photo,0.001,3600.0,")
+  expect not exported(:sheet, language).contains("xx,pause,")
   expect exported(:sheet, language).contains("xx,phrase,pay,3600.0,3600.998,")
   expect exported(:script, language)
     .contains("[Pause 0.999 s longer, to finish the phrase before.]\n60:00.0 ")
   expect exported(:captions, language).contains("01:00:00.000 --> 01:00:00.998")
+
+  language.adjustments[1] = Adjustment { delay: 3_599_000 }
+  expect exported(:sheet, language).contains("xx,pause,pay,3600.0,3601.001,to let “Photo” finish")
 }
 
 test "whatever ids a guide file has are exported as they are" {

@@ -230,6 +230,25 @@ pub fn Timeline.pauses(self) -> List<Speech> {
   @speeches.filter(speech => speech.pause > 0)
 }
 
+// Returns when the pause that's shown before the phrase in `slot` begins. It lasts until that
+// phrase starts, so it may have no length.
+pub fn Timeline.pause_start(self, slot: Size) -> Int {
+  require slot < @speeches.size
+  spec next = @speeches[slot]
+  claim next.start - next.pause <= result <= next.start
+
+  // No pause lies over a spoken phrase.
+  claim every it in @speeches { it.end <= result or next.start <= it.start }
+
+  // Of the time that's added to the recording, it leaves out only what a phrase is spoken in.
+  claim every time in next.start - next.pause..result {
+    any it in @speeches { it.start <= time < it.end }
+  }
+
+  speech = @speeches[slot]
+  speech.start - speech.pause
+}
+
 // Returns the action that the narrator pauses for before `speech`. There's none if the pause is
 // only there because two phrases were given overlapping times.
 pub fn Timeline.awaited_cue(self, speech: Speech) -> Cue? {

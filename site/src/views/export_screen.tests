@@ -1,5 +1,5 @@
 import json { Json }
-import test_tabs { BrowserTab, css, open_tab, wait }
+import test_tabs { BoundingBox, BrowserTab, css, open_tab, wait }
 import ./steps { add_receipt, cell, enter, report_labels }
 
 with test_tabs
@@ -147,6 +147,10 @@ test "a pause covers only the silence after a phrase that was overlapped" {
     == ["Sign in to the portal", "Sign in to the portal", "Narrator pauses for 0.2 s"]
   tab.click("Edit English")
   expect tab.attribute(css(".lane .pause"), "data-tip") == "Pause for 0.2 s"
+  drawn = tab.bounding_box(css(".lane .pause"))
+  for phrase in tab.bounding_boxes(css(".lane .speech")) {
+    expect not phrase.overlaps(BoundingBox { ..drawn, x: drawn.x + 0.5, width: drawn.width - 1.0 })
+  }
 
   sheet = download(tab, "English", "Timings CSV")
   expect sheet.contains("en,pause,form,5.2,5.4,") and sheet.contains("en,phrase,form,5.4,9.1,")

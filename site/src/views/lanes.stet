@@ -15,15 +15,16 @@ view Block(start: Int, end: Int, span: Int, children: view(), ...div) {
 
 pub view NarrationLane(edition: Edition, span: Int) {
   <div class="lane narration">
-    for speech in edition.timeline.speeches key speech.recorded.phrase.id {
+    for slot, speech in edition.timeline.speeches key speech.recorded.phrase.id {
       tint = phrase_hue(edition.timeline, speech.recorded.phrase)
-      if speech.pause > 0 {
+      pause_start = edition.timeline.pause_start(slot)
+      if pause_start < speech.start {
         <Block
           class="pause"
-          start={speech.start - speech.pause}
+          start={pause_start}
           end={speech.start}
           span={span}
-          data-tip="Pause for {seconds(speech.pause)} s"
+          data-tip="Pause for {seconds(speech.start - pause_start)} s"
         />
       }
       <Block

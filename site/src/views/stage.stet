@@ -31,11 +31,13 @@ fn progress(cue: Cue, time: Int) -> F64 {
 
 // Words that have been said stay up, dimmed, so that short silences don't flicker.
 view Caption(language: Language, timeline: Timeline, time: Int) {
-  speech = timeline.speeches.last_where(it => it.start - it.pause <= time) else return
+  next = timeline.speeches.count(it => it.start <= time)
 
-  if time < speech.start {
-    <span class="pausing">"Narrator pauses for {seconds(speech.pause)} s"</span>
-  } else {
+  if timeline.speeches.get(next) is some(coming) and timeline.pause_start(next) <= time {
+    <span class="pausing">
+      "Narrator pauses for {seconds(coming.start - timeline.pause_start(next))} s"
+    </span>
+  } else if timeline.speeches.get(next - 1) is some(speech) {
     <span class.said={time >= speech.end} lang={language.code} dir="auto">
       {speech.recorded.caption()}
     </span>
