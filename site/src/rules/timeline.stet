@@ -21,6 +21,10 @@ pub type Timeline {
   }
   claim every cue in @cues { cue.end < @length }
   claim tracks.is_recording_with_pauses(@speeches)
+  // A pause never reaches back past the start of the phrase before it.
+  claim every slot in 1..@speeches.size {
+    @speeches[slot - 1].start <= @speeches[slot].start - @speeches[slot].pause
+  }
   // No phrase is spoken twice.
   claim every later in 0..@speeches.size {
     every earlier in 0..later {
@@ -246,7 +250,7 @@ pub fn Timeline.pause_start(self, slot: Size) -> Int {
   }
 
   speech = @speeches[slot]
-  speech.start - speech.pause
+  max(speech.start - speech.pause, @speeches.get(slot - 1)?.end else 0)
 }
 
 // Returns the action that the narrator pauses for before `speech`. There's none if the pause is
