@@ -1,19 +1,23 @@
 #!/usr/bin/env python3
 """Drives the built site in Chromium, for what page tests can't do: it listens to the real sound
 on the real clock, and takes the largest recording through to the largest narration."""
-import json, os, statistics, struct, time
+import json, math, os, statistics, struct, time
 import chromium
 from chromium import until
 
-# This runs in the page. `listen` gives the picture's time and the level that's being played.
+# This runs in the page. `listen` gives the picture's time and the level that's being played,
+# and `tones` gives the pitch and the peak in each ear.
 HELPERS = """
 const play = HTMLMediaElement.prototype.play
-let context, tapped, analyser
+let context, tapped, analyser, ears
 HTMLMediaElement.prototype.play = function () {
   if (tapped !== this) {
     context ??= new AudioContext()
     analyser ??= new AnalyserNode(context, { fftSize: 32 })
     context.createMediaElementSource(tapped = this).connect(analyser).connect(context.destination)
+    const stereo = new GainNode(context, { channelCount: 2, channelCountMode: "explicit" })
+    const splitter = analyser.connect(stereo).connect(new ChannelSplitterNode(context))
+    ears = [0, 1].map(side => splitter.connect(new AnalyserNode(context, { fftSize: 4096 }), side))
   }
   return play.call(this)
 }
@@ -32,13 +36,22 @@ window.listen = async slider => {
   }
   return heard
 }
+window.tones = () => (ears ?? []).map(ear => {
+  const levels = new Float32Array(ear.fftSize)
+  ear.getFloatTimeDomainData(levels)
+  const rises = levels.filter((level, i) => levels[i - 1] < 0 && level >= 0).length
+  return [rises * context.sampleRate / levels.length, Math.max(...levels.map(Math.abs))]
+})
 """
 
 
-def wav(rate, channels, bits, sound):
+def wav(rate, channels, bits, sound, extension=None):
+    """`extension` is the valid bits and the channel mask of an extensible header."""
     size = channels * bits // 8
-    format = struct.pack("<IHHIIHH", 16, 1, channels, rate, rate * size, size, bits)
-    body = b"WAVEfmt " + format + b"data" + struct.pack("<I", len(sound)) + sound
+    format = struct.pack("<HHIIHH", 0xfffe if extension else 1, channels, rate, rate * size, size, bits)
+    if extension:
+        format += struct.pack("<HHI", 22, *extension) + bytes.fromhex("0100000000001000800000aa00389b71")
+    body = b"WAVEfmt " + struct.pack("<I", len(format)) + format + b"data" + struct.pack("<I", len(sound)) + sound
     return b"RIFF" + struct.pack("<I", len(body)) + body
 
 
@@ -72,6 +85,49 @@ def check_sound(page):
     page.click("Edit Turkish")
 
 
+def tone(rate, bits, pitches):
+    """24 s of a pitch for each channel, which peaks at 0.09 of full scale and uses the top 16 bits."""
+    levels = (round(0.09 * 32768 * math.sin(math.tau * pitch * i / rate)) for i in range(rate) for pitch in pitches)
+    return b"".join(bytes(bits // 8 - 2) + struct.pack("<h", level) for level in levels) * 24
+
+
+def expect_tone(page, what, pitches):
+    start = time.monotonic()
+    while True:
+        heard = page.run("tones()")
+        if heard and all(abs(pitch - wanted) < 15 and abs(peak - 0.09) < 0.003
+                         for (pitch, peak), wanted in zip(heard, [pitches[0], pitches[-1]])):
+            return
+        assert time.monotonic() - start < 15, f"{what} should play {pitches} Hz at 0.09, and plays {heard}."
+        time.sleep(0.05)
+
+
+def check_tone(page, rate, bits, pitches, extension):
+    """Languages and Compare both play a recording's own sound."""
+    name = f"{rate} Hz, {bits}-bit, {len(pitches)} channels, {extension}.wav"
+    page.open()  # So that no earlier sound can be taken for this one.
+    page.click("Edit Turkish")
+    page.wait_for("Recording")
+    page.attach(name, wav(rate, len(pitches), bits, tone(rate, bits, pitches), extension))
+    page.wait_for(name)
+    page.click("Play")
+    expect_tone(page, f"In Languages, {name}", pitches)
+    page.open()
+    page.click("Edit Turkish")
+    page.click("Watch")
+    expect_tone(page, f"In Compare, {name}", pitches)
+
+
+def check_valid_bits(page):
+    check_tone(page, 48_000, 24, [440, 440], (16, 3))
+    page.click("Export")
+    sound, ms = tone(48_000, 24, [440, 440]), 48 * 6
+    paused = b"".join([sound[:5300 * ms], bytes(500 * ms), sound[5300 * ms:19_500 * ms], bytes(900 * ms), sound[19_500 * ms:]])
+    assert len(paused) == 1_219_200 * 6
+    check_narration(page, wav(48_000, 2, 24, paused, (16, 3)))
+    page.click("Languages")
+
+
 def check_largest(page):
     size = (100_000_000 - 44) // 6 * 6
     sound = (bytes(range(1, 252)) * 400_000)[:size]
@@ -86,7 +142,7 @@ def check_largest(page):
     ms = 96 * 6
     first, second, third = sound[:5300 * ms], sound[5300 * ms:19_500 * ms], sound[19_500 * ms:]
     adjust(page, "tr", [[2, {"length": 174_200}]])
-    check_narration(page, b"".join([first, bytes(172_700 * ms), second, bytes(900 * ms), third]))
+    check_narration(page, wav(96_000, 2, 24, b"".join([first, bytes(172_700 * ms), second, bytes(900 * ms), third])))
 
     # It's as large when it's padded to end with a French of 347.222 s.
     adjust(page, "tr", [])
@@ -94,7 +150,7 @@ def check_largest(page):
     page.run("document.querySelector('.ending input').click()")
     page.wait_for("347.222 s")
     paused = b"".join([first, bytes(500 * ms), second, bytes(900 * ms), third])
-    check_narration(page, paused.ljust(347_222 * ms, b"\0"))
+    check_narration(page, wav(96_000, 2, 24, paused.ljust(347_222 * ms, b"\0")))
 
 
 def adjust(page, code, adjustments):
@@ -113,7 +169,7 @@ def check_narration(page, expected):
     path = f"{page.folder}/narration-tr.wav"
     until("its narration", lambda: os.path.exists(path) and os.path.getsize(path) > 0)
     with open(path, "rb") as file:
-        assert file.read() == wav(96_000, 2, 24, expected), "The narration is wrong."
+        assert file.read() == expected, "The narration is wrong."
     os.remove(path)
 
 
@@ -122,4 +178,5 @@ with chromium.new_page(HELPERS) as page:
     page.click("Edit Turkish")
     page.wait_for("Attach a recording")
     check_sound(page)
+    check_valid_bits(page)
     check_largest(page)
