@@ -1,7 +1,7 @@
 #!/usr/bin/env python3
 """Drives the built site in Chromium, for what page tests can't do: it listens to the real sound
 on the real clock, and takes the largest recording through to the largest narration."""
-import json, math, os, statistics, struct, time
+import itertools, json, math, os, statistics, struct, time
 import chromium
 from chromium import until
 
@@ -128,6 +128,17 @@ def check_valid_bits(page):
     page.click("Languages")
 
 
+def check_every_kind(page):
+    """The page accepts any valid bits and any channel mask, whether or not they make sense. Each ear
+    has its own pitch, so that a lost or swapped channel is heard."""
+    rates = itertools.cycle([8000, 11_025, 44_100, 48_000, 96_000])
+    masks = itertools.cycle([0, 0x3, 0x4, 0xc, 0x30, 0x3f, 0xffff_ffff])
+    for bits, pitches in itertools.product([16, 24], [[440], [440, 660]]):
+        check_tone(page, next(rates), bits, pitches, None)
+        for valid_bits in [0, 8, 16, 20, 24, 32]:
+            check_tone(page, next(rates), bits, pitches, (valid_bits, next(masks)))
+
+
 def check_largest(page):
     size = (100_000_000 - 44) // 6 * 6
     sound = (bytes(range(1, 252)) * 400_000)[:size]
@@ -178,5 +189,6 @@ with chromium.new_page(HELPERS) as page:
     page.click("Edit Turkish")
     page.wait_for("Attach a recording")
     check_sound(page)
+    check_every_kind(page)
     check_valid_bits(page)
     check_largest(page)
