@@ -152,6 +152,13 @@ fn cut_at_pauses(sound: wav.Sound, speeches: [Speech]) -> List<Run> {
 // This is rounded down to the millisecond.
 pub fn Narration.duration(self) -> Int { @length * 1000 / @sound.format.rate }
 
+// The same samples, for the browser to play. Chromium takes an extensible header's valid bits for
+// the size of a sample, and nothing in that header is needed to play mono or stereo.
+pub fn Narration.with_plain_header(self) -> Narration {
+  format = wav.Format { ..@sound.format, extension: none }
+  Narration { ..self, sound: wav.Sound { ..@sound, format } }
+}
+
 // A part of a narration's file. A `stored` one is these bytes of the recording's file.
 pub type Part = header(List<u8>) | stored(start: Int, end: Int) | zeros(count: Int)
 

@@ -16,11 +16,8 @@ pub view Sound(narration: Narration, language_name: Str, time: Int, is_playing: 
 
     @load = :loading
     on_exit(() => Speaker.unload())
-    @load = if await Speaker.load(narration.key, narration.parts()) is :loaded {
-      :ready
-    } else {
-      :missing
-    }
+    parts = narration.with_plain_header().parts()
+    @load = if await Speaker.load(narration.key, parts) is :loaded { :ready } else { :missing }
 
     await until false
   }
