@@ -1,5 +1,7 @@
 # Reviews
 
+The five bugs below have been fixed. The owner has settled the questions: README.md gives the rule for quotation marks in a paste, and for the rest, the behavior that's described here stands.
+
 ## 2027-01-08, at 99f42d3
 
 I drove the built page in Chromium, with its own mouse, key and clipboard events, and found three bugs. Each starts from the sample. In a paste, `\t` is a tab and `\n` is a line break.
