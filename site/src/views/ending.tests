@@ -1,14 +1,11 @@
-import json { Json }
-import test_tabs { BrowserTab, becomes_true, css, open_tab, wait }
+import json
+import test_tabs { BrowserTab, TestFile, css, open_tab, wait }
 import ../rules/sample { card_renewal }
 import ../rules/studio { Studio }
-import ./steps { cell, enter, exported_narration, open_with_turkish, report_labels, saved_guide }
+import ./downloads { FeedLanguage, export_files, exported_feed, exported_narration, exported_text }
+import ./steps { cell, enter, open_with_turkish, report_labels, saved_guide }
 
 with test_tabs
-
-data Feed is Json { languages: List<FeedLanguage> }
-data FeedLanguage { length_ms: Int, spans: List<Span> }
-data Span { kind: Text, name: Text, start_ms: Int, end_ms: Int }
 
 fn turn(tab: BrowserTab) {
   tab.click("Export")
@@ -23,25 +20,15 @@ fn setting(tab: BrowserTab) -> Text {
   shown.first() else "off"
 }
 
-// The text of the files in one format, for the languages that are chosen.
-fn exported(tab: BrowserTab, format: Str, files: Int = 1) -> Text {
-  count = tab.downloads().size
-  tab.click("Export")
-  tab.click(format)
-  tab.click(if files == 1 { "Download" } else { "Download {files} files" })
-  expect becomes_true(10s, () => tab.downloads().size == count + files)
-  tab.downloads()[count..].map(it => it.body.utf8_lossy()).join("")
-}
+fn lengths(tab: BrowserTab) -> List<Int> { exported_feed(tab).map(it => it.length_ms) }
 
-fn feed(tab: BrowserTab) -> List<FeedLanguage> {
-  json.try_decode<Feed>(exported(tab, "Timings JSON"))?.languages else panic("the JSON can be read")
+fn exported_language(tab: BrowserTab, code: Str) -> FeedLanguage {
+  exported_feed(tab).first_where(it => it.code == code) else panic("{code} wasn't exported")
 }
-
-fn lengths(tab: BrowserTab) -> List<Int> { feed(tab).map(it => it.length_ms) }
 
 // When a language's last span of this kind starts and ends.
-fn FeedLanguage.last(self, kind: Str) -> (Int, Int)? {
-  span = try @spans.last_where(it => it.kind == kind and it.name == "Deliver card")
+fn last_span(language: FeedLanguage, kind: Str) -> (Int, Int)? {
+  span = try language.spans.last_where(it => it.kind == kind and it.name == "Deliver card")
   (span.start_ms, span.end_ms)
 }
 
@@ -51,25 +38,24 @@ fn set_delivery(tab: BrowserTab, language: Str, length: Str) {
   enter(tab, cell("adjustments", 8, 3), length)
 }
 
-fn words_and_pauses(tab: BrowserTab) -> List<Text> {
-  [
-    exported(tab, "Captions", files: 12),
-    exported(tab, "Narrator’s script", files: 12),
-    tab.texts(css(".pauses bdi")).join("|"),
-  ]
+fn words_and_pauses(tab: BrowserTab) -> (List<TestFile>, List<TestFile>, List<Text>) {
+  captions = export_files(tab, format: "Captions", count: 12)
+  scripts = export_files(tab, format: "Narrator’s script", count: 12)
+  (captions, scripts, tab.texts(css(".pauses bdi")))
 }
 
 test "every language ends with French, and only the last stills change" {
   set_time_limit(2m)
   tab = open_tab("/")
   expect setting(tab) == "off"
-  (before, untouched) = (exported(tab, "Timings CSV").lines(), words_and_pauses(tab))
+  (before, untouched) = (exported_text(tab, "Timings CSV").lines(), words_and_pauses(tab))
   turn(tab)
   expect setting(tab) == "27.1 s" and lengths(tab) == List.filled(12, 27_100)
-  english = feed(tab)[0]
-  expect english.last("action") == (18_600, 21_200) and english.last("still") == (21_200, 27_100)
+  english = exported_language(tab, "en")
+  expect last_span(english, "action") == (18_600, 21_200)
+    and last_span(english, "still") == (21_200, 27_100)
 
-  after = exported(tab, "Timings CSV").lines()
+  after = exported_text(tab, "Timings CSV").lines()
   expect after.has("en,action,Deliver card,18.6,21.2,,8")
     and after.has("en,still,Deliver card,21.2,27.1,,8")
   expect after.size == before.size and words_and_pauses(tab) == untouched
@@ -86,7 +72,8 @@ test "it's for the whole guide, whichever language is chosen for export" {
   tab.click("Export")
   tab.type("Languages to export", "Turkish")
   turn(tab)
-  expect lengths(tab) == [27_100] and feed(tab)[0].last("still") == (23_500, 27_100)
+  expect lengths(tab) == [27_100]
+    and last_span(exported_language(tab, "tr"), "still") == (23_500, 27_100)
   tab.click("Languages")
   tab.click("Arabic")
   expect tab.is_visible("ar · 0:27.1")
@@ -100,7 +87,7 @@ test "an adjustment that was made before counts toward the longest" {
   set_delivery(tab, "English", "10")
   turn(tab)
   expect setting(tab) == "29.6 s" and lengths(tab) == List.filled(12, 29_600)
-  expect feed(tab)[2].last("still") == (25_400, 29_600)
+  expect last_span(exported_language(tab, "fr"), "still") == (25_400, 29_600)
 }
 
 test "a narration is padded with silence, and a long one is kept whole and doesn't count" {
@@ -145,15 +132,17 @@ test "Compare holds English's last frame, and both sides stop together" {
 
 test "the setting outlasts a reload, and each turn is one step to undo" {
   tab = open_tab("/")
-  at_first = exported(tab, "Timings JSON")
+  at_first = exported_text(tab, "Timings JSON")
   turn(tab)
   tab.reload()
   expect setting(tab) == "27.1 s"
   turn(tab)
-  expect setting(tab) == "off" and lengths(tab)[0] == 22_200
-  expect exported(tab, "Timings JSON") == at_first and saved_guide(tab) == card_renewal()
+  expect setting(tab) == "off" and exported_language(tab, "en").length_ms == 22_200
+  expect exported_text(tab, "Timings JSON") == at_first and saved_guide(tab) == card_renewal()
   tab.click("Undo")
-  expect setting(tab) == "27.1 s" and lengths(tab)[0] == 27_100 and tab.is_disabled("Undo")
+  expect setting(tab) == "27.1 s"
+    and exported_language(tab, "en").length_ms == 27_100
+    and tab.is_disabled("Undo")
   tab.click("Redo")
   expect setting(tab) == "off"
 }
@@ -203,20 +192,21 @@ test "a language that grows past the running time alters no other, and is report
   set_time_limit(2m)
   tab = open_tab("/")
   turn(tab)
-  before = feed(tab)
+  others = exported_feed(tab).filter(it => it.code != "en")
   expect not tab.is_visible(css(".ending button"))
   set_delivery(tab, "English", "7.5")
   expect report_labels(tab) == "Fits"
   set_delivery(tab, "English", "10")
   expect tab.texts(css(".findings p")) == ["It runs 2.5 s past the running time of 27.1 s."]
-  expect setting(tab) == "27.1 s" and lengths(tab)[0] == 29_600 and feed(tab)[1..] == before[1..]
+  expect setting(tab) == "27.1 s" and exported_language(tab, "en").length_ms == 29_600
+  expect exported_feed(tab).filter(it => it.code != "en") == others
   expect tab.texts(css(".caution")).has("Runs over in English")
 
   tab.click("End all at 29.6 s")
   expect setting(tab) == "29.6 s" and lengths(tab) == List.filled(12, 29_600)
   expect tab.count(css(".caution")) == 1 and not tab.is_visible(css(".ending button"))
   tab.click("Undo")
-  expect setting(tab) == "27.1 s" and lengths(tab)[0] == 29_600
+  expect setting(tab) == "27.1 s" and exported_language(tab, "en").length_ms == 29_600
 }
 
 test "removing the longest language alters no other, and Export offers the shorter time" {

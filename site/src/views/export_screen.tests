@@ -1,5 +1,5 @@
-import json { Json }
 import test_tabs { BoundingBox, BrowserTab, css, open_tab, wait }
+import ./downloads { Span, export_files, exported_feed, exported_text, rows_apart_from }
 import ./steps { add_receipt, cell, enter, report_labels }
 
 with test_tabs
@@ -20,36 +20,24 @@ test "the pauses are listed for every language, or for one" {
 
 test "an adjustment changes its language's exported rows, and no others" {
   tab = open_tab("/")
-  tab.click("Export")
-  tab.click("Download")
+  before = export_files(tab)[0]
   tab.click("Languages")
   enter(tab, cell("adjustments", 2, 3), "1.5")
-  tab.click("Export")
-  tab.click("Download")
+  after = export_files(tab)[0]
   expect tab.downloads().map(file => file.name) == ["timings-all.csv", "timings-all.csv"]
 
-  sheets = tab.downloads().map(file => file.body.utf8_lossy())
-  expect sheets[0].contains("tr,action,Pay fee,17.1,18.9,")
-  expect sheets[1].contains("tr,action,Pay fee,16.6,18.4,")
-  others = sheets.map(sheet => sheet.lines().filter(line => not line.starts_with("tr,")).join("\n"))
-  expect others[0] == others[1] and others[0].lines().count(line => line.contains(",action,")) == 88
+  expect before.text().contains("tr,action,Pay fee,17.1,18.9,")
+  expect after.text().contains("tr,action,Pay fee,16.6,18.4,")
+  others = rows_apart_from(before, "tr")
+  expect rows_apart_from(after, "tr") == others
+    and others.count(it => it.contains(",action,")) == 88
 }
 
 test "each language gets its own captions file" {
   tab = open_tab("/")
-  tab.click("Export")
-  tab.click("Captions")
-  tab.click("Download 12 files")
+  expect export_files(tab, format: "Captions", count: 12)[11].name == "captions-vi.vtt"
   wait(3s)
-  expect tab.downloads().size == 12 and tab.downloads()[11].name == "captions-vi.vtt"
-}
-
-fn download(tab: BrowserTab, languages: Str, format: Str) -> Text {
-  tab.click("Export")
-  tab.type("Languages to export", languages)
-  tab.click(format)
-  tab.click("Download")
-  (tab.downloads().last() else panic("a file was downloaded")).body.utf8_lossy()
+  expect tab.downloads().size == 12
 }
 
 test "a phrase with no words is reported, and the public gets no caption for it" {
@@ -65,20 +53,18 @@ test "a phrase with no words is reported, and the public gets no caption for it"
   tab.click("Export")
   expect tab.texts(css(".caution"))
     == ["No words in English", "Mismatch in French, Polish, Turkish"]
-  timings = download(tab, "English", "Captions").lines().filter(line => line.contains("-->"))
+  timings = exported_text(tab, "Captions", languages: "English")
+    .lines()
+    .filter(line => line.contains("-->"))
   expect timings.size == 7 and not timings.any(line => line.starts_with("00:00:13.300"))
-  expect download(tab, "English", "Narrator’s script").contains("0:13.3  [fee]\n")
-  expect download(tab, "English", "Timings JSON").contains("“fee” has no words")
+  expect exported_text(tab, "Narrator’s script", languages: "English").contains("0:13.3  [fee]\n")
+  expect exported_text(tab, "Timings JSON", languages: "English").contains("“fee” has no words")
 
   tab.click("Languages")
   enter(tab, cell("timings", 6, 2), "")
   expect tab.texts(css(".findings p"))[0] == "The phrase “fee” needs a start."
   expect report_labels(tab).starts_with("No timing") and not tab.is_visible("No words")
 }
-
-data Feed is Json { languages: List<FeedLanguage> }
-data FeedLanguage { report: List<Text>, spans: List<Span> }
-data Span { kind: Text, id: Int, name: Text, start_ms: Int, end_ms: Int }
 
 test "the exported timings tell two actions with one name apart" {
   tab = open_tab("/")
@@ -89,7 +75,7 @@ test "the exported timings tell two actions with one name apart" {
     tab.click("Save")
   }
 
-  rows = download(tab, "All languages", "Timings CSV").lines()
+  rows = exported_text(tab, "Timings CSV", languages: "All languages").lines()
   expect rows[0] == "language,kind,name,start,end,note,id"
   expect rows.has("en,action,Upload,8.0,9.8,,4") and rows.has("en,action,Upload,9.9,12.1,,5")
   expect rows.has("tr,action,Upload,8.9,11.1,,5")
@@ -98,7 +84,7 @@ test "the exported timings tell two actions with one name apart" {
   tab.click(css(".action:has([data-scene=photo]) [aria-label='Edit Upload']"))
   tab.type("Tied to phrase", "form")
   tab.click("Save")
-  english = json.decode<Feed>(download(tab, "English", "Timings JSON")).languages[0]
+  english = exported_feed(tab, languages: "English")[0]
   for span in [
     Span { kind: "action", id: 4, name: "Upload", start_ms: 7800, end_ms: 9600 },
     Span { kind: "phrase", id: 3, name: "form", start_ms: 5400, end_ms: 7200 },
@@ -115,7 +101,7 @@ test "a new action has one id in every language, which isn't its phrase's" {
   add_receipt(tab)
   tab.click("Languages")
   enter(tab, cell("adjustments", 7, 2), "1")
-  languages = json.decode<Feed>(download(tab, "All languages", "Timings JSON")).languages
+  languages = exported_feed(tab, languages: "All languages")
   expect languages.size == 12
   for language in languages {
     named = language.spans.filter(it => it.kind is "action" | "phrase")
@@ -125,7 +111,7 @@ test "a new action has one id in every language, which isn't its phrase's" {
 }
 
 fn english_spans(tab: BrowserTab) -> List<Span> {
-  json.decode<Feed>(download(tab, "English", "Timings JSON")).languages[0].spans
+  exported_feed(tab, languages: "English")[0].spans
 }
 
 fn english_caption(tab: BrowserTab, time: Int) -> Text {
@@ -135,7 +121,7 @@ fn english_caption(tab: BrowserTab, time: Int) -> Text {
 
 test "a pause covers only the silence after a phrase that was overlapped" {
   tab = open_tab("/")
-  turkish = download(tab, "Turkish", "Timings CSV")
+  turkish = exported_text(tab, "Timings CSV", languages: "Turkish")
   tab.click("Compare")
   tab.click("Edit English")
   enter(tab, cell("timings", 3, 2), "3.5")
@@ -152,15 +138,16 @@ test "a pause covers only the silence after a phrase that was overlapped" {
     expect not phrase.overlaps(BoundingBox { ..drawn, x: drawn.x + 0.5, width: drawn.width - 1.0 })
   }
 
-  sheet = download(tab, "English", "Timings CSV")
+  sheet = exported_text(tab, "Timings CSV", languages: "English")
   expect sheet.contains("en,pause,form,5.2,5.4,") and sheet.contains("en,phrase,form,5.4,9.1,")
   expect english_spans(tab).filter(it => it.name == "form") == [
     Span { kind: "pause", id: 3, name: "form", start_ms: 5200, end_ms: 5400 },
     Span { kind: "phrase", id: 3, name: "form", start_ms: 5400, end_ms: 9100 },
   ]
   expect tab.texts(css(".pauses bdi"))[1..3] == ["3.5 s", "1.9 s"]
-  expect download(tab, "English", "Narrator’s script").contains("[Pause 1.9 s longer, ")
-  expect download(tab, "Turkish", "Timings CSV") == turkish
+  expect exported_text(tab, "Narrator’s script", languages: "English")
+    .contains("[Pause 1.9 s longer, ")
+  expect exported_text(tab, "Timings CSV", languages: "Turkish") == turkish
 }
 
 test "a pause with no silence in it is left off the timeline, and still reported" {
@@ -172,7 +159,7 @@ test "a pause with no silence in it is left off the timeline, and still reported
 
   tab.click("Compare")
   expect english_caption(tab, 17_400) == "before you send your application."
-  sheet = download(tab, "English", "Timings CSV")
+  sheet = exported_text(tab, "Timings CSV", languages: "English")
   expect not sheet.contains("en,pause,") and sheet.contains("en,phrase,delivery,17.8,21.7,")
   expect english_spans(tab).filter(it => it.kind == "pause" or it.name == "delivery")
     == [Span { kind: "phrase", id: 8, name: "delivery", start_ms: 17_800, end_ms: 21_700 }]

@@ -3,9 +3,9 @@ import test_tabs { BrowserTab, css, open_tab }
 import ../rules/language { Adjustment, Language }
 import ../rules/sample
 import ../rules/storyboard { Phrase, Storyboard }
+import ./downloads { exported_narration }
 import ./steps {
-  cell, cue_of, enter, exported_narration, open_with_turkish, report_labels, saved_guide,
-  turkish_narration,
+  cell, cue_of, enter, open_with_turkish, report_labels, saved_guide, turkish_narration,
 }
 
 with test_tabs

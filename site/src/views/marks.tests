@@ -3,10 +3,9 @@ import test_tabs { BrowserTab, css, role, wait }
 import ../rules/fixtures { mono }
 import ../rules/language { Audio, Language }
 import ../state/speaker { Speaker }
+import ./downloads { exported_narration }
 import ./listener { FakeSpeaker }
-import ./steps {
-  cell, enter, exported_narration, open_with_turkish, saved_guide, turkish_narration,
-}
+import ./steps { cell, enter, open_with_turkish, saved_guide, turkish_narration }
 
 with test_tabs, Speaker = FakeSpeaker {}
 

@@ -1,31 +1,24 @@
 import test_tabs { BrowserTab, becomes_true, css, open_tab }
 import ../rules/studio { Studio, chunk }
-import ./steps {
-  attach, cell, enter, exported_narration, open_with_turkish, saved_guide, turkish_narration, voice,
-}
+import ./downloads { export_files, exported_narration }
+import ./steps { attach, cell, enter, open_with_turkish, saved_guide, turkish_narration, voice }
 
 with test_tabs
-
-fn timings_sheet(tab: BrowserTab) -> List<u8> {
-  tab.click("Export")
-  tab.click("Download")
-  (tab.downloads().last() else panic("a file was downloaded")).body
-}
 
 test "Turkish's narration has its pauses in, and the other languages are named" {
   set_time_limit(2m)
   tab = open_with_turkish()
   tab.reload()
-  expect timings_sheet(tab) == timings_sheet(open_tab("/", browser: "other"))
+  expect export_files(tab) == export_files(open_tab("/", browser: "other"))
   tab.click("Narration")
   expect tab.texts(css(".narrations li"))[9..11]
     == ["Turkish narration-tr.wav, 0:25.2", "Ukrainian None, since it has no recording."]
 
-  tab.click("Download")
+  file = export_files(tab)[0]
   others = saved_guide(tab).languages.filter(it => it.code != "tr").map(it => "{it.name}")
   expect becomes_true(10s, () => tab.is_visible("There's no narration in {others.join(", ")}."))
   expect others.size == 11 and tab.downloads()[1..].map(it => it.name) == ["narration-tr.wav"]
-  expect tab.downloads()[1].body == turkish_narration()
+  expect file.body == turkish_narration()
   expect turkish_narration().size == 44 + 201_600 * 2
 
   tab.type("Languages to export", "English")
@@ -66,11 +59,7 @@ test "each language is exported with its own recording" {
   tab = open_with_turkish()
   tab.click("English")
   attach(tab, "tr.wav", voice(184_000, speaker: 1))
-  tab.click("Export")
-  tab.click("Narration")
-  tab.click("Download 2 files")
-  expect becomes_true(10s, () => tab.downloads().size == 2)
-  expect tab.downloads().map(it => (it.name, it.body))
+  expect export_files(tab, format: "Narration", count: 2).map(it => (it.name, it.body))
     == [("narration-en.wav", voice(184_000, speaker: 1)), ("narration-tr.wav", turkish_narration())]
 }
 

@@ -1,9 +1,9 @@
 import test_tabs { BrowserTab, css, open_tab }
 import ../rules/sample
 import ../rules/studio { Studio }
+import ./downloads { exported_narration, exported_text }
 import ./steps {
-  attach, cell, enter, exported_narration, open_with_turkish, report_labels, saved_guide,
-  turkish_narration, voice,
+  attach, cell, enter, open_with_turkish, report_labels, saved_guide, turkish_narration, voice,
 }
 
 with test_tabs
@@ -52,13 +52,8 @@ test "a language is told when its recording can't be made into a narration" {
 
   tab.click("Export")
   expect tab.texts(css(".caution")).has("No narration in Turkish")
-  tab.click("Timings JSON")
-  tab.click("Download")
-  expect tab.downloads()[0]
-      .text()
-      .lines()
-      .filter(it => it.contains("No narration"))
-      .map(it => "{it.trim()}")
+  feed = exported_text(tab, "Timings JSON")
+  expect feed.lines().filter(it => it.contains("No narration")).map(it => "{it.trim()}")
     == [`"No narration can be made, since “form” overlaps “sign-in”.",`]
 }
 

@@ -72,16 +72,6 @@ pub fn open_with_turkish(samples: Int = 184_000) -> BrowserTab {
   tab
 }
 
-pub fn exported_narration(tab: BrowserTab, language: Str) -> List<u8> {
-  count = tab.downloads().size
-  tab.click("Export")
-  tab.type("Languages to export", language)
-  tab.click("Narration")
-  tab.click("Download")
-  expect becomes_true(10s, () => tab.downloads().size == count + 1)
-  tab.downloads()[count].body
-}
-
 // What the ticket says that the recording of `open_with_turkish` becomes.
 pub fn turkish_narration() -> List<u8> {
   studio = Studio {}

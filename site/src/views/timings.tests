@@ -1,6 +1,7 @@
 import json
 import random
 import test_tabs { BrowserTab, css, open_tab }
+import ./downloads { export_files, rows_apart_from }
 import ./steps {
   begin_typing, cell, cue_of, enter, paste_rows, report_labels, rows_of, saved_guide,
 }
@@ -74,20 +75,13 @@ test "two tabs can edit different languages at once, and neither undoes the othe
   expect one.texts(cell("timings", 1, 3)) == ["3.3"]
 }
 
-fn exported_apart_from_english(tab: BrowserTab) -> Text {
-  tab.click("Export")
-  tab.click("Download")
-  exported = tab.downloads().last()?.text() else panic("nothing was downloaded")
-  tab.click("Compare")
-  exported.lines().filter(line => not line.starts_with("en,")).join("\n")
-}
-
 test "rows go by name from any cell of the Phrase column, and by position from Start" {
   by_name = "send|13.3|15.8|Before you send it,\nfee|16|17.7|pay the fee."
   by_position = "16|17.7|pay the fee.\n13.3|15.8|Before you send it,"
   (row, column, pasted) = each((6, 1, by_name), (8, 1, by_name), (6, 2, by_position))
   tab = open_tab("/")
-  others = exported_apart_from_english(tab)
+  others = rows_apart_from(export_files(tab)[0], "en")
+  tab.click("Compare")
   tab.click("Edit English")
   var expected = rows_of(tab, "timings")
   expected[5] = "fee|16.0|17.7|pay the fee."
@@ -106,7 +100,7 @@ test "rows go by name from any cell of the Phrase column, and by position from S
   tab.click("Undo")
   expect report_labels(tab) == "Fits" and tab.is_disabled("Undo")
   tab.click("Redo")
-  expect exported_apart_from_english(tab) == others
+  expect rows_apart_from(export_files(tab)[0], "en") == others
 }
 
 test "a whole sheet in its spoken order times a new language" {
