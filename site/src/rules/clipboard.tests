@@ -19,7 +19,7 @@ fn is_end(text: Str, at: Int) -> Bool {
   at == text.size or text[at] is '\t' | '\n' or text.bytes[at..].starts_with("\r\n")
 }
 
-// The ticket's words, a character at a time.
+// README.md's rule for splitting a paste, a character at a time. It shares no code with `split`.
 fn plain_split(text: Str) -> List<List<Text>> {
   var rows: List<List<Text>> = [[]], at = 0
   while at <= text.size {

@@ -25,7 +25,7 @@ fn assembled(narration: Narration, file: [u8]) -> List<u8> {
   bytes
 }
 
-// The ticket's words, a sample at a time.
+// README.md's rule for a finished narration, a sample at a time. It shares no code with `finished`.
 fn plain_narration(studio: Studio, sound: [u8], built: timeline.Timeline) -> List<u8> {
   size = studio.sample_size()
   var out = List<u8>()

@@ -1,7 +1,8 @@
-import json
 import test_tabs { BrowserTab, css, open_tab }
 import ../rules/storyboard { Phrase }
-import ../views/steps { attach, cell, enter, paste_rows, saved_guide, voice }
+import ../views/steps {
+  attach, cell, choose_from_menu, enter, paste_rows, saved_guide, store_guide, voice,
+}
 
 with test_tabs
 
@@ -13,7 +14,7 @@ fn miss_a_change(tab: BrowserTab) -> Guide {
     panic("the name is new")
   }
 
-  tab.store(:local, "guide", json.encode(theirs), is_heard: false)
+  store_guide(tab, theirs, is_heard: false)
   theirs
 }
 
@@ -61,10 +62,7 @@ fn use_control(tab: BrowserTab, control: Control) {
   match control {
     :undo => tab.click("Undo")
     :redo => tab.click("Redo")
-    :start_empty => {
-      tab.click("More")
-      tab.click("Start an empty guide")
-    }
+    :start_empty => choose_from_menu(tab, "Start an empty guide")
     :title => submit(tab, "Title", "Mine")
     :add_phrase => submit(tab, "New phrase", "mine")
     :rename_phrase => submit(tab, "Phrase fee", "mine")
@@ -75,11 +73,7 @@ fn use_control(tab: BrowserTab, control: Control) {
     }
     :move_action => tab.drag(css("strong", text: "Add photo"), css("strong", text: "Fill in form"))
     :remove_action => tab.click("Remove Pay fee")
-    :add_language => {
-      tab.click("Add language")
-      tab.type("Name", "Welsh")
-      submit(tab, "Code", "cy")
-    }
+    :add_language => steps.add_language(tab, "Welsh", "cy")
     :rename_language => {
       tab.click("Rename")
       submit(tab, "Name", "Mine")

@@ -1,6 +1,8 @@
 import json
 import test_tabs { BrowserTab, becomes_true, css, open_tab, wait }
-import ../views/steps { attach, cell, enter, open_with_turkish, saved_guide, voice }
+import ../views/steps {
+  attach, cell, enter, open_with_turkish, saved_guide, saved_text, store_text, voice,
+}
 
 with test_tabs
 
@@ -67,7 +69,7 @@ test "the recordings of a guide that can't be read aren't dropped as the page op
   tab = open_with_turkish(samples: 800)
   key = only_key(tab)
   tab.store_file("recording/tr/stray", voice(800))
-  tab.store(:local, "guide", "[{tab.stored(:local, "guide") else ""}")
+  store_text(tab, "[{saved_text(tab) else ""}")
   tab.reload()
   expect tab.has_text(css("body"), "couldn't be read")
   expect is_dropped(tab, "recording/tr/stray") and is_kept(tab, key)
@@ -79,9 +81,9 @@ test "taking locks, to keep one file and to drop another, doesn't write the guid
 
   // The page never saves it with this layout, so even a write of the same guide would show.
   text = json.pretty(json.encode(saved_guide(tab)))
-  tab.store(:local, "guide", text)
+  store_text(tab, text)
   tab.store_file("recording/tr/stray", voice(800))
   tab.reload()
   expect is_dropped(tab, "recording/tr/stray") and is_kept(tab, key)
-  expect tab.stored(:local, "guide") == text
+  expect saved_text(tab) == text
 }

@@ -1,8 +1,7 @@
-import json
 import test_tabs { css, open_tab, role }
 import ../rules/sample { card_renewal }
 import ../rules/storyboard { Action, Change }
-import ./steps { cue_of, report_labels, saved_guide }
+import ./steps { cue_of, report_labels, saved_guide, store_guide }
 
 with test_tabs
 
@@ -85,11 +84,11 @@ test "whatever another tab does, Save is refused just when it would undo that" {
   tab.click("Storyboard")
   for change in changes_to(each(edited, other)) {
     var expected = card_renewal()
-    tab.store(:local, "guide", json.encode(expected))
+    store_guide(tab, expected)
     tab.click("Edit {edited.name}")
     tab.type("Seconds", "9")
     expected.change_board(change)
-    tab.store(:local, "guide", json.encode(expected))
+    store_guide(tab, expected)
     tab.click("Save")
     if expected.board.actions.has(edited) {
       expected.change_board(:put_action(Action { ..edited, length: 9000 }))

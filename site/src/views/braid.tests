@@ -1,7 +1,6 @@
-import json
 import test_tabs { BrowserTab, css, open_tab, wait }
 import ../rules/fixtures { long_guide }
-import ./steps { is_in_frame }
+import ./steps { is_in_frame, store_guide }
 
 with test_tabs
 
@@ -68,7 +67,7 @@ test "the ruler and the playheads are on the timelines' scale" {
 
 fn open_long_guide() -> BrowserTab {
   tab = open_tab("/")
-  tab.store(:local, "guide", json.encode(long_guide()))
+  store_guide(tab, long_guide())
   tab
 }
 

@@ -1,8 +1,8 @@
-import json
 import test_tabs { css, open_tab, wait }
 import ../rules/guide { Guide }
 import ../rules/language { Adjustment }
 import ../rules/sample { card_renewal }
+import ./steps { add_language, choose_from_menu, store_guide }
 
 with test_tabs
 
@@ -115,7 +115,7 @@ test "matched playback skips the follower's introduction, which Own pace plays" 
   turkish.adjustments[1] = Adjustment { delay: 1500 }
   guide.revise(turkish)
   tab = open_tab("/")
-  tab.store(:local, "guide", json.encode(guide))
+  store_guide(tab, guide)
   expect tab.texts(css(".clock")) == ["0:00.0 / 0:22.2", "0:01.5 / 0:25.2"]
   tab.click("Own pace")
   expect tab.texts(css(".clock")) == ["0:00.0 / 0:22.2", "0:00.0 / 0:25.2"]
@@ -144,7 +144,7 @@ test "any guide opens with two languages, and a side changes only when it's chos
 
   tab = open_tab("/")
   for side, picker in ["First language", "Second language"] {
-    tab.store(:local, "guide", json.encode(guide))
+    store_guide(tab, guide)
     tab.reload()
     var expected = tab.texts(css(".braid strong"))
     expect expected[0] != expected[1]
@@ -158,14 +158,10 @@ test "any guide opens with two languages, and a side changes only when it's chos
 
 test "a second language joins the one that was watched alone" {
   tab = open_tab("/")
-  tab.click("More")
-  tab.click("Start an empty guide")
+  choose_from_menu(tab, "Start an empty guide")
   for (name, code) in [("Welsh", "cy"), ("Irish", "ga")] {
     tab.click("Languages")
-    tab.click("Add language")
-    tab.type("Name", name)
-    tab.type("Code", code)
-    tab.click("Add")
+    add_language(tab, name, code)
     tab.click(if code == "cy" { "Watch" } else { "Compare" })
   }
 

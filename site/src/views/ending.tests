@@ -3,7 +3,10 @@ import test_tabs { BrowserTab, TestFile, css, open_tab, wait }
 import ../rules/sample { card_renewal }
 import ../rules/studio { Studio }
 import ./downloads { FeedLanguage, export_files, exported_feed, exported_narration, exported_text }
-import ./steps { cell, enter, open_with_turkish, report_labels, saved_guide }
+import ./steps {
+  cell, choose_from_menu, enter, open_file, open_with_turkish, report_labels, saved_guide,
+  store_guide, store_text,
+}
 
 with test_tabs
 
@@ -150,16 +153,12 @@ test "the setting outlasts a reload, and each turn is one step to undo" {
 test "the setting counts as work, and is kept in a guide file" {
   tab = open_tab("/")
   turn(tab)
-  for item in ["Save the guide to a file", "Load the sample"] {
-    tab.click("More")
-    tab.click(item)
-  }
+  for item in ["Save the guide to a file", "Load the sample"] { choose_from_menu(tab, item) }
 
   expect tab.texts(css("dialog h2")) == ["Replace “Renew your ID card”?"]
   tab.click("Replace")
   expect setting(tab) == "off"
-  tab.add_file("a.json", "application/json", tab.downloads()[0].body)
-  tab.type(css("input[type=file]"), "a.json")
+  open_file(tab, tab.downloads()[0].body)
   expect setting(tab) == "27.1 s"
 }
 
@@ -169,7 +168,7 @@ test "another tab follows the switch, and a turn that's refused doesn't show" {
   expect setting(tab) == "27.1 s"
   var theirs = saved_guide(tab)
   theirs.title = "Theirs"
-  tab.store(:local, "guide", json.encode(theirs), is_heard: false)
+  store_guide(tab, theirs, is_heard: false)
   turn(tab)
   expect setting(tab) == "27.1 s" and saved_guide(tab) == theirs
 }
@@ -179,7 +178,7 @@ test "every screen can draw the latest running time that a file may have" {
   tab = open_with_turkish()
   turn(tab)
   text = json.encode(saved_guide(tab))
-  tab.store(:local, "guide", text.replace(`"running_time":27100`, `"running_time":1000000000000`))
+  store_text(tab, text.replace(`"running_time":27100`, `"running_time":1000000000000`))
   expect setting(tab) == "1000000000.0 s"
   tab.click("Languages")
   expect tab.has_text(css(".findings"), "larger than 200 MB")

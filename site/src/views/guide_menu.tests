@@ -5,7 +5,8 @@ import ../rules/sample
 import ../rules/storyboard { Phrase, Storyboard }
 import ./downloads { exported_narration }
 import ./steps {
-  cell, cue_of, enter, open_with_turkish, report_labels, saved_guide, turkish_narration,
+  add_language, cell, choose_from_menu, cue_of, enter, open_file, open_with_turkish, report_labels,
+  saved_guide, saved_text, store_guide, store_text, turkish_narration,
 }
 
 with test_tabs
@@ -16,29 +17,19 @@ fn retitle(tab: BrowserTab, title: Str) {
   tab.press("enter")
 }
 
-fn choose(tab: BrowserTab, item: Str) {
-  tab.click("More")
-  tab.click(item)
-}
-
-fn open_file(tab: BrowserTab, bytes: [u8]) {
-  tab.add_file("a.json", "application/json", bytes)
-  tab.type(css("input[type=file]"), "a.json")
-}
-
 fn questions(tab: BrowserTab) -> List<Text> { tab.texts(css("dialog h2")) }
 
 test "the sample doesn't replace my guide until I say so, and I can download mine first" {
   tab = open_tab("/")
   retitle(tab, "Passports")
-  choose(tab, "Load the sample")
+  choose_from_menu(tab, "Load the sample")
   expect questions(tab) == ["Replace “Passports”?"]
   expect not tab.has_text(css("dialog"), "recordings")
   tab.click("Cancel")
   tab.reload()
   expect tab.texts(css("h1")) == ["Passports"]
 
-  choose(tab, "Load the sample")
+  choose_from_menu(tab, "Load the sample")
   tab.click("Download and replace")
   expect saved_guide(tab) == sample.card_renewal()
     and tab.texts(css("h1")) == ["Renew your ID card"]
@@ -61,8 +52,8 @@ fn Way.guide(self) -> Guide {
 fn Way.use(self, tab: BrowserTab) {
   match self {
     :file => open_file(tab, json.encode(@guide()).bytes)
-    :sample => choose(tab, "Load the sample")
-    :empty => choose(tab, "Start an empty guide")
+    :sample => choose_from_menu(tab, "Load the sample")
+    :empty => choose_from_menu(tab, "Start an empty guide")
   }
 }
 
@@ -89,7 +80,7 @@ test "whatever the work and whatever would replace it, the page asks and does as
   tab = open_tab("/")
   tab.click("Storyboard")
   for count, mine in guides_with_work() {
-    tab.store(:local, "guide", json.encode(mine))
+    store_guide(tab, mine)
     for answer in ["Cancel", "Replace", "Download and replace"] {
       way.use(tab)
       expect questions(tab) == ["Replace “{mine.title}”?"] and saved_guide(tab) == mine
@@ -133,7 +124,7 @@ test "canceling leaves the screen, Undo and Redo as they were" {
   for title in ["Passports", "Visas"] { retitle(tab, title) }
   tab.click("Undo")
   tab.click("Export")
-  choose(tab, "Start an empty guide")
+  choose_from_menu(tab, "Start an empty guide")
   if each(true, false) { tab.click("Cancel") } else { tab.press("escape") }
   expect questions(tab).is_empty() and tab.is_visible("Where narrators pause")
   tab.click("Redo")
@@ -148,8 +139,8 @@ test "an answer doesn't cover work that another tab has done since the question"
   retitle(tab, "Passports")
   var theirs = saved_guide(tab)
   theirs.remove("el")
-  choose(tab, "Load the sample")
-  tab.store(:local, "guide", json.encode(theirs), is_heard: is_heard)
+  choose_from_menu(tab, "Load the sample")
+  store_guide(tab, theirs, is_heard: is_heard)
   tab.click(answer)
   expect saved_guide(tab) == theirs and tab.downloads().is_empty()
   expect tab.has_text(css("body"), "Nothing was changed")
@@ -159,11 +150,9 @@ test "a guide that's saved to a file opens in another browser" {
   tab = open_tab("/")
   tab.click("Storyboard")
   tab.type("Title", "Passports")
-  tab.click("More")
-  tab.click("Save the guide to a file")
+  choose_from_menu(tab, "Save the guide to a file")
   other = open_tab("/", browser: "other")
-  other.add_file("a.json", "application/json", tab.downloads()[0].body)
-  other.type(css("input[type=file]"), "a.json")
+  open_file(other, tab.downloads()[0].body)
   expect other.texts(css("h1")) == ["Passports"]
   other.click("Undo")
   expect other.texts(css("h1")) == ["Renew your ID card"]
@@ -171,8 +160,7 @@ test "a guide that's saved to a file opens in another browser" {
 
 test "a file that isn't a guide changes nothing" {
   tab = open_tab("/")
-  tab.add_file("a.json", "application/json", `{"title":"Timings","languages":[]}`.bytes)
-  tab.type(css("input[type=file]"), "a.json")
+  open_file(tab, `{"title":"Timings","languages":[]}`.bytes)
   expect tab.is_visible("That file isn't a guide that this page can open.")
     and tab.is_disabled("Undo")
 }
@@ -184,8 +172,7 @@ test "a file that repeats a name or a code changes nothing, and the page says wh
   )
   tab = open_tab("/")
   text = json.encode(sample.card_renewal()).replace(sound, broken)
-  tab.add_file("a.json", "application/json", text.bytes)
-  tab.type(css("input[type=file]"), "a.json")
+  open_file(tab, text.bytes)
   expect tab.is_visible("That file can't be opened, since two of its {reason}.")
   expect tab.is_disabled("Undo")
 }
@@ -193,41 +180,37 @@ test "a file that repeats a name or a code changes nothing, and the page says wh
 test "such a guide isn't lost if the browser already holds it, and can be mended" {
   tab = open_tab("/")
   text = json.encode(sample.card_renewal()).replace(`"code":"tr"`, `"code":"EN"`)
-  tab.store(:local, "guide", text.replace(`"name":"fee"`, `"name":"Letter"`))
+  store_text(tab, text.replace(`"name":"fee"`, `"name":"Letter"`))
   tab.reload()
   tab.click("Storyboard")
   tab.type("Phrase Letter", "fee")
   tab.press("enter")
-  expect tab.stored(:local, "guide") == text
+  expect saved_text(tab) == text
 }
 
 test "the question warns if the guide's file couldn't be opened again" {
   code = each("tr", "EN")
   tab = open_tab("/")
   text = json.encode(sample.card_renewal()).replace(`"code":"tr"`, "\"code\":\"{code}\"")
-  tab.store(:local, "guide", text)
+  store_text(tab, text)
   retitle(tab, "Passports")
-  choose(tab, "Load the sample")
+  choose_from_menu(tab, "Load the sample")
   expect tab.has_text(css("dialog"), "couldn't be opened again") == (code == "EN")
 }
 
 test "a damaged save is reported" {
   tab = open_tab("/")
-  tab.store(:local, "guide", "[")
+  store_text(tab, "[")
   tab.reload()
   expect tab.is_visible("The guide that was saved here couldn't be read, so this is the sample.")
 }
 
 test "a guide can be made from nothing" {
   tab = open_tab("/")
-  tab.click("More")
-  tab.click("Start an empty guide")
+  choose_from_menu(tab, "Start an empty guide")
   expect tab.is_disabled("Add action")
   tab.click("Compare")
-  tab.click("Add language")
-  tab.type("Name", "Welsh")
-  tab.type("Code", "cy")
-  tab.click("Add")
+  add_language(tab, "Welsh", "cy")
   tab.click("Compare")
   expect tab.is_visible("Add an action in the storyboard to see it here.")
 
@@ -249,22 +232,21 @@ test "a guide that the browser holds can be mended even if it repeats two names"
   tab = open_tab("/")
   text = json.encode(sample.card_renewal())
   broken = text.replace(`"name":"fee"`, `"name":"Letter"`).replace(`"name":"send"`, `"name":"Form"`)
-  tab.store(:local, "guide", broken)
+  store_text(tab, broken)
   tab.click("Storyboard")
   for (repeated, own) in [("Letter", "fee"), ("Form", "send")] {
     tab.type("Phrase {repeated}", own)
     tab.press("enter")
   }
 
-  expect tab.stored(:local, "guide") == text
+  expect saved_text(tab) == text
 }
 
 test "a phrase can be added to a guide whose file has the largest id" {
   tab = open_tab("/")
   phrases = `[{"id":9223372036854775807,"name":"last"}]`
   text = "\{\"title\":\"Ids\",\"board\":\{\"phrases\":{phrases},\"actions\":[]},\"languages\":[]}"
-  tab.add_file("a.json", "application/json", text.bytes)
-  tab.type(css("input[type=file]"), "a.json")
+  open_file(tab, text.bytes)
   tab.click("Storyboard")
   tab.type("New phrase", "more")
   tab.click("Add phrase")
@@ -273,17 +255,13 @@ test "a phrase can be added to a guide whose file has the largest id" {
 
 test "a copy takes no recording, and Undo brings one back with its language or its guide" {
   tab = open_with_turkish()
-  tab.click("Add language")
-  tab.type("Name", "Azeri")
-  tab.type("Code", "az")
-  tab.type("Start from", "A copy of Turkish")
-  tab.click("Add")
+  add_language(tab, "Azeri", "az", copy_of: "Turkish")
   expect tab.is_visible("az · 0:25.2") and tab.is_visible("Attach a recording")
   tab.click("Turkish")
   tab.click("Remove Turkish")
   for _ in 0..2 { tab.click("Undo") }
 
-  choose(tab, "Load the sample")
+  choose_from_menu(tab, "Load the sample")
   expect tab.has_text(css("dialog"), "A guide file holds no recordings.")
   tab.click("Replace")
   tab.click("Turkish")
@@ -294,7 +272,7 @@ test "a copy takes no recording, and Undo brings one back with its language or i
 
 test "a guide file neither takes a recording away nor brings one in" {
   tab = open_with_turkish(samples: 800)
-  choose(tab, "Save the guide to a file")
+  choose_from_menu(tab, "Save the guide to a file")
   expect tab.is_visible("A guide file holds no recordings, so keep your WAV files with it.")
   expect tab.downloads()[0].text() == sample.card_renewal().to_file()
 

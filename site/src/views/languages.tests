@@ -1,8 +1,9 @@
-import json
 import test_tabs { BrowserTab, css, open_tab, role, wait }
 import ../rules/language { Adjustment }
 import ../rules/sample { card_renewal }
-import ./steps { begin_typing, cell, cue_of, enter, paste_rows, rows_of, saved_guide }
+import ./steps {
+  add_language, begin_typing, cell, cue_of, enter, paste_rows, rows_of, saved_guide, store_guide,
+}
 
 with test_tabs
 
@@ -25,11 +26,7 @@ test "a new language shows every action before it has any timings" {
 test "a copy of a language is changed without changing the original" {
   tab = open_tab("/")
   tab.click("Languages")
-  tab.click("Add language")
-  tab.type("Name", "Welsh")
-  tab.type("Code", "cy")
-  tab.type("Start from", "A copy of English")
-  tab.click("Add")
+  add_language(tab, "Welsh", "cy", copy_of: "English")
   enter(tab, cell("timings", 1, 2), "1")
   expect cue_of(tab, "Open letter") == "Open letter, 1.0 to 3.0 s"
   tab.click("English")
@@ -40,11 +37,7 @@ test "a copy of a language takes its words and timings, and no adjustments" {
   tab = open_tab("/")
   tab.click("Edit English")
   enter(tab, cell("adjustments", 1, 2), "0.5")
-  tab.click("Add language")
-  tab.type("Name", "Welsh")
-  tab.type("Code", "cy")
-  tab.type("Start from", "A copy of English")
-  tab.click("Add")
+  add_language(tab, "Welsh", "cy", copy_of: "English")
   (english, welsh) = (saved_guide(tab).languages[0], saved_guide(tab).languages[12])
   expect welsh.lines == english.lines
   expect welsh.adjustments.is_empty() and english.adjustments.size == 1
@@ -148,7 +141,7 @@ test "each kind of edit changes the language on show, and nothing else that's sa
   }
 
   tab = open_tab("/")
-  tab.store(:local, "guide", json.encode(guide))
+  store_guide(tab, guide)
   tab.click("Languages")
   var expected = copy guide.languages
   for position in [11, 0, 5] {

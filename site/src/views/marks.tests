@@ -1,11 +1,10 @@
-import json
 import test_tabs { BrowserTab, css, role, wait }
 import ../rules/fixtures { mono }
 import ../rules/language { Audio, Language }
 import ../state/speaker { Speaker }
 import ./downloads { exported_narration }
 import ./listener { FakeSpeaker }
-import ./steps { cell, enter, open_with_turkish, saved_guide, turkish_narration }
+import ./steps { cell, enter, open_with_turkish, saved_guide, store_guide, turkish_narration }
 
 with test_tabs, Speaker = FakeSpeaker {}
 
@@ -103,7 +102,7 @@ test "a time that couldn't be typed can't be marked" {
   var guide = saved_guide(tab)
   audio = Audio { id: "long", name: "long.wav", sound: mono(8000 * 3700) }
   guide.revise(Language { ..guide.languages[9], audio })
-  tab.store(:local, "guide", json.encode(guide))
+  store_guide(tab, guide)
   tab.type("Playhead", "3600010")
   tab.click("Mark end")
   expect saved_guide(tab) == guide

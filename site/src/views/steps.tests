@@ -25,6 +25,14 @@ pub fn paste_rows(tab: BrowserTab, panel: Str, rows: Str) {
   tab.paste(css(".{panel} [role=grid]"), rows.replace("|", "\t"))
 }
 
+pub fn add_language(tab: BrowserTab, name: Str, code: Str, copy_of: Str? = none) {
+  tab.click("Add language")
+  tab.type("Name", name)
+  tab.type("Code", code)
+  if copy_of is some(original) { tab.type("Start from", "A copy of {original}") }
+  tab.click("Add")
+}
+
 // Adds a last action, which shares Pay fee's phrase and has no required order.
 pub fn add_receipt(tab: BrowserTab) {
   tab.click("Storyboard")
@@ -47,9 +55,31 @@ pub fn cue_of(tab: BrowserTab, name: Str) -> Text? {
 
 pub fn report_labels(tab: BrowserTab) -> Text { tab.texts(css(".findings .badge")).join(", ") }
 
+pub fn saved_text(tab: BrowserTab) -> Text? { tab.stored(:local, "guide") }
+
 pub fn saved_guide(tab: BrowserTab) -> Guide {
-  text = tab.stored(:local, "guide") else return card_renewal()
+  text = saved_text(tab) else return card_renewal()
   json.try_decode<Guide>(text) else panic("what the page saves can be read")
+}
+
+// These two write the saved guide as another tab would. A frozen tab doesn't hear of that.
+pub fn store_text(tab: BrowserTab, text: Str, is_heard: Bool = true) {
+  tab.store(:local, "guide", text, is_heard: is_heard)
+}
+
+pub fn store_guide(tab: BrowserTab, guide: Guide, is_heard: Bool = true) {
+  store_text(tab, json.encode(guide), is_heard: is_heard)
+}
+
+pub fn choose_from_menu(tab: BrowserTab, item: Str) {
+  tab.click("More")
+  tab.click(item)
+}
+
+// Chooses a file for "Open a guide".
+pub fn open_file(tab: BrowserTab, file: [u8]) {
+  tab.add_file("a.json", "application/json", file)
+  tab.type(css("input[type=file]"), "a.json")
 }
 
 // A recording in 16-bit mono at 8,000 Hz.
@@ -72,7 +102,8 @@ pub fn open_with_turkish(samples: Int = 184_000) -> BrowserTab {
   tab
 }
 
-// What the ticket says that the recording of `open_with_turkish` becomes.
+// The finished narration for `open_with_turkish`, worked out by hand. It has pauses of 0.5 s at 5.3
+// s and of 0.9 s at 19.5 s, and is padded to 25.2 s.
 pub fn turkish_narration() -> List<u8> {
   studio = Studio {}
   sound = studio.sound(184_000)

@@ -1,9 +1,9 @@
-import json
 import random
-import test_tabs { BrowserTab, css, open_tab }
+import test_tabs { css, open_tab }
 import ./downloads { export_files, rows_apart_from }
 import ./steps {
-  begin_typing, cell, cue_of, enter, paste_rows, report_labels, rows_of, saved_guide,
+  add_language, begin_typing, cell, cue_of, enter, paste_rows, report_labels, rows_of, saved_guide,
+  store_guide,
 }
 
 with test_tabs
@@ -107,10 +107,7 @@ test "a whole sheet in its spoken order times a new language" {
   tab = open_tab("/")
   tab.click("Edit Turkish")
   turkish = rows_of(tab, "adjustments")
-  tab.click("Add language")
-  tab.type("Name", "Azerbaijani")
-  tab.type("Code", "az")
-  tab.click("Add")
+  add_language(tab, "Azerbaijani", "az")
   tab.click(cell("timings", 1, 1))
   paste_rows(
     tab,
@@ -276,7 +273,7 @@ test "so are words with a tab between them, as an older guide may have" {
   var english = copy guide.languages[0]
   english.lines[1].words = "one\ttwo"
   guide.revise(english)
-  tab.store(:local, "guide", json.encode(guide))
+  store_guide(tab, guide)
   tab.click("Edit English")
   enter(tab, cell("timings", 1, 2), "0.1")
   expect saved_guide(tab).languages[0].lines[1].words == "one\ttwo"
