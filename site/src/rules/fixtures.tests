@@ -32,6 +32,18 @@ pub fn timed(spans: [(Time, Time)]) -> Language {
   language
 }
 
+pub fn language_in(guide: Guide, code: Str) -> Language {
+  guide.languages.first_where(it => it.code == code) else panic("the guide has no {code}")
+}
+
+// The guide as it would be after a change to one language.
+pub fn revised(guide: Guide, code: Str, make_change: fn(edit Language)) -> Guide {
+  var language = language_in(guide, code), changed = copy guide
+  make_change(edit language)
+  changed.revise(language)
+  changed
+}
+
 // 45 phrases with an action each. One starts every 3 s in English, and every 3.3 s in Turkish.
 pub fn long_guide() -> Guide {
   board = Storyboard(

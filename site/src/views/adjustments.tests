@@ -1,5 +1,8 @@
 import test_tabs { css, open_tab }
-import ./steps { add_receipt, cell, cue_of, enter, paste_rows, report_labels, rows_of }
+import ./steps {
+  add_receipt, cell, cue_of, enter, in_overview, paste_rows, report_labels, rows_of,
+  sample_position,
+}
 
 with test_tabs
 
@@ -13,7 +16,7 @@ test "shortening an action removes its pause, in that language alone" {
   tab.click("English")
   expect cue_of(tab, "Sign in") == "Sign in, 3.4 to 5.4 s"
   tab.click("Compare")
-  lengths[9] = "0:24.7"
+  lengths[sample_position("tr")] = "0:24.7"
   expect tab.texts(css(".overview .length")) == lengths
 }
 
@@ -42,7 +45,7 @@ test "an action is late from the moment that its phrase ends" {
 
   expect cue_of(tab, "Deliver card") == "Deliver card, 48.6 to 51.2 s"
   tab.click("Compare")
-  expect tab.texts(css(".overview li:nth-child(1) .badge")) == ["1 late"]
+  expect tab.texts(in_overview("en", ".badge")) == ["1 late"]
   tab.click("Export")
   expect tab.texts(css(".caution")) == ["Mismatch in French, Polish, Turkish", "Late in English"]
 }

@@ -1,4 +1,5 @@
 import test_tabs { css, open_tab, wait }
+import ../rules/fixtures { language_in, revised }
 import ../rules/guide { Guide }
 import ../rules/language { Adjustment }
 import ../rules/sample { card_renewal }
@@ -110,10 +111,7 @@ test "own pace begins at the matching point, or from the start of both" {
 }
 
 test "matched playback skips the follower's introduction, which Own pace plays" {
-  var guide = card_renewal()
-  var turkish = guide.languages[9]
-  turkish.adjustments[1] = Adjustment { delay: 1500 }
-  guide.revise(turkish)
+  guide = revised(card_renewal(), "tr", it => it.adjustments[1] = Adjustment { delay: 1500 })
   tab = open_tab("/")
   store_guide(tab, guide)
   expect tab.texts(css(".clock")) == ["0:00.0 / 0:22.2", "0:01.5 / 0:25.2"]
@@ -138,9 +136,7 @@ test "any guide opens with two languages, and a side changes only when it's chos
   codes = each("tr en fr", "en fr de", "fr de en", "tr fr de", "fr de tr", "fr de it")
   sample = card_renewal()
   var guide = Guide(sample.title, sample.board)
-  for code in codes.words() {
-    expect guide.add(sample.languages.first_where(it => it.code == code) else panic("no {code}"))
-  }
+  for code in codes.words() { expect guide.add(language_in(sample, code)) }
 
   tab = open_tab("/")
   for side, picker in ["First language", "Second language"] {

@@ -1,6 +1,6 @@
 import test_tabs { BoundingBox, BrowserTab, css, open_tab, wait }
 import ./downloads { Span, export_files, exported_feed, exported_text, rows_apart_from }
-import ./steps { add_receipt, cell, enter, report_labels }
+import ./steps { add_receipt, cell, enter, in_overview, report_labels }
 
 with test_tabs
 
@@ -35,7 +35,7 @@ test "an adjustment changes its language's exported rows, and no others" {
 
 test "each language gets its own captions file" {
   tab = open_tab("/")
-  expect export_files(tab, format: "Captions", count: 12)[11].name == "captions-vi.vtt"
+  expect export_files(tab, format: "Captions", count: 12).last()?.name == "captions-vi.vtt"
   wait(3s)
   expect tab.downloads().size == 12
 }
@@ -48,7 +48,7 @@ test "a phrase with no words is reported, and the public gets no caption for it"
   expect tab.texts(css(".findings p")) == ["“fee” has no words, so it gets no caption."]
   expect tab.texts(css(".lane .speech"))[5] == "[fee]"
   tab.click("Compare")
-  expect tab.texts(css(".overview li:nth-child(1) .badge")) == ["1 with no words"]
+  expect tab.texts(in_overview("en", ".badge")) == ["1 with no words"]
 
   tab.click("Export")
   expect tab.texts(css(".caution"))

@@ -1,5 +1,6 @@
 import json
 import test_tabs { BrowserTab, css, open_tab }
+import ../rules/fixtures { revised }
 import ../rules/language { Adjustment, Language }
 import ../rules/sample
 import ../rules/storyboard { Phrase, Storyboard }
@@ -60,12 +61,9 @@ fn Way.use(self, tab: BrowserTab) {
 // The sample and the empty guide, with one small change to each of their parts in turn.
 fn guides_with_work() -> List<Guide> {
   var guides = List.filled(5, Way.sample.guide()) + List.filled(3, Way.empty.guide())
-  var reworded = guides[0].languages[11], adjusted = guides[0].languages[3]
-  reworded.lines[8].words.add("!")
-  adjusted.adjustments[2] = Adjustment { delay: 1 }
   guides[0].title = "Passports"
-  guides[1].revise(reworded)
-  guides[2].revise(adjusted)
+  guides[1] = revised(guides[1], "vi", it => it.lines[8].words.add("!"))
+  guides[2] = revised(guides[2], "de", it => it.adjustments[2] = Adjustment { delay: 1 })
   guides[3].remove("el")
   guides[4].change_board(:move_action(4, 2))
   guides[5].title = "Passports"

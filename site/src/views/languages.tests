@@ -2,7 +2,8 @@ import test_tabs { BrowserTab, css, open_tab, role, wait }
 import ../rules/language { Adjustment }
 import ../rules/sample { card_renewal }
 import ./steps {
-  add_language, begin_typing, cell, cue_of, enter, paste_rows, rows_of, saved_guide, store_guide,
+  add_language, begin_typing, cell, cue_of, enter, paste_rows, rows_of, sample_position,
+  saved_guide, saved_language, store_guide,
 }
 
 with test_tabs
@@ -38,7 +39,8 @@ test "a copy of a language takes its words and timings, and no adjustments" {
   tab.click("Edit English")
   enter(tab, cell("adjustments", 1, 2), "0.5")
   add_language(tab, "Welsh", "cy", copy_of: "English")
-  (english, welsh) = (saved_guide(tab).languages[0], saved_guide(tab).languages[12])
+  (english, welsh) = (saved_language(tab, "en"), saved_language(tab, "cy"))
+  expect saved_guide(tab).languages.last() == welsh
   expect welsh.lines == english.lines
   expect welsh.adjustments.is_empty() and english.adjustments.size == 1
 }
@@ -144,7 +146,8 @@ test "each kind of edit changes the language on show, and nothing else that's sa
   store_guide(tab, guide)
   tab.click("Languages")
   var expected = copy guide.languages
-  for position in [11, 0, 5] {
+  for code in ["vi", "en", "pl"] {
+    position = expected.find_where(it => it.code == code) else panic("the sample has no {code}")
     tab.click(expected[position].name)
     for kind in Edit.all {
       make_edit(tab, kind, edit expected[position])
@@ -164,7 +167,8 @@ test "what's half typed doesn't follow the producer to another language" {
   tab.click("Turkish")
   tab.press("enter")
   expect tab.texts(css(".preview h2")) == ["Turkish"]
-  expect saved_guide(tab).languages[1..] == card_renewal().languages[1..]
+  others = saved_guide(tab).languages.filter(it => it.code != "en")
+  expect others == card_renewal().languages.filter(it => it.code != "en")
 }
 
 test "an edit to a language that another tab removes doesn't go to its stand-in" {
@@ -192,8 +196,8 @@ test "two tabs that edit two languages at once both keep their work" {
   enter(two, cell("adjustments", 1, 2), "0.4")
   one.press("enter")
   var expected = card_renewal().languages
-  expected[0].lines[1].start = 700
-  expected[9].adjustments[1] = Adjustment { delay: 400 }
+  expected[sample_position("en")].lines[1].start = 700
+  expected[sample_position("tr")].adjustments[1] = Adjustment { delay: 400 }
   expect saved_guide(one).languages == expected
 }
 

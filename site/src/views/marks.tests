@@ -1,6 +1,6 @@
 import test_tabs { BrowserTab, css, role, wait }
-import ../rules/fixtures { mono }
-import ../rules/language { Audio, Language }
+import ../rules/fixtures { language_in, mono, revised }
+import ../rules/language { Audio }
 import ../state/speaker { Speaker }
 import ./downloads { exported_narration }
 import ./listener { FakeSpeaker }
@@ -86,12 +86,12 @@ test "whatever is typed on a cell changes at most that row, and works no shortcu
       expect tab.count(css("dialog")) == 0 and tab.texts(css("button.play")) == ["Play"]
     }
 
-    var now = saved_guide(tab)
-    var turkish = copy now.languages[9]
-    if is_editable and panel == "timings" { turkish.lines[2] = before.languages[9].lines[2] }
-    if is_editable and panel == "adjustments" { _ = turkish.adjustments.swap_remove(2) }
-    now.revise(turkish)
-    expect now == before
+    restored = revised(saved_guide(tab), "tr", it => {
+      if is_editable and panel == "timings" { it.lines[2] = language_in(before, "tr").lines[2] }
+      if is_editable and panel == "adjustments" { _ = it.adjustments.swap_remove(2) }
+    })
+
+    expect restored == before
     if is_editable { tab.press("ctrl+z") }
     expect saved_guide(tab) == before
   }
@@ -99,9 +99,8 @@ test "whatever is typed on a cell changes at most that row, and works no shortcu
 
 test "a time that couldn't be typed can't be marked" {
   tab = open_with_turkish(samples: 800)
-  var guide = saved_guide(tab)
   audio = Audio { id: "long", name: "long.wav", sound: mono(8000 * 3700) }
-  guide.revise(Language { ..guide.languages[9], audio })
+  guide = revised(saved_guide(tab), "tr", it => it.audio = audio)
   store_guide(tab, guide)
   tab.type("Playhead", "3600010")
   tab.click("Mark end")

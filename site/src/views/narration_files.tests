@@ -1,7 +1,9 @@
-import test_tabs { BrowserTab, becomes_true, css, open_tab }
+import test_tabs { becomes_true, css, open_tab }
 import ../rules/studio { Studio, chunk }
 import ./downloads { export_files, exported_narration }
-import ./steps { attach, cell, enter, open_with_turkish, saved_guide, turkish_narration, voice }
+import ./steps {
+  attach, cell, enter, open_with_turkish, sample_position, saved_guide, turkish_narration, voice,
+}
 
 with test_tabs
 
@@ -11,7 +13,8 @@ test "Turkish's narration has its pauses in, and the other languages are named" 
   tab.reload()
   expect export_files(tab) == export_files(open_tab("/", browser: "other"))
   tab.click("Narration")
-  expect tab.texts(css(".narrations li"))[9..11]
+  turkish = sample_position("tr")
+  expect tab.texts(css(".narrations li"))[turkish..turkish + 2]
     == ["Turkish narration-tr.wav, 0:25.2", "Ukrainian None, since it has no recording."]
 
   file = export_files(tab)[0]

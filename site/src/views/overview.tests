@@ -1,4 +1,5 @@
 import test_tabs { css, open_tab }
+import ./steps { in_overview }
 
 with test_tabs
 
@@ -11,9 +12,8 @@ test "the report gives Turkish's mismatch, pauses and reordering" {
     "Add 0.9 s before “delivery”, at 19.5 s in the recording, to let “Send” finish.",
     "“Add address” moves ahead of “Add photo”, which is allowed.",
   ]
-  expect tab.texts(css(".overview li:nth-child(10) .badge"))
-    == ["1 mismatch", "2 pauses", "1 reordered"]
-  expect tab.texts(css(".overview li:nth-child(10) .length")) == ["0:25.2"]
+  expect tab.texts(in_overview("tr", ".badge")) == ["1 mismatch", "2 pauses", "1 reordered"]
+  expect tab.texts(in_overview("tr", ".length")) == ["0:25.2"]
 }
 
 test "all twelve languages draw each of the eight actions once" {
@@ -36,7 +36,7 @@ test "choosing a language replaces the one that isn't leading" {
 
 test "all the timelines share one scale" {
   tab = open_tab("/")
-  english = tab.bounding_box(css(".overview li:nth-child(1) [data-tip^='Send,']"))
-  french = tab.bounding_box(css(".overview li:nth-child(3) [data-tip^='Send,']"))
+  english = tab.bounding_box(in_overview("en", "[data-tip^='Send,']"))
+  french = tab.bounding_box(in_overview("fr", "[data-tip^='Send,']"))
   expect (english.width - french.width).abs() < 1.0
 }

@@ -1,7 +1,8 @@
 import random
 import test_tabs { BrowserTab, open_tab }
+import ../rules/fixtures { revised }
 import ../rules/sample { card_renewal }
-import ./steps { cell, enter, paste_rows, rows_of, saved_guide }
+import ./steps { cell, enter, paste_rows, rows_of, saved_guide, saved_language }
 
 with test_tabs
 
@@ -14,10 +15,7 @@ fn open_english() -> BrowserTab {
 test "a grid that has gone hears no pastes" {
   tab = open_english()
   for name in ["Turkish", "Storyboard", "Languages", "French"] { tab.click(name) }
-  var expected = saved_guide(tab)
-  var french = copy expected.languages[2]
-  french.lines[1].start = 100
-  expected.revise(french)
+  expected = revised(saved_guide(tab), "fr", it => it.lines[1].start = 100)
   tab.click(cell("timings", 1, 2))
   paste_rows(tab, "timings", "0.1")
   expect saved_guide(tab) == expected
@@ -35,7 +33,7 @@ test "a paste with no text in it, such as a picture, clears no cell" {
 }
 
 fn english_words(tab: BrowserTab) -> List<Text> {
-  saved_guide(tab).languages[0].lines.values().map(line => line.words)
+  saved_language(tab, "en").lines.values().map(line => line.words)
 }
 
 test "quotation marks in one pasted cell don't move the words of another" {

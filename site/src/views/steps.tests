@@ -1,7 +1,9 @@
 // Steps and questions that several page tests share.
 import json
 import test_tabs { BrowserTab, becomes_true, css, open_tab }
+import ../rules/fixtures { language_in }
 import ../rules/guide { Guide }
+import ../rules/language { Language }
 import ../rules/sample { card_renewal }
 import ../rules/studio { Studio }
 
@@ -53,6 +55,16 @@ pub fn cue_of(tab: BrowserTab, name: Str) -> Text? {
   tab.attribute(css(".cue", text: name), "data-tip")
 }
 
+// Where a language comes in any list of the sample's languages, counting from 0.
+pub fn sample_position(code: Str) -> Size {
+  card_renewal().languages.find_where(it => it.code == code) else panic("the sample has no {code}")
+}
+
+// A part of one language's row, under "Every language".
+pub fn in_overview(code: Str, selector: Str) -> Text {
+  css(".overview li:nth-child({sample_position(code) + 1}) {selector}")
+}
+
 pub fn report_labels(tab: BrowserTab) -> Text { tab.texts(css(".findings .badge")).join(", ") }
 
 pub fn saved_text(tab: BrowserTab) -> Text? { tab.stored(:local, "guide") }
@@ -60,6 +72,10 @@ pub fn saved_text(tab: BrowserTab) -> Text? { tab.stored(:local, "guide") }
 pub fn saved_guide(tab: BrowserTab) -> Guide {
   text = saved_text(tab) else return card_renewal()
   json.try_decode<Guide>(text) else panic("what the page saves can be read")
+}
+
+pub fn saved_language(tab: BrowserTab, code: Str) -> Language {
+  language_in(saved_guide(tab), code)
 }
 
 // These two write the saved guide as another tab would. A frozen tab doesn't hear of that.

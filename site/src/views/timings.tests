@@ -1,9 +1,10 @@
 import random
 import test_tabs { css, open_tab }
+import ../rules/fixtures { revised }
 import ./downloads { export_files, rows_apart_from }
 import ./steps {
   add_language, begin_typing, cell, cue_of, enter, paste_rows, report_labels, rows_of, saved_guide,
-  store_guide,
+  saved_language, store_guide,
 }
 
 with test_tabs
@@ -245,7 +246,7 @@ test "editing words that were pasted on two lines doesn't run them together" {
   paste_rows(tab, "timings", "fee|13.3|15|\"Pay the\nrenewal fee\"")
   tab.double_click(cell("timings", 6, 4))
   for key in ["end", "!", "enter"] { tab.press(key) }
-  expect saved_guide(tab).languages[0].lines[6].words == "Pay the renewal fee!"
+  expect saved_language(tab, "en").lines[6].words == "Pay the renewal fee!"
 }
 
 test "whatever parts two pasted words, they're still apart after an edit" {
@@ -255,32 +256,28 @@ test "whatever parts two pasted words, they're still apart after an edit" {
   for gap in [" ", "\n", "\r", "\r\n", "\n\n", " \n "] {
     tab.click(cell("timings", 1, 4))
     paste_rows(tab, "timings", "\"one{gap}two\"")
-    pasted = saved_guide(tab).languages[0].lines[1].words
+    pasted = saved_language(tab, "en").lines[1].words
 
     // An edit to another cell leaves even the line break.
     enter(tab, cell("timings", 1, 2), "0.{gap.bytes[0]}{gap.size}")
-    expect saved_guide(tab).languages[0].lines[1].words == pasted
+    expect saved_language(tab, "en").lines[1].words == pasted
 
     tab.double_click(cell("timings", 1, 4))
     for key in ["end", "!", "enter"] { tab.press(key) }
-    expect saved_guide(tab).languages[0].lines[1].words.words().list() == ["one", "two!"]
+    expect saved_language(tab, "en").lines[1].words.words().list() == ["one", "two!"]
   }
 }
 
 test "so are words with a tab between them, as an older guide may have" {
   tab = open_tab("/")
-  var guide = saved_guide(tab)
-  var english = copy guide.languages[0]
-  english.lines[1].words = "one\ttwo"
-  guide.revise(english)
-  store_guide(tab, guide)
+  store_guide(tab, revised(saved_guide(tab), "en", it => it.lines[1].words = "one\ttwo"))
   tab.click("Edit English")
   enter(tab, cell("timings", 1, 2), "0.1")
-  expect saved_guide(tab).languages[0].lines[1].words == "one\ttwo"
+  expect saved_language(tab, "en").lines[1].words == "one\ttwo"
 
   tab.double_click(cell("timings", 1, 4))
   for key in ["end", "!", "enter"] { tab.press(key) }
-  expect saved_guide(tab).languages[0].lines[1].words.words().list() == ["one", "two!"]
+  expect saved_language(tab, "en").lines[1].words.words().list() == ["one", "two!"]
 }
 
 test "a paste's notice doesn't cover the report, however far the page is scrolled" {
