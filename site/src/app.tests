@@ -1,5 +1,5 @@
 import test_tabs { css, open_tab, wait }
-import ./views/steps { cell, enter, open_with_turkish }
+import ./views/steps { cell, enter, open_english, open_with_turkish }
 
 with test_tabs
 
@@ -16,8 +16,7 @@ test "the keys do what the help says" {
 }
 
 test "the undo keys work from a grid" {
-  tab = open_tab("/")
-  tab.click("Edit English")
+  tab = open_english()
   enter(tab, cell("timings", 1, 3), "3")
   tab.press("ctrl+z")
   expect tab.texts(cell("timings", 1, 3)) == ["2.6"]

@@ -1,7 +1,6 @@
 import test_tabs { css, open_tab }
 import ./steps {
-  add_receipt, cell, cue_of, enter, in_overview, paste_rows, report_labels, rows_of,
-  sample_position,
+  add_receipt, cell, cue_of, enter, in_overview, open_english, report_labels, sample_position,
 }
 
 with test_tabs
@@ -66,44 +65,7 @@ test "a delay that's over lets nothing get ahead of an action that has waited" {
 }
 
 test "an action can't be shortened to nothing" {
-  tab = open_tab("/")
-  tab.click("Edit English")
+  tab = open_english()
   enter(tab, cell("adjustments", 1, 3), "0")
   expect tab.has_text(css(".adjustments"), "from 0.1 to 3600 seconds") and tab.is_disabled("Undo")
-}
-
-test "a pasted row that names one action doesn't adjust another" {
-  tab = open_tab("/")
-  tab.click("Edit English")
-  before = rows_of(tab, "adjustments")
-  tab.click(cell("adjustments", 5, 1))
-  paste_rows(tab, "adjustments", "Add address|0.2\nSend|0.5|1")
-  expect rows_of(tab, "adjustments") == before and tab.is_disabled("Undo")
-  expect tab.is_visible("Nothing was changed. Pasted row 2 names “Send”, but lies over “Pay fee”.")
-}
-
-test "adjustments with their own names, or with none, are pasted by position" {
-  (column, pasted) = each((1, " PAY FEE |0.5|1\n|0.2"), (2, "0.5|1\n0.2"))
-  tab = open_tab("/")
-  tab.click("Edit English")
-  tab.click(cell("adjustments", 6, column))
-  paste_rows(tab, "adjustments", pasted)
-  expect cue_of(tab, "Pay fee") == "Pay fee, 13.8 to 14.8 s"
-  expect cue_of(tab, "Send") == "Send, 15.4 to 17.4 s"
-}
-
-test "wherever a named row is pasted, it adjusts its own action or none" {
-  set_time_limit(2m)
-  tab = open_tab("/")
-  tab.click("Edit English")
-  names = tab.texts(css(".adjustments tr[aria-rowindex] td:first-child"))
-  var delays = List<Text>.filled(names.size, "0.0")
-  for named, name in names {
-    for clicked in 0..names.size {
-      tab.click(cell("adjustments", clicked + 1, 1))
-      paste_rows(tab, "adjustments", "{name}|{named}.{clicked}")
-      if clicked == named { delays[named] = "{named}.{clicked}" }
-      expect tab.texts(css(".adjustments tr[aria-rowindex] td:nth-child(2)")) == delays
-    }
-  }
 }

@@ -1,6 +1,6 @@
 import test_tabs { BoundingBox, BrowserTab, css, open_tab, wait }
 import ./downloads { Span, export_files, exported_feed, exported_text, rows_apart_from }
-import ./steps { add_receipt, cell, enter, in_overview, report_labels }
+import ./steps { add_receipt, cell, enter, in_overview, open_english, report_labels }
 
 with test_tabs
 
@@ -41,8 +41,7 @@ test "each language gets its own captions file" {
 }
 
 test "a phrase with no words is reported, and the public gets no caption for it" {
-  tab = open_tab("/")
-  tab.click("Edit English")
+  tab = open_english()
   enter(tab, cell("timings", 6, 4), "")
   expect report_labels(tab) == "No words"
   expect tab.texts(css(".findings p")) == ["“fee” has no words, so it gets no caption."]
@@ -151,8 +150,7 @@ test "a pause covers only the silence after a phrase that was overlapped" {
 }
 
 test "a pause with no silence in it is left off the timeline, and still reported" {
-  tab = open_tab("/")
-  tab.click("Edit English")
+  tab = open_english()
   enter(tab, cell("timings", 8, 2), "17")
   expect tab.has_text(css(".findings"), "Add 0.8 s before “delivery”, at 17.0 s in the recording")
   expect tab.count(css(".lane .pause")) == 0

@@ -2,8 +2,8 @@ import test_tabs { BrowserTab, css, open_tab, role, wait }
 import ../rules/language { Adjustment }
 import ../rules/sample { card_renewal }
 import ./steps {
-  add_language, begin_typing, cell, cue_of, enter, paste_rows, rows_of, sample_position,
-  saved_guide, saved_language, store_guide,
+  add_language, begin_typing, cell, cue_of, enter, open_english, paste_rows, rows_of,
+  sample_position, saved_guide, saved_language, store_guide,
 }
 
 with test_tabs
@@ -35,8 +35,7 @@ test "a copy of a language is changed without changing the original" {
 }
 
 test "a copy of a language takes its words and timings, and no adjustments" {
-  tab = open_tab("/")
-  tab.click("Edit English")
+  tab = open_english()
   enter(tab, cell("adjustments", 1, 2), "0.5")
   add_language(tab, "Welsh", "cy", copy_of: "English")
   (english, welsh) = (saved_language(tab, "en"), saved_language(tab, "cy"))
@@ -161,8 +160,7 @@ test "each kind of edit changes the language on show, and nothing else that's sa
 }
 
 test "what's half typed doesn't follow the producer to another language" {
-  tab = open_tab("/")
-  tab.click("Edit English")
+  tab = open_english()
   begin_typing(tab, cell(each("timings", "adjustments"), 1, 2), "0.7")
   tab.click("Turkish")
   tab.press("enter")

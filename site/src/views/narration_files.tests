@@ -2,7 +2,8 @@ import test_tabs { becomes_true, css, open_tab }
 import ../rules/studio { Studio, chunk }
 import ./downloads { export_files, exported_narration }
 import ./steps {
-  attach, cell, enter, open_with_turkish, sample_position, saved_guide, turkish_narration, voice,
+  attach, cell, enter, open_english, open_with_turkish, sample_position, saved_guide,
+  turkish_narration, voice,
 }
 
 with test_tabs
@@ -42,8 +43,7 @@ test "a studio's file keeps its format, and rounding doesn't add up" {
   set_time_limit(2m)
   studio = Studio { rate: 44_100, channels: 2, bits: 24, is_extensible: true }
   sound = studio.sound(926_100)
-  tab = open_tab("/")
-  tab.click("Edit English")
+  tab = open_english()
   attach(tab, "en.wav", studio.file(sound, extra: chunk("bext", "odd")))
   enter(tab, cell("adjustments", 2, 3), "2.005")
   enter(tab, cell("adjustments", 4, 3), "1.905")

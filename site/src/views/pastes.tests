@@ -1,15 +1,57 @@
 import random
-import test_tabs { BrowserTab, open_tab }
+import test_tabs { BrowserTab, css, open_tab }
 import ../rules/fixtures { revised }
 import ../rules/sample { card_renewal }
-import ./steps { cell, enter, paste_rows, rows_of, saved_guide, saved_language }
+import ./downloads { export_files, rows_apart_from }
+import ./steps {
+  add_language, begin_typing, cell, cue_of, enter, open_english, paste_rows, report_labels, rows_of,
+  saved_guide, saved_language, store_guide,
+}
 
 with test_tabs
 
-fn open_english() -> BrowserTab {
+// Where a paste goes.
+
+test "rows go by name from any cell of the Phrase column, and by position from Start" {
+  by_name = "send|13.3|15.8|Before you send it,\nfee|16|17.7|pay the fee."
+  by_position = "16|17.7|pay the fee.\n13.3|15.8|Before you send it,"
+  (row, column, pasted) = each((6, 1, by_name), (8, 1, by_name), (6, 2, by_position))
   tab = open_tab("/")
+  others = rows_apart_from(export_files(tab)[0], "en")
+  tab.click("Compare")
   tab.click("Edit English")
-  tab
+  var expected = rows_of(tab, "timings")
+  expected[5] = "fee|16.0|17.7|pay the fee."
+  expected[6] = "send|13.3|15.8|Before you send it,"
+
+  tab.click(cell("timings", row, column))
+  paste_rows(tab, "timings", pasted)
+  expect rows_of(tab, "timings") == expected
+  expect not tab.has_text(css(".timings"), "can't be edited")
+  expect cue_of(tab, "Pay fee") == "Pay fee, 16.0 to 17.8 s"
+  expect cue_of(tab, "Send") == "Send, 17.8 to 19.8 s"
+  expect cue_of(tab, "Deliver card") == "Deliver card, 19.8 to 22.4 s"
+  expect report_labels(tab) == "Mismatch, Pause"
+  expect tab.has_text(css(".findings"), "Add 1.2 s before “delivery”")
+
+  tab.click("Undo")
+  expect report_labels(tab) == "Fits" and tab.is_disabled("Undo")
+  tab.click("Redo")
+  expect rows_apart_from(export_files(tab)[0], "en") == others
+}
+
+test "a paste starts at a block's left edge, unless a cell is being typed in" {
+  tab = open_english()
+  (from, key) = each((1, "shift+right"), (2, "shift+left"))
+  tab.click(cell("timings", 1, from))
+  tab.press(key)
+  paste_rows(tab, "timings", "fee|13")
+  expect tab.texts(cell("timings", 6, 2)) == ["13.0"]
+    and tab.texts(cell("timings", 1, 2)) == ["0.0"]
+  begin_typing(tab, cell("timings", 1, 4), "Pay the ")
+  tab.paste(css("[role=grid] input"), "fee")
+  tab.press("enter")
+  expect tab.texts(cell("timings", 1, 4)) == ["Pay the fee"]
 }
 
 test "a grid that has gone hears no pastes" {
@@ -23,6 +65,35 @@ test "a grid that has gone hears no pastes" {
   expect tab.is_disabled("Undo")
 }
 
+test "a sheet goes to the language on show, by the names that another tab has just given" {
+  (one, two) = (open_tab("/"), open_tab("/"))
+  one.click("Edit English")
+  english = rows_of(one, "timings")
+  one.click("Turkish")
+  one.click(cell("timings", 1, 1))
+  two.click("Storyboard")
+  two.type("Phrase fee", "payment")
+  two.press("enter")
+  paste_rows(one, "timings", "payment|17")
+  expect rows_of(one, "timings")[5] == "payment|17.0|18.7|yenileme ücretini ödeyin."
+  one.click("English")
+  expect rows_of(one, "timings") == english.map(row => row.replace("fee|", "payment|"))
+}
+
+// Timings, by position.
+
+test "pasted timings that reverse a required order are reported, and the order holds" {
+  tab = open_english()
+  tab.click(cell("timings", 6, 2))
+  tab.paste(css(".timings [role=grid]"), "16\t17.7\tpay the fee.\n13.3\t15.8\tBefore you send it,")
+  expect cue_of(tab, "Pay fee") == "Pay fee, 16.0 to 17.8 s"
+  expect cue_of(tab, "Send") == "Send, 17.8 to 19.8 s"
+  expect tab.texts(css(".lane .speech"))[5..7] == ["Before you send it,", "pay the fee."]
+  expect report_labels(tab) == "Mismatch, Pause"
+  tab.click("Undo")
+  expect report_labels(tab) == "Fits"
+}
+
 test "a paste with no text in it, such as a picture, clears no cell" {
   tab = open_english()
   tab.click(cell("timings", 1, 4))
@@ -31,6 +102,155 @@ test "a paste with no text in it, such as a picture, clears no cell" {
   paste_rows(tab, "timings", "\n")
   expect rows_of(tab, "timings")[0] == "letter|0.0|2.6|"
 }
+
+// Timings, by name.
+
+test "a whole sheet in its spoken order times a new language" {
+  tab = open_tab("/")
+  tab.click("Edit Turkish")
+  turkish = rows_of(tab, "adjustments")
+  add_language(tab, "Azerbaijani", "az")
+  tab.click(cell("timings", 1, 1))
+  paste_rows(
+    tab,
+    "timings",
+    """
+      letter|0|3
+      sign-in|3.8|5.1
+      form|5.3|7.6
+      address|8.4|10.8
+      photo|11|13.3
+      send|14.1|16.4
+      fee|16.6|18.7
+      delivery|19.5|22.8
+
+      """,
+  )
+  expect rows_of(tab, "adjustments") == turkish  // These say when each action plays.
+  expect tab.is_visible("az · 0:25.2")
+  expect report_labels(tab) == "No words, ".repeat(8) + "Mismatch, Pause, Pause, Reordered"
+}
+
+test "case, spaces and blank rows don't matter, and what a sheet leaves out stays" {
+  tab = open_english()
+  var expected = rows_of(tab, "timings")
+  expected[0] = "letter|0.5|2.6|Has your renewal letter arrived?"
+  expected[7] = "delivery|19.0|21.5|Your new card comes by post."
+  tab.click(cell("timings", 4, 1))
+  paste_rows(tab, "timings", " Delivery |19|21.5\n\nLETTER|0.5")
+  expect rows_of(tab, "timings") == expected
+  expect tab.is_visible("en · 0:22.6") and report_labels(tab) == "Fits"
+}
+
+test "an empty cell of a named row clears its entry" {
+  tab = open_english()
+  var expected = rows_of(tab, "timings")
+  expected[7] = "delivery||20.9|Your new card comes by post."
+  tab.click(cell("timings", 1, 1))
+  paste_rows(tab, "timings", "delivery||20.9")
+  expect rows_of(tab, "timings") == expected
+  expect tab.texts(css(".findings p")) == ["The phrase “delivery” needs a start."]
+}
+
+test "a sheet with a faulty row changes nothing, and the page says which and why" {
+  (second, reason) = each(
+    ("payment|4|5", "names “payment”, but no phrase has that name"),
+    ("Letter|4|5", "names “Letter”, as an earlier row does"),
+    ("|4|5", "has no name"),
+    (
+      "form|soon|5",
+      "has “soon” for its start, which must be a time in the first hour, such as 4.5 or 1:02.5",
+    ),
+    ("form|4|5|words|more", "has something beyond Words"),
+  )
+  tab = open_english()
+  before = rows_of(tab, "timings")
+  tab.click(cell("timings", 1, 1))
+  paste_rows(tab, "timings", "letter|0|3\n{second}")
+  expect rows_of(tab, "timings") == before and tab.is_disabled("Undo")
+  expect tab.is_visible("Nothing was changed. Pasted row 2 {reason}.")
+}
+
+test "a sheet that's accepted leaves no earlier complaint on show" {
+  tab = open_english()
+  tab.click(cell("timings", 1, 1))
+  tab.press("delete")
+  expect tab.has_text(css(".timings"), "can't be edited")
+  paste_rows(tab, "timings", "fee|13\r\n|\r\n")
+  expect tab.is_visible("Pasted 1 row by name.")
+  expect not tab.has_text(css(".timings"), "can't be edited")
+}
+
+test "a sheet changes just the cells that it gives, wherever it's pasted" {
+  set_time_limit(3m)
+  var rng = random.new(each(0..4))
+  tab = open_english()
+  var expected = tab.texts(css(".timings tr[aria-rowindex] td"))
+  for _ in 0..50 {
+    var pasted = ""
+    count = 1 + rng.below(8)
+    for row in rng.sample([0, 1, 2, 3, 4, 5, 6, 7], count) {
+      entries: List<Text> = ["{rng.below(256)}.5", "{rng.below(256)}.25", "Line {rng.below(256)}"]
+      width = 1 + rng.below(4)
+      for column in 1..width {
+        expected[row * 4 + column] = if rng.chance(0.2) { "" } else { entries[column - 1] }
+      }
+
+      pasted.add("{expected[row * 4..row * 4 + width].join("|")}\n")
+    }
+
+    tab.click(cell("timings", 1 + rng.below(8), 1))
+    paste_rows(tab, "timings", pasted)
+    expect rows_of(tab, "timings") == expected.chunks(4).map(row => row.join("|"))
+  }
+}
+
+test "a paste's notice doesn't cover the report, however far the page is scrolled" {
+  tab = open_tab("/")
+  tab.click("Edit Turkish")
+  tab.click(cell("timings", 1, 1))
+  paste_rows(tab, "timings", each("fee|17", "no such phrase|17"))
+  (notice, report) =
+    (tab.bounding_box(css(".toast")), tab.bounding_box(css(".panel:has(> .findings)")))
+  expect notice.x >= 0.0 and notice.x + notice.width <= report.x
+}
+
+// Adjustments.
+
+test "a pasted row that names one action doesn't adjust another" {
+  tab = open_english()
+  before = rows_of(tab, "adjustments")
+  tab.click(cell("adjustments", 5, 1))
+  paste_rows(tab, "adjustments", "Add address|0.2\nSend|0.5|1")
+  expect rows_of(tab, "adjustments") == before and tab.is_disabled("Undo")
+  expect tab.is_visible("Nothing was changed. Pasted row 2 names “Send”, but lies over “Pay fee”.")
+}
+
+test "adjustments with their own names, or with none, are pasted by position" {
+  (column, pasted) = each((1, " PAY FEE |0.5|1\n|0.2"), (2, "0.5|1\n0.2"))
+  tab = open_english()
+  tab.click(cell("adjustments", 6, column))
+  paste_rows(tab, "adjustments", pasted)
+  expect cue_of(tab, "Pay fee") == "Pay fee, 13.8 to 14.8 s"
+  expect cue_of(tab, "Send") == "Send, 15.4 to 17.4 s"
+}
+
+test "wherever a named row is pasted, it adjusts its own action or none" {
+  set_time_limit(2m)
+  tab = open_english()
+  names = tab.texts(css(".adjustments tr[aria-rowindex] td:first-child"))
+  var delays = List<Text>.filled(names.size, "0.0")
+  for named, name in names {
+    for clicked in 0..names.size {
+      tab.click(cell("adjustments", clicked + 1, 1))
+      paste_rows(tab, "adjustments", "{name}|{named}.{clicked}")
+      if clicked == named { delays[named] = "{named}.{clicked}" }
+      expect tab.texts(css(".adjustments tr[aria-rowindex] td:nth-child(2)")) == delays
+    }
+  }
+}
+
+// Quotation marks and line breaks.
 
 fn english_words(tab: BrowserTab) -> List<Text> {
   saved_language(tab, "en").lines.values().map(line => line.words)
@@ -136,4 +356,43 @@ test "whatever is copied from a grid is pasted back the same, in another languag
   tab.click(cell("timings", 1, column))
   paste_rows(tab, "timings", copied)
   expect rows_of(tab, "timings") == english
+}
+
+test "editing words that were pasted on two lines doesn't run them together" {
+  tab = open_english()
+  tab.click(cell("timings", 1, 1))
+  paste_rows(tab, "timings", "fee|13.3|15|\"Pay the\nrenewal fee\"")
+  tab.double_click(cell("timings", 6, 4))
+  for key in ["end", "!", "enter"] { tab.press(key) }
+  expect saved_language(tab, "en").lines[6].words == "Pay the renewal fee!"
+}
+
+test "whatever parts two pasted words, they're still apart after an edit" {
+  set_time_limit(2m)
+  tab = open_english()
+  for gap in [" ", "\n", "\r", "\r\n", "\n\n", " \n "] {
+    tab.click(cell("timings", 1, 4))
+    paste_rows(tab, "timings", "\"one{gap}two\"")
+    pasted = saved_language(tab, "en").lines[1].words
+
+    // An edit to another cell leaves even the line break.
+    enter(tab, cell("timings", 1, 2), "0.{gap.bytes[0]}{gap.size}")
+    expect saved_language(tab, "en").lines[1].words == pasted
+
+    tab.double_click(cell("timings", 1, 4))
+    for key in ["end", "!", "enter"] { tab.press(key) }
+    expect saved_language(tab, "en").lines[1].words.words().list() == ["one", "two!"]
+  }
+}
+
+test "so are words with a tab between them, as an older guide may have" {
+  tab = open_tab("/")
+  store_guide(tab, revised(saved_guide(tab), "en", it => it.lines[1].words = "one\ttwo"))
+  tab.click("Edit English")
+  enter(tab, cell("timings", 1, 2), "0.1")
+  expect saved_language(tab, "en").lines[1].words == "one\ttwo"
+
+  tab.double_click(cell("timings", 1, 4))
+  for key in ["end", "!", "enter"] { tab.press(key) }
+  expect saved_language(tab, "en").lines[1].words.words().list() == ["one", "two!"]
 }

@@ -110,6 +110,13 @@ pub fn attach(tab: BrowserTab, name: Str, file: [u8]) {
   expect becomes_true(10s, () => not tab.is_visible("Attaching…"))
 }
 
+// Opens the sample at English, in Languages.
+pub fn open_english() -> BrowserTab {
+  tab = open_tab("/")
+  tab.click("Edit English")
+  tab
+}
+
 // Opens the sample at Turkish, and gives that a recording, which lasts 23 s unless it's told.
 pub fn open_with_turkish(samples: Int = 184_000) -> BrowserTab {
   tab = open_tab("/")
