@@ -1,5 +1,5 @@
-import test_tabs { css, open_tab, wait }
-import ./views/steps { cell, enter, open_english, open_with_turkish }
+import test_tabs { BrowserTab, css, open_tab, wait }
+import ./views/steps { attach, cell, enter, open_english, open_file, open_with_turkish, paste_rows }
 
 with test_tabs
 
@@ -61,4 +61,50 @@ test "nor does it with a recording, whose screens fit a phone too" {
   expect not tab.overflows_horizontally(css("html"))
   tab.resize(1280, 800)
   tab.run_random_steps(40)
+}
+
+table Mistake    | seconds: Int | notice: Str {
+  blank_title    | 5            | "A name can't be blank."
+  needed_phrase  | 5            | "That would leave an action without a phrase."
+  not_a_guide    | 5            | "That file isn't a guide that this page can open."
+  past_the_hour  | 5            | "That would make the recording longer than an hour."
+  unknown_phrase | 10           | "Nothing was changed. Pasted row 1 names “nope”, but no phrase has that name."
+  not_a_wav      | 10           | "“a.wav” wasn't attached. It isn't a WAV file."
+}
+
+fn Mistake.make(self, tab: BrowserTab) {
+  match self {
+    :blank_title => {
+      tab.click("Storyboard")
+      tab.type("Title", " ")
+      tab.press("enter")
+    }
+    :needed_phrase => {
+      tab.click("Storyboard")
+      tab.click("Remove phrase fee")
+    }
+    :not_a_guide => open_file(tab, "[1]")
+    :past_the_hour => {
+      enter(tab, cell("timings", 1, 3), "3600")
+      tab.drag(css(".phrase", text: "fee"), css(".phrase", text: "send"))
+    }
+    :unknown_phrase => {
+      tab.click(cell("timings", 1, 1))
+      paste_rows(tab, "timings", "nope|1")
+    }
+    :not_a_wav => attach(tab, "a.wav", "hello")
+  }
+}
+
+test "each refusal stays for its own time" {
+  set_time_limit(2m)
+  mistake = each(Mistake.all)
+  tab = open_english()
+  tab.set_frame_rate(4)
+  mistake.make(tab)
+  wait(1s * mistake.seconds - 500ms)
+  expect tab.has_text(css(".toast[data-kind=error]"), mistake.notice)
+  expect tab.is_visible(mistake.notice)
+  wait(1s)
+  expect not tab.is_visible(mistake.notice)
 }

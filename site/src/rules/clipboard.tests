@@ -10,6 +10,7 @@ expect split(`""Renew""`) == [[`""Renew""`]]
 expect split(` "Renew"`) == [[` "Renew"`]]
 expect split("\"Ödeyin\"\r\n") == [["Ödeyin"]]
 expect split("'=1\t\"'=1\"\t\"'Tis\"") == [["'=1", "=1", "'Tis"]]
+expect split("\"a,'=x;'=y\n'=z '=w\"") == [["a,=x;=y\n=z '=w"]]
 
 // In one column, nothing tells a quotation over several rows from a cell with a line break.
 expect split("\"Pay the fee\nand send it.\"\n") == [["Pay the fee\nand send it."]]

@@ -1,5 +1,6 @@
 import json
 import test_tabs { BrowserTab, becomes_true, css, open_tab, wait }
+import ../views/downloads { exported_narration }
 import ../views/steps {
   attach, cell, enter, open_with_turkish, saved_guide, saved_text, store_text, voice,
 }
@@ -86,4 +87,19 @@ test "taking locks, to keep one file and to drop another, doesn't write the guid
   tab.reload()
   expect is_dropped(tab, "recording/tr/stray") and is_kept(tab, key)
   expect saved_text(tab) == text
+}
+
+// This is spelled out, so that it doesn't follow a change to the types or to the key.
+test "a guide and a recording that were saved by an earlier release still open" {
+  tab = open_tab("/")
+  tab.store_file("recording/tr/1", voice(8000))
+  sound = `{"format":{"rate":8000,"channels":1,"bits":16},"offset":44,"samples":8000}`
+  language = `{"code":"tr","name":"Turkish","lines":[],"adjustments":[],"audio":{"id":"1","name":"tr.wav","sound":`
+    + sound
+    + "}}"
+  text = `{"title":"Old","board":{"phrases":[],"actions":[]},"languages":[` + language + "]}"
+  store_text(tab, text)
+  tab.reload()
+  expect exported_narration(tab, "Turkish") == voice(8000)
+  expect json.encode(saved_guide(tab)) == text
 }

@@ -34,6 +34,19 @@ test "stepping goes from one matching point to the next, backward where the orde
   expect tab.texts(css(".clock")) == ["0:05.4 / 0:22.2", "0:05.8 / 0:25.2"]
 }
 
+test "Previous action allows for a moment's playing, and Next action stops at the ends" {
+  tab = open_tab("/")
+  tab.type("Position", "5500")
+  tab.click("Previous action")
+  expect tab.texts(css(".clock"))[0] == "0:05.4 / 0:22.2"
+  tab.type("Position", "5500")
+  for control in ["Play", "Previous action", "Pause"] { tab.click(control) }
+  expect tab.texts(css(".clock")) == ["0:03.4 / 0:22.2", "0:03.8 / 0:25.2"]
+  tab.type("Position", "18600")
+  tab.click("Next action")
+  expect tab.texts(css(".clock")) == ["0:22.2 / 0:22.2", "0:25.2 / 0:25.2"]
+}
+
 test "the stage says when the narrator pauses, and when the picture is still" {
   tab = open_tab("/")
   tab.type("Position", "5100")

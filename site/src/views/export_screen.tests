@@ -1,6 +1,8 @@
 import test_tabs { BoundingBox, BrowserTab, css, open_tab, wait }
 import ./downloads { Span, export_files, exported_feed, exported_text, rows_apart_from }
-import ./steps { add_receipt, cell, enter, in_overview, open_english, report_labels }
+import ./steps {
+  add_receipt, attach, cell, enter, in_overview, open_english, paste_rows, report_labels, voice,
+}
 
 with test_tabs
 
@@ -161,4 +163,39 @@ test "a pause with no silence in it is left off the timeline, and still reported
   expect not sheet.contains("en,pause,") and sheet.contains("en,phrase,delivery,17.8,21.7,")
   expect english_spans(tab).filter(it => it.kind == "pause" or it.name == "delivery")
     == [Span { kind: "phrase", id: 8, name: "delivery", start_ms: 17_800, end_ms: 21_700 }]
+}
+
+test "the warnings come in one order, and leave out pauses and reorderings" {
+  tab = open_tab("/")
+  for control in ["Export", "End together", "Languages", "English"] { tab.click(control) }
+  attach(tab, "en.wav", voice(184_000))
+  tab.click(cell("timings", 1, 1))
+  paste_rows(tab, "timings", "delivery||\nform|5\nfee|13.3|15|\n")
+  enter(tab, cell("adjustments", 4, 2), "30")
+  tab.click("Export")
+  expect tab.texts(css(".caution")) == [
+    "No timing in English",
+    "No words in English",
+    "Overlap in English",
+    "No narration in English",
+    "Runs over in English",
+    "Mismatch in French, Polish, Turkish",
+    "Late in English",
+  ]
+}
+
+test "a new language's code names its file, until Undo takes it away" {
+  tab = open_english()
+  tab.click("Add language")
+  tab.type("Name", "Brazilian")
+  for code in [each("p", "pt_BR"), "pt-BR"] {
+    tab.type("Code", code)
+    tab.press("enter")
+    expect tab.is_visible("Give it a code such as ja or pt-BR.") == (code != "pt-BR")
+  }
+
+  expect export_files(tab, languages: "Brazilian")[0].name == "timings-pt-BR.csv"
+  tab.click("Undo")
+  expect tab.texts(css("select option:checked")) == ["All languages"]
+  expect export_files(tab)[0].name == "timings-all.csv"
 }

@@ -1,6 +1,7 @@
 import random
 import test_tabs { BrowserTab, css, open_tab }
 import ../rules/fixtures { revised }
+import ../rules/language { Adjustment }
 import ../rules/sample { card_renewal }
 import ./downloads { export_files, rows_apart_from }
 import ./steps {
@@ -101,6 +102,25 @@ test "a paste with no text in it, such as a picture, clears no cell" {
   expect tab.is_disabled("Undo")
   paste_rows(tab, "timings", "\n")
   expect rows_of(tab, "timings")[0] == "letter|0.0|2.6|"
+}
+
+test "a paste by position is refused whole if it doesn't fit or has a bad time" {
+  (row, column, pasted, reason) = each(
+    (8, 2, "19\n20", "Nothing was pasted, since it doesn't fit here."),
+    (1, 4, "a|b", "Nothing was pasted, since it doesn't fit here."),
+    (
+      1,
+      2,
+      "0.5\nsoon\n5.5",
+      "Nothing was changed. In sign-in, Start (s): must be a time in the first hour, such as 4.5 or 1:02.5",
+    ),
+  )
+  tab = open_english()
+  before = rows_of(tab, "timings")
+  tab.click(cell("timings", row, column))
+  paste_rows(tab, "timings", pasted)
+  expect tab.has_text(css(".timings"), reason)
+  expect rows_of(tab, "timings") == before and tab.is_disabled("Undo")
 }
 
 // Timings, by name.
@@ -250,6 +270,28 @@ test "wherever a named row is pasted, it adjusts its own action or none" {
   }
 }
 
+test "one pasted delay fills the selected cells, as one step" {
+  tab = open_english()
+  tab.click(cell("adjustments", 1, 2))
+  for _ in 0..2 { tab.press("shift+down") }
+  paste_rows(tab, "adjustments", "0.2")
+  expect saved_language(tab, "en").adjustments
+    == Map.of([1, 2, 3], id => (id, Adjustment { delay: 200 }))
+  tab.click("Undo")
+  expect saved_guide(tab) == card_renewal() and tab.is_disabled("Undo")
+}
+
+test "whole rows of adjustments are taken, apart from the cells that can't be edited" {
+  tab = open_english()
+  tab.click(cell("adjustments", 1, 1))
+  paste_rows(tab, "adjustments", "Open letter|0.2|1|9 to 10 s\nSign in|0.1|1|x\n")
+  expect saved_language(tab, "en").adjustments.values()
+    == [Adjustment { delay: 200, length: 1000 }, Adjustment { delay: 100, length: 1000 }]
+  expect cue_of(tab, "Open letter") == "Open letter, 0.2 to 1.2 s"
+  expect cue_of(tab, "Sign in") == "Sign in, 3.5 to 4.5 s"
+  expect tab.is_visible("Changed 4 cells. 2 cells can't be edited.")
+}
+
 // Quotation marks and line breaks.
 
 fn english_words(tab: BrowserTab) -> List<Text> {
@@ -286,6 +328,14 @@ test "a sheet that's pasted by name may have both a cell in quotes and a bare qu
     "letter|0|2.6|\"Has your letter\narrived?\"\nsign-in|3.4|5.2|Press \"Sign in\"\n",
   )
   expect english_words(tab) == ["Has your letter\narrived?", `Press "Sign in"`] + before[2..]
+}
+
+test "only a cell in quotes loses an apostrophe, and only one that guards a formula" {
+  tab = open_english()
+  before = english_words(tab)
+  tab.click(cell("timings", 1, 4))
+  paste_rows(tab, "timings", "\"'- Hello\"\n'- Hello\n\"a,'=x\"\n\"'Tis\"\n")
+  expect english_words(tab) == ["- Hello", "'- Hello", "a,=x", "'Tis"] + before[4..]
 }
 
 test "a cell in quotes that holds a tab changes nothing, and the page says which row and why" {

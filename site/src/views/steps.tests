@@ -95,7 +95,7 @@ pub fn choose_from_menu(tab: BrowserTab, item: Str) {
 // Chooses a file for "Open a guide".
 pub fn open_file(tab: BrowserTab, file: [u8]) {
   tab.add_file("a.json", "application/json", file)
-  tab.type(css("input[type=file]"), "a.json")
+  tab.type(css(".masthead input[type=file]"), "a.json")
 }
 
 // A recording in 16-bit mono at 8,000 Hz.

@@ -69,6 +69,20 @@ test "it stops when its language, its recording or its screen goes" {
   expect heard() == "nothing" and not tab.is_visible(css("button", text: "Pause"))
 }
 
+test "it keeps its own place, apart from Compare's, until another language is chosen" {
+  tab = open_tab("/")
+  tab.type("Position", "8000")
+  tab.click("Edit Turkish")
+  attach(tab, "tr.wav", voice(184_000))
+  tab.type("Playhead", "5000")
+  tab.click("Compare")
+  expect tab.texts(css(".clock"))[0] == "0:08.0 / 0:22.2"
+  tab.click("Languages")
+  expect playhead(tab) == "5.0 s"
+  for language in ["English", "Turkish"] { tab.click(language) }
+  expect playhead(tab) == "0.0 s"
+}
+
 test "a drag moves the playhead, which stays in view when it's zoomed" {
   set_time_limit(2m)
   tab = open_with_turkish()
