@@ -129,7 +129,7 @@ fn script(guide: Guide, edition: Edition) -> Text {
 
   // A narrator needs the words before there's any recording to time.
   for phrase in guide.board.phrases {
-    if edition.language.recorded(phrase) is none {
+    if edition.language.timed_phrase(phrase) is none {
       text.add("[Untimed: {phrase.name}] {edition.language.line(phrase).words}\n")
     }
   }

@@ -1,4 +1,4 @@
-// A language has its own recording of the phrases, and its own adjustments to the actions.
+// A language has its own words and timings for the phrases, and its own adjustments to the actions.
 import json { Json }
 import ./storyboard { Action, Name, Phrase, Storyboard }
 import ./times { Length, Time }
@@ -39,7 +39,7 @@ pub data Language {
 pub Language is Json
 
 // A phrase whose times can be used.
-pub data Recorded { phrase: Phrase, words: Text, start: Time, end: Time } where start < end
+pub data TimedPhrase { phrase: Phrase, words: Text, start: Time, end: Time } where start < end
 
 // Claims and code both read a language through these four, so each has a claim of its own.
 pub fn Language.line(self, phrase: Phrase) -> Line {
@@ -65,7 +65,7 @@ pub fn Language.length_of(self, action: Action) -> Length {
   @adjustment(action).length else action.length
 }
 
-pub fn Language.recorded(self, phrase: Phrase) -> Recorded? {
+pub fn Language.timed_phrase(self, phrase: Phrase) -> TimedPhrase? {
   claim match result {
     some(it) => it.phrase == phrase
       and @line(phrase) == Line { words: it.words, start: it.start, end: it.end }
@@ -76,16 +76,19 @@ pub fn Language.recorded(self, phrase: Phrase) -> Recorded? {
   line = @line(phrase)
   (start, end) = (try line.start, try line.end)
   if start >= end { return none }
-  Recorded { phrase, words: line.words, start, end }
+  TimedPhrase { phrase, words: line.words, start, end }
 }
 
 // Returns the timed phrases in the order that they're spoken.
-pub fn Language.recording(self, board: Storyboard) -> List<Recorded> {
+pub fn Language.timed_phrases(self, board: Storyboard) -> List<TimedPhrase> {
   claim every phrase in board.phrases {
-    if @recorded(phrase) is some(it) { result.has(it) }
+    if @timed_phrase(phrase) is some(it) { result.has(it) }
   }
 
-  claim every it in result { board.phrases.has(it.phrase) and @recorded(it.phrase) == it }
+  claim every it in result {
+    board.phrases.has(it.phrase) and @timed_phrase(it.phrase) == it
+  }
+
   claim every later in 0..result.size {
     every earlier in 0..later {
       result[earlier].start <= result[later].start
@@ -100,7 +103,7 @@ pub fn Language.recording(self, board: Storyboard) -> List<Recorded> {
     }
   }
 
-  timed = board.phrases.filter_map(phrase => @recorded(phrase))
+  timed = board.phrases.filter_map(phrase => @timed_phrase(phrase))
   prove every later in 0..timed.size {
     every earlier in 0..later {
       board.lists_before(timed[earlier].phrase.id, timed[later].phrase.id)
@@ -110,34 +113,34 @@ pub fn Language.recording(self, board: Storyboard) -> List<Recorded> {
   timed.sorted_by(recorded => recorded.start)
 }
 
-pub fn Recorded.has_words(self) -> Bool { not @words.is_blank() }
+pub fn TimedPhrase.has_words(self) -> Bool { not @words.is_blank() }
 
 // Until its words have been entered, the producer and the narrator see a phrase by its name. The
 // public mustn't, so this isn't for the captions file.
-pub fn Recorded.caption(self) -> Text {
+pub fn TimedPhrase.caption(self) -> Text {
   if @has_words() { @words } else { "[{@phrase.name}]" }
 }
 
 // Pasted words may have line breaks, which some places can't take.
 pub fn on_one_line(words: Str) -> Text { words.replace("\r", " ").replace("\n", " ") }
 
-// Moves a phrase to another position in the spoken order, and retimes the recording to suit. Each
+// Moves a phrase to another position in the spoken order, and retimes the phrases to suit. Each
 // phrase keeps its length, and the silences between phrases stay in their order. Returns none if
-// the recording would then be too long, which takes phrases that overlapped.
+// they would then run past the hour, which takes phrases that overlapped.
 pub fn Language.with_phrase_moved(self, board: Storyboard, from: Size, to: Size) -> Language? {
   claim if result is some(moved) { is_only_retimed(self, moved) }
 
   // The phrases that aren't timed keep even their times.
   claim if result is some(moved) {
     every phrase in board.phrases {
-      if @recorded(phrase) is none { moved.line(phrase) == @line(phrase) }
+      if @timed_phrase(phrase) is none { moved.line(phrase) == @line(phrase) }
     }
   }
 
   // The timed ones are spoken one at a time, in the order that was asked for.
   claim if result is some(moved) {
-    every i, first in @recording(board) {
-      every j, second in @recording(board) {
+    every i, first in @timed_phrases(board) {
+      every j, second in @timed_phrases(board) {
         if moved_slot(i, from, to) < moved_slot(j, from, to) {
           ends_before(moved.line(first.phrase), moved.line(second.phrase))
         }
@@ -145,12 +148,12 @@ pub fn Language.with_phrase_moved(self, board: Storyboard, from: Size, to: Size)
     }
   }
 
-  before = @recording(board)
+  before = @timed_phrases(board)
   var after = copy before
   moving = after.remove(from)
   after.insert(to, moving)
   prove every i, it in before { after[moved_slot(i, from, to)] == it }
-  prove every it in after { @recorded(it.phrase) == it }
+  prove every it in after { @timed_phrase(it.phrase) == it }
   prove every later in 0..after.size {
     every earlier in 0..later { after[earlier].phrase.id != after[later].phrase.id }
   }
@@ -159,7 +162,7 @@ pub fn Language.with_phrase_moved(self, board: Storyboard, from: Size, to: Size)
   for slot, recorded in after {
     invariant is_only_retimed(self, revised)
     invariant every phrase in board.phrases {
-      if @recorded(phrase) is none { revised.line(phrase) == @line(phrase) }
+      if @timed_phrase(phrase) is none { revised.line(phrase) == @line(phrase) }
     }
 
     invariant every done in 0..slot {

@@ -17,7 +17,7 @@ test "a move is undone by moving back, once any overlaps have been parted" (
   to: Few,
 ) {
   board = seed.board()
-  count = seed.language().recording(board).size
+  count = seed.language().timed_phrases(board).size
   if count == 0 { return }
   parted = seed.language().with_phrase_moved(board, 0, 0) else panic("it's well within the hour")
   moved = parted.with_phrase_moved(board, from % count, to % count) else panic("it's no longer")

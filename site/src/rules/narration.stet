@@ -102,7 +102,7 @@ pub fn as_recorded(language: Language) -> Narration? {
 // Each run is placed by its own phrase's time on the timeline, so rounding never adds up.
 fn cut_at_pauses(sound: wav.Sound, speeches: [Speech]) -> List<Run> {
   spec rate = sound.format.rate
-  proved require tracks.is_recording_with_pauses(speeches) and fits(speeches, sound)
+  proved require tracks.are_moved_only_by_pauses(speeches) and fits(speeches, sound)
   claim are_in_order(result)
   claim result.last() is some(last)
     and last.to == sound.samples

@@ -73,7 +73,7 @@ test "there's a narration unless phrases overlap or outlast the recording" (
   seed: Seed,
   length: u8,
 ) {
-  spoken = seed.language().recording(seed.board())
+  spoken = seed.language().timed_phrases(seed.board())
   samples = 1 + Int(length % 32) * 4000
   edition = voiced(seed.board(), seed.language(), mono(samples))
   if spoken.any(a => spoken.any(b => a != b and a.start <= b.start < a.end)) {

@@ -1,9 +1,9 @@
 // Decides the order in which one language plays the actions.
 //
-// A *slot* is a phrase's position in the recording. An action plays in the slot of its own phrase,
-// unless it must follow an action in a later slot. Then it waits for that one, and that's a
+// A *slot* is a phrase's position in the spoken order. An action plays in the slot of its own
+// phrase, unless it must follow an action in a later slot. Then it waits for that one, and that's a
 // mismatch. Phrases with no timing share one more slot, after all the narration.
-import ./language { Language, Recorded }
+import ./language { Language, TimedPhrase }
 import ./storyboard { Action, Storyboard }
 import ./times { Length, Time }
 
@@ -23,8 +23,8 @@ pub data Step {
 // `action` can't play with its own phrase, because it must follow `required`.
 pub data Mismatch { action: Action, required: Action }
 
-pub fn own_slot(action: Action, recording: [Recorded]) -> Size {
-  recording.find_where(recorded => recorded.phrase.id == action.phrase) else recording.size
+pub fn own_slot(action: Action, spoken: [TimedPhrase]) -> Size {
+  spoken.find_where(recorded => recorded.phrase.id == action.phrase) else spoken.size
 }
 
 pub fn Step.is_due_before(self, other: Step) -> Bool {
@@ -57,30 +57,28 @@ pub spec fn has_cause_to_wait(step: Step, others: [Step]) -> Bool {
 // Whether the action at `rank`, or one in a chain that it must follow, has its phrase after `slot`.
 pub spec fn needs_later_slot(
   actions: [Action],
-  recording: [Recorded],
+  spoken: [TimedPhrase],
   rank: Int,
   slot: Int,
 ) -> Bool {
   decreases max(rank, 0)
 
   action = actions.get(rank) else return false
-  own_slot(action, recording) > slot or any above in 0..rank {
-    action.after.has(actions[above].id) and needs_later_slot(actions, recording, above, slot)
+  own_slot(action, spoken) > slot or any above in 0..rank {
+    action.after.has(actions[above].id) and needs_later_slot(actions, spoken, above, slot)
   }
 }
 
 // Returns each action's step, in the storyboard's order.
-pub fn steps(board: Storyboard, language: Language, recording: [Recorded]) -> List<Step> {
+pub fn steps(board: Storyboard, language: Language, spoken: [TimedPhrase]) -> List<Step> {
   claim result.size == board.actions.size
   claim every i, step in result { step.action == board.actions[i] }
   claim have_own_actions(result)
-  claim every step in result {
-    own_slot(step.action, recording) <= step.slot <= recording.size
-  }
+  claim every step in result { own_slot(step.action, spoken) <= step.slot <= spoken.size }
 
   claim every step in result { step.length == language.length_of(step.action) }
   claim every step in result {
-    step.own_slot == own_slot(step.action, recording)
+    step.own_slot == own_slot(step.action, spoken)
       and step.own_delay == language.adjustment(step.action).delay
   }
 
@@ -91,8 +89,8 @@ pub fn steps(board: Storyboard, language: Language, recording: [Recorded]) -> Li
 
   // No step is in a later slot than it has to be.
   claim every rank, step in result {
-    every slot in 0..=recording.size {
-      (step.slot > slot) == needs_later_slot(board.actions, recording, rank, slot)
+    every slot in 0..=spoken.size {
+      (step.slot > slot) == needs_later_slot(board.actions, spoken, rank, slot)
     }
   }
 
@@ -100,28 +98,28 @@ pub fn steps(board: Storyboard, language: Language, recording: [Recorded]) -> Li
   for at, action in board.actions {
     invariant placed.size == at and every i, step in placed { step.action == board.actions[i] }
     invariant every rank, step in placed {
-      every slot in 0..=recording.size {
-        (step.slot > slot) == needs_later_slot(board.actions, recording, rank, slot)
+      every slot in 0..=spoken.size {
+        (step.slot > slot) == needs_later_slot(board.actions, spoken, rank, slot)
       }
     }
 
-    placed.push(place(action, placed, language, recording))
+    placed.push(place(action, placed, language, spoken))
   }
 
   placed
 }
 
 // An action only ever follows those above it in the storyboard, so they're all in `placed`.
-fn place(action: Action, placed: [Step], language: Language, recording: [Recorded]) -> Step {
+fn place(action: Action, placed: [Step], language: Language, spoken: [TimedPhrase]) -> Step {
   proved require every other in placed { other.rank < placed.size }
   claim result.action == action and result.rank == placed.size and waits_its_turn(result, placed)
-  claim result.slot >= own_slot(action, recording) and result.length == language.length_of(action)
-  claim result.own_slot == own_slot(action, recording)
+  claim result.slot >= own_slot(action, spoken) and result.length == language.length_of(action)
+  claim result.own_slot == own_slot(action, spoken)
     and result.own_delay == language.adjustment(action).delay
   claim result.slot > result.own_slot or result.delay >= result.own_delay
   claim has_cause_to_wait(result, placed)
 
-  (slot, delay) = (own_slot(action, recording), language.adjustment(action).delay)
+  (slot, delay) = (own_slot(action, spoken), language.adjustment(action).delay)
   var step = Step {
     action,
     rank: placed.size,
@@ -174,15 +172,15 @@ pub spec fn are_in_slot_order(steps: [Step]) -> Bool {
   }
 }
 
-pub fn Step.is_held_by(self, other: Step, recording: [Recorded]) -> Bool {
-  @action.after.has(other.action.id) and own_slot(@action, recording) < other.slot
+pub fn Step.is_held_by(self, other: Step, spoken: [TimedPhrase]) -> Bool {
+  @action.after.has(other.action.id) and own_slot(@action, spoken) < other.slot
 }
 
-pub fn mismatches(steps: [Step], recording: [Recorded]) -> List<Mismatch> {
+pub fn mismatches(steps: [Step], spoken: [TimedPhrase]) -> List<Mismatch> {
   proved require have_own_actions(steps)
   claim every step in steps {
     every other in steps {
-      if step.is_held_by(other, recording) {
+      if step.is_held_by(other, spoken) {
         result.has(Mismatch { action: step.action, required: other.action })
       }
     }
@@ -192,12 +190,12 @@ pub fn mismatches(steps: [Step], recording: [Recorded]) -> List<Mismatch> {
     steps.any(step => step.action == it.action) and steps.any(step => step.action == it.required)
   }
 
-  claim every it in result { is_justified(it, steps, recording) }
+  claim every it in result { is_justified(it, steps, spoken) }
 
   var found = List<Mismatch>()
   for step in steps {
     for other in steps {
-      if step.is_held_by(other, recording) {
+      if step.is_held_by(other, spoken) {
         found.push(Mismatch { action: step.action, required: other.action })
       }
     }
@@ -206,8 +204,8 @@ pub fn mismatches(steps: [Step], recording: [Recorded]) -> List<Mismatch> {
   found
 }
 
-spec fn is_justified(mismatch: Mismatch, steps: [Step], recording: [Recorded]) -> Bool {
+spec fn is_justified(mismatch: Mismatch, steps: [Step], spoken: [TimedPhrase]) -> Bool {
   mismatch.action.after.has(mismatch.required.id) and every other in steps {
-    if other.action.id == mismatch.required.id { own_slot(mismatch.action, recording) < other.slot }
+    if other.action.id == mismatch.required.id { own_slot(mismatch.action, spoken) < other.slot }
   }
 }

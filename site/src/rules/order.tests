@@ -3,9 +3,9 @@ import ./language { Adjustment }
 
 // Returns the actions' names in the order that they play, and the mismatches.
 fn outcome(board: Storyboard, language: Language) -> (Text, Text) {
-  recording = language.recording(board)
-  placed = steps(board, language, recording)
-  found = mismatches(placed, recording).map(it => "{it.action.name} waits for {it.required.name}")
+  spoken = language.timed_phrases(board)
+  placed = steps(board, language, spoken)
+  found = mismatches(placed, spoken).map(it => "{it.action.name} waits for {it.required.name}")
   (running_order(placed).map(step => "{step.action.name}").join(" "), found.join(", "))
 }
 

@@ -46,7 +46,7 @@ pub fn findings(board: Storyboard, edition: Edition) -> List<Finding> {
   }
 
   prove if found.is_empty() {
-    every phrase in board.phrases { edition.language.recorded(phrase) is not none }
+    every phrase in board.phrases { edition.language.timed_phrase(phrase) is not none }
   }
 
   prove if found.is_empty() { edition.timeline.mismatches.is_empty() }
@@ -73,7 +73,7 @@ fn explain(board: Storyboard, edition: Edition, kind: Kind) -> List<Text> {
 }
 
 fn untimed_phrases(board: Storyboard, edition: Edition) -> List<Text> {
-  board.phrases.filter(phrase => edition.language.recorded(phrase) is none).map(phrase => {
+  board.phrases.filter(phrase => edition.language.timed_phrase(phrase) is none).map(phrase => {
     line = edition.language.line(phrase)
     fault = match (line.start, line.end) {
       (none, none) => "needs a start and an end"

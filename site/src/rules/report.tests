@@ -7,7 +7,7 @@ fn sentences(board: Storyboard, language: Language, kind: Kind) -> List<Text> {
   all.filter(it => it.kind == kind).map(it => it.text)
 }
 
-test "a roomy recording in the storyboard's order has nothing to report" {
+test "roomy timings in the storyboard's order have nothing to report" {
   language = timed([(0, 2000), (2000, 4000), (4000, 6000)])
   expect Kind.all.all(kind => sentences(small_board(), language, kind).is_empty())
 }
@@ -57,10 +57,10 @@ test "waiting for an untimed action is a mismatch too" {
 }
 
 test "an overlap is reported for each phrase that starts during an earlier one" (seed: Seed) {
-  recording = seed.language().recording(seed.board())
+  spoken = seed.language().timed_phrases(seed.board())
   found = sentences(seed.board(), seed.language(), :overlap)
-  for slot, recorded in recording {
-    is_overlapping = recording[..slot].any(earlier => recorded.start < earlier.end)
+  for slot, recorded in spoken {
+    is_overlapping = spoken[..slot].any(earlier => recorded.start < earlier.end)
     expect found.any(it => it.starts_with("“{recorded.phrase.name}”")) == is_overlapping
   }
 }

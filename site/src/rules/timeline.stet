@@ -1,5 +1,5 @@
 // Builds one language's timeline. It's given no other language, and nothing that it makes is saved.
-import ./language { Language, Recorded }
+import ./language { Language, TimedPhrase }
 import ./order { Mismatch, Step, own_slot }
 import ./storyboard { Action, Storyboard }
 import ./tracks { Cue, Speech, Tracks }
@@ -20,7 +20,7 @@ pub type Timeline {
     every earlier in 0..later { @cues[earlier].end <= @cues[later].start }
   }
   claim every cue in @cues { cue.end < @length }
-  claim tracks.is_recording_with_pauses(@speeches)
+  claim tracks.are_moved_only_by_pauses(@speeches)
   // A pause never reaches back past the start of the phrase before it.
   claim every slot in 1..@speeches.size {
     @speeches[slot - 1].start <= @speeches[slot].start - @speeches[slot].pause
@@ -91,13 +91,13 @@ pub fn build(board: Storyboard, language: Language) -> Timeline {
 
   // No timed phrase is left unsaid.
   claim every phrase in board.phrases {
-    if language.recorded(phrase) is some(recorded) {
+    if language.timed_phrase(phrase) is some(recorded) {
       result.speeches.any(it => it.recorded == recorded)
     }
   }
 
-  // Nothing else is said, and the phrases keep the order of the recording.
-  claim result.speeches.map(it => it.recorded) == language.recording(board)
+  // Nothing else is said, and the phrases keep their recorded order.
+  claim result.speeches.map(it => it.recorded) == language.timed_phrases(board)
 
   // Nobody sees an action before the narrator has begun to talk about it.
   claim every cue in result.cues {
@@ -134,10 +134,10 @@ pub fn build(board: Storyboard, language: Language) -> Timeline {
 
   claim result.length == result.last_end() + 1000
 
-  recording = language.recording(board)
-  steps = order.steps(board, language, recording)
+  spoken = language.timed_phrases(board)
+  steps = order.steps(board, language, spoken)
   running = order.running_order(steps)
-  laid = lay_out(running, recording)
+  laid = lay_out(running, spoken)
 
   // The cues are the steps, and the steps are the actions, only sorted.
   prove laid.cues.map(cue => cue.action) == running.map(step => step.action)
@@ -145,21 +145,21 @@ pub fn build(board: Storyboard, language: Language) -> Timeline {
   proof permutation_map(running, steps, step => step.action)
 
   // A phrase that's spoken earlier has an earlier slot, which is what `mismatches` goes by.
-  proof slots_follow_phrases(board, language, recording)
+  proof slots_follow_phrases(board, language, spoken)
   prove every rank, required in steps {
     every step in steps {
       needs_later_phrase(board, language, rank, step.action.phrase)
-        == (own_slot(step.action, recording) < required.slot)
+        == (own_slot(step.action, spoken) < required.slot)
     }
   } by {
-    chains_follow_phrases(board, language, recording, rank)
+    chains_follow_phrases(board, language, spoken, rank)
   }
 
-  mismatches = order.mismatches(steps, recording)
+  mismatches = order.mismatches(steps, spoken)
   prove every required in steps {
     every step in steps {
       mismatches.has(Mismatch { action: step.action, required: required.action })
-        == step.is_held_by(required, recording)
+        == step.is_held_by(required, spoken)
     }
   }
 
@@ -304,27 +304,27 @@ spec fn slot_start(speeches: [Speech], slot: Int) -> Int {
 
 spec fn stage_free(cues: [Cue], position: Int) -> Int { cues.get(position - 1)?.end else 0 }
 
-fn lay_out(steps: [Step], recording: [Recorded]) -> Tracks {
+fn lay_out(steps: [Step], spoken: [TimedPhrase]) -> Tracks {
   proved require order.are_in_slot_order(steps)
   proved require every step in steps { step.own_slot <= step.slot }
-  claim result.has_begun(recording) and result.speeches.size == recording.size
+  claim result.has_begun(spoken) and result.speeches.size == spoken.size
   claim result.cues.size == steps.size
   claim every i, step in steps { plays(result, i, step) }
   claim every i, step in steps { is_within_slot(result.cues[i], result.speeches, step.slot) }
 
   var laid = Tracks()
   for at, step in steps {
-    invariant laid.has_begun(recording) and laid.cues.size == at
+    invariant laid.has_begun(spoken) and laid.cues.size == at
     invariant laid.speeches.size
-      == if at == 0 { 0 } else { min(steps[at - 1].slot + 1, recording.size) }
+      == if at == 0 { 0 } else { min(steps[at - 1].slot + 1, spoken.size) }
     invariant every i in 0..at { plays(laid, i, steps[i]) }
     invariant every i in 0..at { is_within_slot(laid.cues[i], laid.speeches, steps[i].slot) }
 
-    laid.narrate(recording, step.slot + 1)
+    laid.narrate(spoken, step.slot + 1)
     laid.play(step)
   }
 
-  laid.narrate(recording, recording.size)
+  laid.narrate(spoken, spoken.size)
   laid
 }
 

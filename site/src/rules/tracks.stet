@@ -1,10 +1,10 @@
 // The two tracks of a timeline, narration and animation, and how each waits for the other.
-import ./language { Recorded }
+import ./language { TimedPhrase }
 import ./order { Step }
 import ./storyboard { Action }
 
 // A phrase on the timeline. `pause` is the silence that the narrator has to add just before it.
-pub data Speech { recorded: Recorded, start: Int, end: Int, pause: Int }
+pub data Speech { recorded: TimedPhrase, start: Int, end: Int, pause: Int }
 
 // An action on the timeline. Its last frame is held still from `end` until the next cue starts.
 pub data Cue { action: Action, start: Int, end: Int } where 0 <= start < end
@@ -14,12 +14,12 @@ pub type Tracks { pub readonly speeches: List<Speech>, pub readonly cues: List<C
   claim every later in 0..@cues.size {
     every earlier in 0..later { @cues[earlier].end <= @cues[later].start }
   }
-  claim is_recording_with_pauses(@speeches)
+  claim are_moved_only_by_pauses(@speeches)
   claim every slot in 0..@speeches.size { has_shortest_pause(@speeches, slot, @cues) }
 
 // The narrator says one phrase at a time, at the speed that it was recorded. Adding the pauses to
 // the recording puts each phrase just where the timeline has it.
-pub spec fn is_recording_with_pauses(speeches: [Speech]) -> Bool {
+pub spec fn are_moved_only_by_pauses(speeches: [Speech]) -> Bool {
   every slot, it in speeches {
     (every earlier in 0..slot { speeches[earlier].end <= it.start })
       and it.end - it.start == it.recorded.end - it.recorded.start
@@ -45,30 +45,28 @@ pub fn Tracks.animation_end(self) -> Int { @cues.last()?.end else 0 }
 pub fn Tracks.end(self) -> Int { max(@narration_end(), @animation_end()) }
 
 // The narrator pauses for as long as it takes everything so far to finish, and no longer.
-fn Tracks.say(edit self, recorded: Recorded) {
+fn Tracks.say(edit self, recorded: TimedPhrase) {
   unpaused = recorded.start + total_pause(@speeches)
   start = max(unpaused, @end())
   end = start + recorded.end - recorded.start
   @speeches.push(Speech { recorded, start, end, pause: start - unpaused })
 }
 
-// Goes on with the recording until `count` of its phrases have been said, or it runs out.
-pub fn Tracks.narrate(edit self, recording: [Recorded], count: Int) {
-  proved require @has_begun(recording)
-  claim @has_begun(recording)
-    and @speeches.size == max(old @speeches.size, min(count, recording.size))
+// Goes on until `count` of the `spoken` phrases have been said, or they run out.
+pub fn Tracks.narrate(edit self, spoken: [TimedPhrase], count: Int) {
+  proved require @has_begun(spoken)
+  claim @has_begun(spoken) and @speeches.size == max(old @speeches.size, min(count, spoken.size))
   claim @cues == old @cues
   claim every i, speech in old @speeches { @speeches[i] == speech }
   claim every slot in old @speeches.size..@speeches.size {
     @animation_end() <= @speeches[slot].start
   }
 
-  for slot in @speeches.size..min(count, recording.size) { @say(recording[slot]) }
+  for slot in @speeches.size..min(count, spoken.size) { @say(spoken[slot]) }
 }
 
-pub spec fn Tracks.has_begun(self, recording: [Recorded]) -> Bool {
-  @speeches.size <= recording.size
-    and every i, speech in @speeches { speech.recorded == recording[i] }
+pub spec fn Tracks.has_begun(self, spoken: [TimedPhrase]) -> Bool {
+  @speeches.size <= spoken.size and every i, speech in @speeches { speech.recorded == spoken[i] }
 }
 
 // Starts an action as soon as it's due and the stage is free.

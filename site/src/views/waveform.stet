@@ -99,7 +99,7 @@ view Phrases(edition: Edition, span: Int) {
     for phrase in project.guide.board.phrases key phrase.id {
       line = edition.language.line(phrase)
       tint = phrase_hue(edition.timeline, phrase)
-      spans: List<(Int, Int)> = match edition.language.recorded(phrase) {
+      spans: List<(Int, Int)> = match edition.language.timed_phrase(phrase) {
         some(it) => [(it.start, it.end)]
         none => [line.start, line.end].filter_map(it => it).map(it => (Int(it), Int(it)))
       }
