@@ -70,7 +70,9 @@ pub fn Guide.end_apart(edit self) {
 }
 
 // The keys of its recordings' files.
-pub fn Guide.audio_keys(self) -> List<Text> { @languages.filter_map(it => it.audio?.key(it.code)) }
+pub fn Guide.recording_keys(self) -> List<Text> {
+  @languages.filter_map(it => it.recording?.key(it.code))
+}
 
 // Whether the language that had this code in `earlier` is still here, though its entries may have
 // changed. One of another guide, or a new one that has taken its code, isn't the same language.
@@ -82,14 +84,14 @@ pub fn Guide.still_has(self, code: Str, earlier: Guide) -> Bool {
 }
 
 // A guide file holds no recordings. Nor may it name one, which could be another guide's.
-fn Guide.without_audio(self) -> Guide {
+fn Guide.without_recordings(self) -> Guide {
   claim result.title == @title and result.board == @board and result.running_time == @running_time
-  claim result.languages == @languages.map(it => Language { ..it, audio: none })
+  claim result.languages == @languages.map(it => Language { ..it, recording: none })
 
-  Guide { ..self, languages: @languages.map(it => Language { ..it, audio: none }) }
+  Guide { ..self, languages: @languages.map(it => Language { ..it, recording: none }) }
 }
 
-pub fn Guide.to_file(self) -> Text { json.pretty(json.encode(@without_audio())) }
+pub fn Guide.to_file(self) -> Text { json.pretty(json.encode(@without_recordings())) }
 
 pub table BadFile | message: Str {
   unreadable      | "That file isn't a guide that this page can open."
@@ -106,11 +108,11 @@ pub fn Guide.from_file(text: Str) -> Guide {
       and storyboard.have_own_names(found.board.phrases)
       and have_own_codes(found.languages))
   claim if succeeds {
-    json.try_decode<Guide>(text) is some(found) and result == found.without_audio()
+    json.try_decode<Guide>(text) is some(found) and result == found.without_recordings()
   }
 
   claim if succeeds {
-    every it in result.languages { it.audio is none }
+    every it in result.languages { it.recording is none }
   }
 
   opened = json.try_decode<Guide>(text) else fail BadFile.unreadable
@@ -119,7 +121,7 @@ pub fn Guide.from_file(text: Str) -> Guide {
     if has_code(opened.languages[..at], language.code) { fail BadFile.repeated_code }
   }
 
-  opened.without_audio()
+  opened.without_recordings()
 }
 
 // Codes name the exported files, and most disks take en and EN for one name.
@@ -167,7 +169,7 @@ spec fn keeps_entries(
 ) -> Bool {
   now.code == before.code
     and now.name == before.name
-    and now.audio == before.audio
+    and now.recording == before.recording
     and every id: Int {
       line = if old_board.has_phrase(id) and board.has_phrase(id) {
         before.lines.get(id)

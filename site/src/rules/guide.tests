@@ -1,5 +1,5 @@
 import ./fixtures { Seed, mono, small_board, timed }
-import ./language { Adjustment, Audio }
+import ./language { Adjustment, Recording }
 import ./storyboard { Action, Change, Phrase }
 
 fn two_languages() -> Guide {
@@ -49,8 +49,8 @@ test "a saved guide reads back the same" (seed: Seed) {
 
 test "the browser's copy of a guide names its recordings, and a guide file doesn't" {
   var guide = two_languages()
-  audio = Audio { id: "1", name: "voice.wav", sound: mono(9) }
-  guide.revise(Language { ..guide.languages[1], audio })
+  recording = Recording { id: "1", name: "voice.wav", sound: mono(9) }
+  guide.revise(Language { ..guide.languages[1], recording })
   expect json.try_decode<Guide>(json.encode(guide)) == guide
   expect guide.to_file() == two_languages().to_file() and not guide.to_file().contains("audio")
   expect Guide.from_file(json.encode(guide)) == two_languages()

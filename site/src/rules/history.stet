@@ -17,18 +17,18 @@ pub fn History.can_undo(self) -> Bool { @guides.can_undo() }
 pub fn History.can_redo(self) -> Bool { @guides.can_redo() }
 
 pub fn History.record(edit self, take before: Guide) {
-  @keys.record(before.audio_keys())
+  @keys.record(before.recording_keys())
   @guides.record(before)
 }
 
 pub fn History.undo(edit self, edit guide: Guide) -> Bool {
-  var keys = guide.audio_keys()
+  var keys = guide.recording_keys()
   @keys.undo(edit keys)
   @guides.undo(edit guide)
 }
 
 pub fn History.redo(edit self, edit guide: Guide) -> Bool {
-  var keys = guide.audio_keys()
+  var keys = guide.recording_keys()
   @keys.redo(edit keys)
   @guides.redo(edit guide)
 }
@@ -39,8 +39,8 @@ pub fn History.clear(edit self) {
 }
 
 // The keys of the recordings that the open guide has, or that any step could bring back.
-pub fn History.audio_keys(self, open: Guide) -> Set<Text> {
-  var steps = copy @keys, keys = open.audio_keys(), found = Set<Text>()
+pub fn History.recording_keys(self, open: Guide) -> Set<Text> {
+  var steps = copy @keys, keys = open.recording_keys(), found = Set<Text>()
   while steps.undo(edit keys) {}
   loop {
     for key in keys { found.add(key) }

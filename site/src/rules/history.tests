@@ -1,5 +1,5 @@
 import ./fixtures { mono, small_board, timed }
-import ./language { Audio, Language }
+import ./language { Language, Recording }
 
 type Step = attach | remove | undo | redo | clear
 
@@ -14,9 +14,13 @@ test "the recordings that are listed are just those that a step can bring back" 
   for count, step in steps {
     match step {
       :attach | :remove => {
-        audio = Audio { id: "{count}", name: "voice.wav", sound: mono(1) }
+        recording = Recording { id: "{count}", name: "voice.wav", sound: mono(1) }
         history.record(guide)
-        guide.revise(Language { ..timed([]), audio: if step == :attach { audio } else { none } })
+        guide.revise(Language {
+          ..timed([]),
+          recording: if step == :attach { recording } else { none },
+        })
+
         versions = versions[max(open - 2, 0)..open + 1] + [guide]
         open = versions.size - 1
       }
@@ -30,6 +34,6 @@ test "the recordings that are listed are just those that a step can bring back" 
 
     expect guide == versions[open]
     expect (history.can_undo(), history.can_redo()) == (open > 0, open < versions.size - 1)
-    expect history.audio_keys(guide) == Set.of(versions.flat_map(it => it.audio_keys()))
+    expect history.recording_keys(guide) == Set.of(versions.flat_map(it => it.recording_keys()))
   }
 }

@@ -20,12 +20,12 @@ pub data Adjustment { delay: Time = 0, length: Length? = none }
 
 // A WAV file that was attached. The browser keeps the file apart from the guide, and never changes
 // it.
-pub data Audio { id: Text, name: Text, sound: wav.Sound }
+pub data Recording { id: Text, name: Text, sound: wav.Sound }
 
-pub const audio_prefix = "recording/"
+pub const recording_prefix = "recording/"
 
 // The key that the file is kept under. It has the language's code, so that no other can find it.
-pub fn Audio.key(self, code: Code) -> Text { "{audio_prefix}{code}/{@id}" }
+pub fn Recording.key(self, code: Code) -> Text { "{recording_prefix}{code}/{@id}" }
 
 // `lines` is keyed by a phrase's id, and `adjustments` by an action's.
 pub data Language {
@@ -33,10 +33,11 @@ pub data Language {
   name: Name,
   lines: Map<Int, Line> = Map(),
   adjustments: Map<Int, Adjustment> = Map(),
-  audio: Audio? = none,
+  recording: Recording? = none,
 }
 
-pub Language is Json
+// Saved guides call a recording "audio", and have to go on opening.
+pub Language is Json { recording as "audio" }
 
 // A phrase whose times can be used.
 pub data TimedPhrase { phrase: Phrase, words: Text, start: Time, end: Time } where start < end

@@ -1,6 +1,6 @@
 // Plans a language's finished narration, which is its recording with the timeline's pauses put in.
 import ./edition { Edition }
-import ./language { Audio, Language }
+import ./language { Language, Recording }
 import ./storyboard { Phrase }
 import ./tracks { Speech }
 import ./wav
@@ -55,12 +55,12 @@ pub fn finished(edition: Edition) -> Narration {
   claim if succeeds { result.length == full_length(edition, result.sound) }
 
   claim succeeds
-    == (edition.language.audio is some(audio)
-      and fits(edition.timeline.speeches, audio.sound)
-      and audio.sound.format.file_size(full_length(edition, audio.sound)) <= 200_000_000)
+    == (edition.language.recording is some(recording)
+      and fits(edition.timeline.speeches, recording.sound)
+      and recording.sound.format.file_size(full_length(edition, recording.sound)) <= 200_000_000)
 
-  audio = edition.language.audio else fail Obstacle.no_recording
-  (format, samples) = (audio.sound.format, audio.sound.samples)
+  recording = edition.language.recording else fail Obstacle.no_recording
+  (format, samples) = (recording.sound.format, recording.sound.samples)
   speeches = edition.timeline.speeches
   for slot in 1..speeches.size {
     (earlier, later) = (speeches[slot - 1].recorded, speeches[slot].recorded)
@@ -69,13 +69,13 @@ pub fn finished(edition: Edition) -> Narration {
 
   unheard = speeches.filter(it => format.sample_at(it.recorded.end) > samples)
   if not unheard.is_empty() {
-    fail Obstacle.past_end(unheard.map(it => it.recorded.phrase), audio.sound.duration())
+    fail Obstacle.past_end(unheard.map(it => it.recorded.phrase), recording.sound.duration())
   }
 
-  runs = cut_at_pauses(audio.sound, speeches)
+  runs = cut_at_pauses(recording.sound, speeches)
   length = max(runs[runs.size - 1].end(), format.sample_at(edition.timeline.length))
   if format.file_size(length) > max_file_size { fail Obstacle.too_large }
-  Narration { key: audio.key(edition.language.code), sound: audio.sound, runs, length }
+  Narration { key: recording.key(edition.language.code), sound: recording.sound, runs, length }
 }
 
 pub fn if_finished(edition: Edition) -> Narration? {
@@ -86,14 +86,14 @@ pub fn if_finished(edition: Edition) -> Narration? {
 
 // The recording just as it is, with no pauses.
 pub fn as_recorded(language: Language) -> Narration? {
-  claim (result is none) == (language.audio is none)
+  claim (result is none) == (language.recording is none)
   claim if result is some(it) { it.is_made_from(language) and it.length == it.sound.samples }
 
-  audio = try language.audio
-  samples = audio.sound.samples
+  recording = try language.recording
+  samples = recording.sound.samples
   Narration {
-    key: audio.key(language.code),
-    sound: audio.sound,
+    key: recording.key(language.code),
+    sound: recording.sound,
     runs: [Run { from: 0, to: samples, at: 0 }],
     length: samples,
   }

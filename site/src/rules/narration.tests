@@ -7,7 +7,7 @@ import ./times { Length, Time }
 
 fn voiced(board: Storyboard, language: Language, sound: wav.Sound) -> Edition {
   Edition {
-    language: Language { ..language, audio: Audio { id: "1", name: "voice.wav", sound } },
+    language: Language { ..language, recording: Recording { id: "1", name: "voice.wav", sound } },
     timeline: timeline.build(board, language),
   }
 }

@@ -1,5 +1,5 @@
 import ./fixtures { Seed, mono, small_board, timed }
-import ./language { Audio, Language }
+import ./language { Language, Recording }
 import ./timeline
 
 fn sentences(board: Storyboard, language: Language, kind: Kind) -> List<Text> {
@@ -36,8 +36,8 @@ test "a language with a recording is told why it has no narration, and one witho
     (roomy, 8000, "“photo”, “pay” end after the recording, which is 1.0 s long"),
     (roomy, 100_000_000, "its file would be larger than 200 MB"),
   )
-  audio = Audio { id: "1", name: "voice.wav", sound: mono(samples) }
-  expect sentences(small_board(), Language { ..language, audio }, :unvoiced)
+  recording = Recording { id: "1", name: "voice.wav", sound: mono(samples) }
+  expect sentences(small_board(), Language { ..language, recording }, :unvoiced)
     == ["No narration can be made, since {why}."]
   expect sentences(small_board(), language, :unvoiced).is_empty()
 }

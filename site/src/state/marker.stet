@@ -14,9 +14,9 @@ pub table Edge | key: Str {
 pub var time = 0
 pub var is_playing = false
 
-pub live audio = navigation.edition?.language.audio
-pub live is_shown = navigation.screen == :languages and @audio is not none
-live duration = @audio?.sound.duration() else 0
+pub live recording = navigation.edition?.language.recording
+pub live is_shown = navigation.screen == :languages and @recording is not none
+live duration = @recording?.sound.duration() else 0
 
 var wanted_phrase: Int? = none
 
@@ -37,7 +37,7 @@ pub fn mark(edge: Edge) {
 }
 
 task start_over {
-  restart on @audio
+  restart on @recording
 
   (@time, @is_playing) = (0, false)
 }

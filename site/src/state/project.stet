@@ -20,11 +20,11 @@ pub live editions = editions_of(@guide)
 pub live is_unreadable = @store.is_unreadable
 pub live can_undo = @history.can_undo()
 pub live can_redo = @history.can_redo()
-pub live audio_keys = @history.audio_keys(@guide)
+pub live recording_keys = @history.recording_keys(@guide)
 
 // This goes by what the browser holds, which this tab may have missed, or been unable to read.
-pub fn is_named_in_storage(audio_id: Str) -> Bool {
-  Storage.get(:local, storage_key) is some(text) and text.contains(audio_id)
+pub fn is_named_in_storage(recording_id: Str) -> Bool {
+  Storage.get(:local, storage_key) is some(text) and text.contains(recording_id)
 }
 
 // A frozen tab may miss another's change, and what's chosen from the old guide could erase it. If
@@ -61,7 +61,8 @@ fn save(scope: Scope, before: Guide, changed: Guide) -> Bool {
   @store.set(changed)
 
   // Other edits can go on unsaved, but a recording that wouldn't outlast a reload isn't taken.
-  if @store.has_failed and changed.audio_keys().any(key => not before.audio_keys().has(key)) {
+  if @store.has_failed
+      and changed.recording_keys().any(key => not before.recording_keys().has(key)) {
     @store.set(before)
     show_refusal("The recording wasn't attached. {no_room}")
     return false
@@ -86,7 +87,7 @@ pub fn remove_language(code: Str) -> Bool { change(:language(code), whole => who
 pub data CodeInUse {}
 
 pub fn add_language(added: Language) -> Bool {
-  proved require added.audio is none
+  proved require added.recording is none
 
   change(:language(added.code), whole => if not whole.add(added) { fail CodeInUse {} })
 }

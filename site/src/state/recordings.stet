@@ -2,7 +2,7 @@
 import browser
 import page
 import ../rules/guide { Guide }
-import ../rules/language { Audio, Code, audio_prefix }
+import ../rules/language { Code, Recording, recording_prefix }
 import ../rules/narration { Part }
 import ../rules/peaks
 import ../rules/wav { BadWav }
@@ -20,8 +20,8 @@ pub action attach(chosen_in: Guide, code: Code, file: File) {
   bytes = await Files.read_bytes(file) else return refuse(name, "It couldn't be read.")
   sound = wav.read(bytes) catch fault { return refuse(name, fault.message()) }
 
-  audio = Audio { id: page.uuid(), name, sound }
-  key = audio.key(code)
+  recording = Recording { id: page.uuid(), name, sound }
+  key = recording.key(code)
   @arriving.push(key)
   on_exit(() => @arriving.retain(it => it != key))
   hold(key)
@@ -30,7 +30,7 @@ pub action attach(chosen_in: Guide, code: Code, file: File) {
     return refuse(name, "The guide changed while it was being stored.")
   }
 
-  project.revise(code, revised => revised.audio = audio)
+  project.revise(code, revised => revised.recording = recording)
 }
 
 fn refuse(name: Str, reason: Str) { project.show_refusal("“{name}” wasn't attached. {reason}") }
@@ -81,12 +81,12 @@ pub fn report_missing(language_name: Str) {
   project.show_refusal("The browser can't read the recording for {language_name}. Attach it again.")
 }
 
-fn is_needed(key: Str) -> Bool { project.audio_keys.has(key) or @arriving.has(key) }
+fn is_needed(key: Str) -> Bool { project.recording_keys.has(key) or @arriving.has(key) }
 
 task hold_needed {
-  restart on project.audio_keys
+  restart on project.recording_keys
 
-  for key in project.audio_keys { hold(key) }
+  for key in project.recording_keys { hold(key) }
 }
 
 // A tab shares a lock on each file that it needs, since no other tab can see what its Undo could
@@ -107,7 +107,7 @@ task sweep_at_start { sweep() }
 action sweep() {
   queue if running
 
-  for (key, _) in await Storage.files(audio_prefix) else [] {
+  for (key, _) in await Storage.files(recording_prefix) else [] {
     if is_needed(key) { continue }
     await with_lock(key, LockOptions(if_available: true), () => {
       id = key.cut_last('/').1 else key

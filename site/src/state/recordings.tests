@@ -8,7 +8,7 @@ import ../views/steps {
 with test_tabs
 
 fn only_key(tab: BrowserTab) -> Text {
-  [key] = saved_guide(tab).audio_keys() else panic("the guide has one recording")
+  [key] = saved_guide(tab).recording_keys() else panic("the guide has one recording")
   key
 }
 
@@ -62,7 +62,7 @@ test "two tabs attach recordings in turn, and neither drops the other's" {
   attach(tab, "tr.wav", voice(1000))
   other.reload()
   wait(1s)
-  expect saved_guide(tab).audio_keys().map(key => tab.stored_file(key)?.body)
+  expect saved_guide(tab).recording_keys().map(key => tab.stored_file(key)?.body)
     == [some(voice(900)), some(voice(1000))]
 }
 

@@ -11,7 +11,7 @@ import ./adjustments { Adjustments }
 import ./findings { Findings }
 import ./lanes { ActionLane, Legend, NarrationLane, Ruler }
 import ./language_dialogs { AddLanguageButton, RenameLanguage }
-import ./recording { Recording }
+import ./recording { RecordingPanel }
 import ./remove_button { RemoveButton }
 import ./spoken_order { SpokenOrder }
 import ./timings { Timings }
@@ -55,7 +55,7 @@ view Editor(edition: Edition) {
     </div>
     <Legend/>
   </section>
-  <Recording edition={edition}/>
+  <RecordingPanel edition={edition}/>
   <div class="work">
     <div class="editor">
       <Timings language={edition.language}/>

@@ -1,6 +1,6 @@
 import test_tabs { BrowserTab, css, role, wait }
 import ../rules/fixtures { language_in, mono, revised }
-import ../rules/language { Audio }
+import ../rules/language { Recording }
 import ../state/speaker { Speaker }
 import ./downloads { exported_narration }
 import ./listener { FakeSpeaker }
@@ -99,8 +99,8 @@ test "whatever is typed on a cell changes at most that row, and works no shortcu
 
 test "a time that couldn't be typed can't be marked" {
   tab = open_with_turkish(samples: 800)
-  audio = Audio { id: "long", name: "long.wav", sound: mono(8000 * 3700) }
-  guide = revised(saved_guide(tab), "tr", it => it.audio = audio)
+  recording = Recording { id: "long", name: "long.wav", sound: mono(8000 * 3700) }
+  guide = revised(saved_guide(tab), "tr", it => it.recording = recording)
   store_guide(tab, guide)
   tab.type("Playhead", "3600010")
   tab.click("Mark end")

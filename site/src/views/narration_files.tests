@@ -69,7 +69,7 @@ test "each language is exported with its own recording" {
 test "a recording that the browser has lost isn't exported, and the page says so" {
   tab = open_with_turkish()
   tab.store_file(
-    saved_guide(tab).audio_keys()[0],
+    saved_guide(tab).recording_keys()[0],
     if each(true, false) { voice(800) } else { none },
   )
   tab.click("Export")

@@ -2,14 +2,14 @@
 import icons { Icon }
 import uploads
 import ../rules/edition { Edition }
-import ../rules/language { Audio }
+import ../rules/language { Recording }
 import ../rules/times { clock }
 import ../state/project
 import ../state/recordings
 import ./remove_button { RemoveButton }
 import ./waveform { Waveform }
 
-pub view Recording(edition: Edition) {
+pub view RecordingPanel(edition: Edition) {
   language = edition.language
 
   <section class="panel recording">
@@ -17,9 +17,9 @@ pub view Recording(edition: Edition) {
       <h3>"Recording"</h3>
       if recordings.attach.running_for(language.code) {
         <span class="about muted" role="status">"Attaching…"</span>
-      } else if language.audio is some(audio) {
+      } else if language.recording is some(recording) {
         <span class="about">
-          <bdi>{audio.name}</bdi> <span class="muted">" · {describe(audio)}"</span>
+          <bdi>{recording.name}</bdi> <span class="muted">" · {describe(recording)}"</span>
         </span>
       } else {
         <span class="about muted">"Attach a WAV file to hear it, and to mark its phrases."</span>
@@ -31,23 +31,23 @@ pub view Recording(edition: Edition) {
         on.files={for file in value { recordings.attach(project.guide, language.code, file) }}
       >
         <Icon name={icons.file_audio}/>
-        if language.audio is none { "Attach a recording" } else { "Replace the recording" }
+        if language.recording is none { "Attach a recording" } else { "Replace the recording" }
       </uploads.FileButton>
-      if language.audio is not none {
+      if language.recording is not none {
         <RemoveButton
           what="the recording"
-          on.remove={project.revise(language.code, revised => revised.audio = none)}
+          on.remove={project.revise(language.code, revised => revised.recording = none)}
         />
       }
     </div>
-    if language.audio is some(audio) {
-      <Waveform key={audio.id} edition={edition} audio={audio}/>
+    if language.recording is some(recording) {
+      <Waveform key={recording.id} edition={edition} recording={recording}/>
     }
   </section>
 }
 
-fn describe(audio: Audio) -> Text {
-  format = audio.sound.format
+fn describe(recording: Recording) -> Text {
+  format = recording.sound.format
   channels = if format.channels == 1 { "mono" } else { "stereo" }
-  "{clock(audio.sound.duration())}, {format.bits}-bit {channels}, {format.rate.with_commas()} Hz"
+  "{clock(recording.sound.duration())}, {format.bits}-bit {channels}, {format.rate.with_commas()} Hz"
 }

@@ -32,7 +32,7 @@ test "a recording outlasts a reload, and is only its own language's" {
   tab.reload()
   tab.click("Edit Turkish")
   expect about(tab) == turkish
-  expect saved_guide(tab).languages.filter(it => it.audio is not none).map(it => it.name)
+  expect saved_guide(tab).languages.filter(it => it.recording is not none).map(it => it.name)
     == ["Turkish"]
 }
 

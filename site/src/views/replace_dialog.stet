@@ -4,7 +4,7 @@ import ../rules/guide { Guide }
 
 pub type Answer = cancel | replace | download_first
 
-data Question { going: Text, coming: Text, can_reopen: Bool, has_audio: Bool }
+data Question { going: Text, coming: Text, can_reopen: Bool, has_recordings: Bool }
 
 var question: Question? = none
 var answer: Answer? = none
@@ -16,7 +16,7 @@ pub fn ask(going: Guide, next: Guide) -> Answer {
     going: going.title,
     coming: next.title,
     can_reopen: can_reopen(going),
-    has_audio: not going.audio_keys().is_empty(),
+    has_recordings: not going.recording_keys().is_empty(),
   }
 
   await until @answer is not none
@@ -41,7 +41,7 @@ pub view ReplaceDialog() {
         <bdi>{asked.coming}</bdi>
         "” will take its place. This browser keeps only one guide, so after a reload Undo can't bring yours back."
       </p>
-      if asked.has_audio {
+      if asked.has_recordings {
         <p class="alert warning" role="alert">
           "A guide file holds no recordings. If you open yours from a file, you'll have to attach them again."
         </p>

@@ -19,7 +19,7 @@ pub view SpokenOrder(edition: Edition) {
   <section class="panel spoken-order">
     <hgroup>
       <h3>"Spoken order"</h3>
-      if edition.language.audio is none {
+      if edition.language.recording is none {
         <p>"Drag a phrase to try another word order. Its timings move with it."</p>
       } else {
         <p>
@@ -27,7 +27,7 @@ pub view SpokenOrder(edition: Edition) {
         </p>
       }
     </hgroup>
-    if edition.language.audio is none {
+    if edition.language.recording is none {
       <Sortable
         items={@phrases}
         id={phrase => phrase.id}

@@ -1,7 +1,7 @@
 // A recording as it was recorded, with its phrases over it.
 import icons { Icon }
 import ../rules/edition { Edition }
-import ../rules/language { Audio }
+import ../rules/language { Recording }
 import ../rules/narration
 import ../rules/peaks
 import ../rules/times { seconds }
@@ -16,17 +16,17 @@ import ./sound { Sound }
 import ./zoom { Frame, Playhead, Scrubber, ZoomButtons }
 
 // This needs a key, since it doesn't follow a change of recording.
-pub view Waveform(edition: Edition, audio: Audio) {
+pub view Waveform(edition: Edition, recording: Recording) {
   var zoom = 1
   var is_scrubbing = false
   var levels: List<u16>? = []
   var page = 0
 
-  live span = max(audio.sound.duration(), 1)
+  live span = max(recording.sound.duration(), 1)
   live recorded = narration.as_recorded(edition.language)
 
   task measure {
-    @levels = await recordings.read_peaks(audio.key(edition.language.code), audio.sound)
+    @levels = await recordings.read_peaks(recording.key(edition.language.code), recording.sound)
   }
 
   if @levels is none {
@@ -62,7 +62,7 @@ pub view Waveform(edition: Edition, audio: Audio) {
     >
       <Phrases edition={edition} span={@span}/>
       if @levels is some(levels) and not levels.is_empty() {
-        <Tiles levels={levels} sound={audio.sound} zoom={@zoom} page={@page}/>
+        <Tiles levels={levels} sound={recording.sound} zoom={@zoom} page={@page}/>
       }
       <Playhead time={marker.time} span={@span}/>
     </Scrubber>

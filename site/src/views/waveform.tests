@@ -102,7 +102,7 @@ test "a drag moves the playhead, which stays in view when it's zoomed" {
 
 test "a recording that the browser has lost has no waveform, and the page says so" {
   tab = open_with_turkish(samples: 800)
-  tab.store_file(saved_guide(tab).audio_keys()[0], none)
+  tab.store_file(saved_guide(tab).recording_keys()[0], none)
   tab.click("Compare")
   tab.click("Languages")
   expect becomes_true(

@@ -14,9 +14,9 @@ spec fn are_in_order(runs: [Run]) -> Bool {
 }
 
 spec fn Narration.is_made_from(self, language: Language) -> Bool {
-  language.audio is some(audio)
-    and @sound == audio.sound
-    and @key == "recording/{language.code}/{audio.id}"
+  language.recording is some(recording)
+    and @sound == recording.sound
+    and @key == "recording/{language.code}/{recording.id}"
 }
 
 // The claims do their own rounding, and so share no code with `finished`.
