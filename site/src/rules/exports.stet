@@ -8,7 +8,7 @@ import ./report { pause_reason }
 import ./times { seconds }
 
 pub table Format | label: Str          | stem: Str  | extension: Str {
-  sheet          | "Timings CSV"       | "timings"  | "csv"
+  csv            | "Timings CSV"       | "timings"  | "csv"
   feed           | "Timings JSON"      | "timings"  | "json"
   script         | "Narrator’s script" | "script"   | "txt"
   captions       | "Captions"          | "captions" | "vtt"
@@ -20,7 +20,7 @@ pub data Export { name: Text, text: Text }
 pub fn files(format: Format, guide: Guide, editions: [Edition]) -> List<Export> {
   scope = if editions is [only] { "{only.language.code}" } else { "all" }
   match format {
-    :sheet => [named(format, scope, sheet(editions))]
+    :csv => [named(format, scope, timings_csv(editions))]
     :feed => [named(format, scope, feed(guide, editions))]
     :script => editions.map(it => named(format, it.language.code, script(guide, it)))
     :captions => editions.map(it => named(format, it.language.code, captions(it)))
@@ -63,7 +63,12 @@ fn spans(edition: Edition) -> List<Span> {
 
   for position, cue in timeline.cues {
     (id, name) = (cue.action.id, cue.action.name)
-    note: Text? = if timeline.is_held(cue.action) { "held back by a required order" } else { none }
+    note: Text? = if timeline.is_held_back(cue.action) {
+      "held back by a required order"
+    } else {
+      none
+    }
+
     all.push(Span { kind: :action, id, name, start_ms: cue.start, end_ms: cue.end, note })
     all.push(Span {
       kind: :still,
@@ -77,7 +82,7 @@ fn spans(edition: Edition) -> List<Span> {
   all.filter(span => span.start_ms < span.end_ms).sorted_by(span => span.start_ms)
 }
 
-fn sheet(editions: [Edition]) -> Text {
+fn timings_csv(editions: [Edition]) -> Text {
   var writer = csv.Writer.for_people(',')
   writer.write_row(["language", "kind", "name", "start", "end", "note", "id"])
   for edition in editions {

@@ -14,8 +14,8 @@ fn exported(format: Format, language: Language) -> Text {
 // This needs a pause before its second phrase, and reverses Pay and Send.
 fn hurried() -> Language { timed([(0, 1000), (3000, 4250), (1500, 2500)]) }
 
-test "the sheet has every phrase, pause, action and still" {
-  expect exported(:sheet, hurried()).replace("\r", "") == """
+test "the CSV has every phrase, pause, action and still" {
+  expect exported(:csv, hurried()).replace("\r", "") == """
     \u{feff}language,kind,name,start,end,note,id
     xx,phrase,photo,0.0,1.0,Line 1,1
     xx,action,Photo,0.0,2.0,,1
@@ -160,9 +160,9 @@ fn read_span(row: [Text]) -> Span? {
   }
 }
 
-test "any guide's sheet reads back as its timelines, and has no formulas" (seed: GuideSeed) {
+test "any guide's CSV reads back as its timelines, and has no formulas" (seed: GuideSeed) {
   guide = seed.guide()
-  text = files(:sheet, guide, editions_of(guide))[0].text
+  text = files(:csv, guide, editions_of(guide))[0].text
   rows = csv.rows(text, ',')[1..]
   expect rows.all(row => guide.languages.any(it => it.code == row[0]))
   expect rows.all(row => row.all(cell => not cell.starts_with("=")))
@@ -301,7 +301,7 @@ test "each file is named for the languages that it holds" (seed: GuideSeed) {
   guide = seed.guide()
   (editions, codes) = (editions_of(guide), guide.languages.map(it => "{it.code}"))
   scope = if codes.size == 1 { "x0" } else { "all" }
-  expect files(:sheet, guide, editions).map(it => it.name) == ["timings-{scope}.csv"]
+  expect files(:csv, guide, editions).map(it => it.name) == ["timings-{scope}.csv"]
   expect files(:feed, guide, editions).map(it => it.name) == ["timings-{scope}.json"]
   expect files(:script, guide, editions).map(it => it.name) == codes.map(it => "script-{it}.txt")
   expect files(:captions, guide, editions).map(it => it.name)
@@ -310,15 +310,15 @@ test "each file is named for the languages that it holds" (seed: GuideSeed) {
 
 test "times keep their milliseconds, even when pauses take them past the hour" {
   var language = timed([(1, 3_600_000), (3_599_001, 3_599_999)])
-  expect exported(:sheet, language).contains("xx,phrase,photo,0.001,3600.0,")
-  expect not exported(:sheet, language).contains("xx,pause,")
-  expect exported(:sheet, language).contains("xx,phrase,pay,3600.0,3600.998,")
+  expect exported(:csv, language).contains("xx,phrase,photo,0.001,3600.0,")
+  expect not exported(:csv, language).contains("xx,pause,")
+  expect exported(:csv, language).contains("xx,phrase,pay,3600.0,3600.998,")
   expect exported(:script, language)
     .contains("[Pause 0.999 s longer, to finish the phrase before.]\n60:00.0 ")
   expect exported(:captions, language).contains("01:00:00.000 --> 01:00:00.998")
 
   language.adjustments[1] = Adjustment { delay: 3_599_000 }
-  expect exported(:sheet, language).contains("xx,pause,pay,3600.0,3601.001,to let “Photo” finish")
+  expect exported(:csv, language).contains("xx,pause,pay,3600.0,3601.001,to let “Photo” finish")
 }
 
 test "whatever ids a guide file has are exported as they are" {
@@ -328,7 +328,7 @@ test "whatever ids a guide file has are exported as they are" {
   var language = Language { code: "xx", name: "Test" }
   language.lines[id] = Line { words: "Hello", start: 0, end: 500 }
   expect guide.add(language)
-  rows = csv.rows(files(:sheet, guide, editions_of(guide))[0].text, ',')[1..]
+  rows = csv.rows(files(:csv, guide, editions_of(guide))[0].text, ',')[1..]
   expect rows.map(row => row[6]) == List.filled(3, "{id}")
   lines = files(:feed, guide, editions_of(guide))[0].text.lines()
   expect lines.count(line => line.trim() == "\"id\": {id},") == 3
@@ -352,7 +352,7 @@ test "ending together changes only each length and each last still" (seed: Guide
   }
 
   expect json.decode<PortalFeed>(files(:feed, together, editions)[0].text) == expected
-  rows = csv.rows(files(:sheet, together, editions)[0].text, ',')[1..]
+  rows = csv.rows(files(:csv, together, editions)[0].text, ',')[1..]
   for edition in editions {
     own = rows.filter(row => row[0] == edition.language.code)
     check_spans(own.map(row => read_span(row) else panic("a row is malformed")), edition.timeline)

@@ -18,7 +18,7 @@ pub fn small_board() -> Storyboard {
       Action { id: 3, name: "Send", phrase: 3, length: 2000, scene: :send, after: [2] },
     ],
   ) catch _ {
-    panic("the small storyboard is sound")
+    panic("the small storyboard is valid")
   }
 }
 
@@ -56,7 +56,7 @@ pub fn long_guide() -> Guide {
       scene: :form,
     }),
   ) catch _ {
-    panic("the long storyboard is sound")
+    panic("the long storyboard is valid")
   }
 
   var guide = Guide("Long", board)
@@ -92,7 +92,7 @@ pub fn Seed.board(self) -> Storyboard {
   }
 
   phrases = List.filled_by(6, i => Phrase { id: i + 1, name: "phrase {i + 1}" })
-  Storyboard(phrases, actions) catch _ { panic("a generated storyboard is sound") }
+  Storyboard(phrases, actions) catch _ { panic("a generated storyboard is valid") }
 }
 
 // A span with no length leaves its phrase untimed.
@@ -139,7 +139,7 @@ pub fn GuideSeed.guide(self) -> Guide {
     plain.phrases.map(it => Phrase { ..it, name: Name("{@text(it.id)}{it.name}") }),
     plain.actions.map(it => Action { ..it, name: Name("{@text(it.id)}{it.name}") }),
   ) catch _ {
-    panic("a generated storyboard is sound")
+    panic("a generated storyboard is valid")
   }
 
   var guide = Guide(Name("{@text(0)}Guide"), board)

@@ -38,7 +38,7 @@ pub fn Guide.timeline_of(self, language: Language) -> Timeline {
   }
 
   own = timeline.build(@board, language)
-  if @running_time is some(time) { own.held_until(time) } else { own }
+  if @running_time is some(time) { own.extended_to(time) } else { own }
 }
 
 // The longest of the languages' own lengths.

@@ -70,24 +70,24 @@ test "a language is still there after its entries change, but not once another h
 
 test "a file that breaks a rule isn't read" {
   saved = json.encode(two_languages())
-  (sound, broken) = each(
+  (valid, broken) = each(
     (`"after":[]`, `"after":[3]`),
     (`"after":[]`, `"after":[4]`),
     (`"phrase":1`, `"phrase":9`),
     (`"code":"fr"`, `"code":"en"`),
     (`"length":2000`, `"length":0`),
   )
-  expect json.try_decode<Guide>(saved.replace(sound, broken)) is none
+  expect json.try_decode<Guide>(saved.replace(valid, broken)) is none
 }
 
 test "a file can't have names or codes that couldn't be typed" {
   saved = json.encode(two_languages())
-  (sound, broken, reason) = each(
+  (valid, broken, reason) = each(
     (`"name":"photo"`, `"name":"pay"`, BadFile.repeated_name),
     (`"name":"photo"`, `"name":" SEND "`, BadFile.repeated_name),
     (`"code":"fr"`, `"code":"EN"`, BadFile.repeated_code),
   )
-  expect Guide.from_file(saved.replace(sound, broken)) fails found and found == reason
+  expect Guide.from_file(saved.replace(valid, broken)) fails found and found == reason
 }
 
 fn lengths(guide: Guide) -> List<Int> { guide.languages.map(it => guide.timeline_of(it).length) }

@@ -35,10 +35,10 @@ test "the wait before the first action matches that action's first frame" {
   expect matching_time(straight(), 0, reordered()) == 8000
 }
 
-test "last stills that are held until one time match from end to end, however late that is" {
+test "last stills that are extended to one time match from end to end, however late that is" {
   end = each(20_000, 1_000_000_000_000)
   other = timeline.build(small_board(), timed([(0, 2000), (2000, 4000), (4000, 6000)]))
-  (from, to) = (straight().held_until(end), other.held_until(end))
+  (from, to) = (straight().extended_to(end), other.extended_to(end))
   expect [9000, end / 2 + 4500, end].map(time => matching_time(from, time, to))
     == [6000, end / 2 + 3000, end]
 }

@@ -106,6 +106,6 @@ test "a narration's file may be 200 MB, and no more" {
 test "the silence up to a running time counts toward the 200 MB" {
   own = voiced(small_board(), timed([(0, 1000)]), mono(8000))
   most = (200_000_000 - 44) / 16
-  expect finished(Edition { ..own, timeline: own.timeline.held_until(most) }).length == most * 8
-  expect finished(Edition { ..own, timeline: own.timeline.held_until(most + 1) }) fails :too_large
+  expect finished(Edition { ..own, timeline: own.timeline.extended_to(most) }).length == most * 8
+  expect finished(Edition { ..own, timeline: own.timeline.extended_to(most + 1) }) fails :too_large
 }

@@ -172,7 +172,7 @@ pub spec fn are_in_slot_order(steps: [Step]) -> Bool {
   }
 }
 
-pub fn Step.is_held_by(self, other: Step, spoken: [TimedPhrase]) -> Bool {
+pub fn Step.is_held_back_by(self, other: Step, spoken: [TimedPhrase]) -> Bool {
   @action.after.has(other.action.id) and own_slot(@action, spoken) < other.slot
 }
 
@@ -180,7 +180,7 @@ pub fn mismatches(steps: [Step], spoken: [TimedPhrase]) -> List<Mismatch> {
   proved require have_own_actions(steps)
   claim every step in steps {
     every other in steps {
-      if step.is_held_by(other, spoken) {
+      if step.is_held_back_by(other, spoken) {
         result.has(Mismatch { action: step.action, required: other.action })
       }
     }
@@ -195,7 +195,7 @@ pub fn mismatches(steps: [Step], spoken: [TimedPhrase]) -> List<Mismatch> {
   var found = List<Mismatch>()
   for step in steps {
     for other in steps {
-      if step.is_held_by(other, spoken) {
+      if step.is_held_back_by(other, spoken) {
         found.push(Mismatch { action: step.action, required: other.action })
       }
     }

@@ -76,7 +76,9 @@ test "a timed action is reported as reordered just when it overtakes another" (s
   }
 }
 
-test "an action is reported as late just when it misses its phrase, unless it's held" (seed: Seed) {
+test "an action is reported as late just when it misses its phrase, unless it's held back" (
+  seed: Seed,
+) {
   built = timeline.build(seed.board(), seed.language())
   var expected = List<Text>()
   for cue in built.cues {

@@ -11,7 +11,7 @@ data ScriptRow { code: Code, language: Name, phrase: Text, start: Time, end: Tim
 ScriptRow is csv.Csv
 
 pub fn card_renewal() -> Guide {
-  read_guide() catch _ { panic("the sample is sound") }
+  read_guide() catch _ { panic("the sample is valid") }
 }
 
 // The sample and an empty guide can be had again at any time. Any other guide is somebody's work.

@@ -43,26 +43,26 @@ spec fn names(row: [Text], phrase: Phrase) -> Bool {
   row.size > 0 and not row[0].is_blank() and name_key(row[0]) == name_key(phrase.name)
 }
 
-spec fn has_sound_cells(row: [Text]) -> Bool {
+spec fn has_valid_cells(row: [Text]) -> Bool {
   every column, cell in row {
     cell.is_blank() or column is 0 | 3 or (column is 1 | 2 and times.parse(cell) is not none)
   }
 }
 
-// A row is sound if it's blank, or if it names just one phrase, is the first to name it, and has
+// A row is valid if it's blank, or if it names just one phrase, is the first to name it, and has
 // nothing that can't be entered.
-spec fn is_sound(board: Storyboard, rows: [List<Text>], index: Int) -> Bool {
+spec fn is_valid(board: Storyboard, rows: [List<Text>], index: Int) -> Bool {
   row = rows.get(index) else return false
   is_repeat = any phrase in board.phrases {
     any earlier in 0..index { names(row, phrase) and names(rows[earlier], phrase) }
   }
 
   row.all(cell => cell.is_blank())
-    or (board.phrases.count(it => names(row, it)) == 1 and not is_repeat and has_sound_cells(row))
+    or (board.phrases.count(it => names(row, it)) == 1 and not is_repeat and has_valid_cells(row))
 }
 
 fn fault_in_cells(row: [Text]) -> Fault? {
-  claim (result is none) == has_sound_cells(row)
+  claim (result is none) == has_valid_cells(row)
 
   for column, cell in row {
     if cell.is_blank() { continue }
@@ -75,15 +75,15 @@ fn fault_in_cells(row: [Text]) -> Fault? {
 }
 
 fn first_bad_row(board: Storyboard, rows: [List<Text>]) -> BadRow? {
-  claim every index in 0..(result?.index else rows.size) { is_sound(board, rows, index) }
+  claim every index in 0..(result?.index else rows.size) { is_valid(board, rows, index) }
   claim if result is some(bad) {
-    bad.index < rows.size and not is_sound(board, rows, bad.index)
+    bad.index < rows.size and not is_valid(board, rows, bad.index)
   }
 
   phrase_keys = board.phrases.map(phrase => name_key(phrase.name))
   row_keys = rows.map(row => key_of(row))
   for index, row in rows {
-    invariant every earlier in 0..index { is_sound(board, rows, earlier) }
+    invariant every earlier in 0..index { is_valid(board, rows, earlier) }
 
     if is_blank(row) { continue }
     key = row_keys[index] else return BadRow { index, fault: :no_name }
@@ -94,7 +94,7 @@ fn first_bad_row(board: Storyboard, rows: [List<Text>]) -> BadRow? {
     if matches > 1 { return BadRow { index, fault: :ambiguous_name(name) } }
     if row_keys.find(key) != index { return BadRow { index, fault: :repeated_name(name) } }
     if fault_in_cells(row) is some(fault) { return BadRow { index, fault } }
-    prove is_sound(board, rows, index)
+    prove is_valid(board, rows, index)
   }
 
   none
@@ -122,7 +122,7 @@ fn time_in(cell: Str) -> Time? {
 }
 
 fn filled(line: Line, row: [Text]) -> Line {
-  claim if has_sound_cells(row) { is_entered(row, line, result) }
+  claim if has_valid_cells(row) { is_entered(row, line, result) }
 
   Line {
     start: if row.size > 1 { time_in(row[1]) } else { line.start },
@@ -134,7 +134,7 @@ fn filled(line: Line, row: [Text]) -> Line {
 // Gives each row's entries to the phrase that it names.
 pub fn enter(edit language: Language, board: Storyboard, rows: [List<Text>]) {
   // A sheet is taken whole or not at all.
-  claim succeeds == every index in 0..rows.size { is_sound(board, rows, index) }
+  claim succeeds == every index in 0..rows.size { is_valid(board, rows, index) }
   claim if fails { identical(language, old language) }
   claim if fails bad { first_bad_row(board, rows) == bad }
   claim if succeeds {

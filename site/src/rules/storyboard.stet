@@ -83,10 +83,10 @@ pub fn Storyboard.new(take phrases: List<Phrase>, take actions: List<Action>) ->
   claim if succeeds { have_own_names(result.phrases) }
 
   if not are_distinct(phrases) or has_repeated_name(phrases) { fail Refusal.repeated_phrase }
-  with_sound_actions(phrases, actions)
+  with_valid_actions(phrases, actions)
 }
 
-fn with_sound_actions(take phrases: List<Phrase>, take actions: List<Action>) -> Storyboard {
+fn with_valid_actions(take phrases: List<Phrase>, take actions: List<Action>) -> Storyboard {
   proved require are_distinct(phrases)
 
   if not are_in_order(actions) { fail Refusal.out_of_order }
@@ -156,7 +156,7 @@ pub fn Storyboard.apply(edit self, take change: Change) {
     }
   }
 
-  self = with_sound_actions(phrases, actions)
+  self = with_valid_actions(phrases, actions)
 }
 
 // If this action had to follow `removed`, it now has to follow all that that one did.

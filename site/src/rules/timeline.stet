@@ -74,7 +74,7 @@ pub fn build(board: Storyboard, language: Language) -> Timeline {
 
   // Nobody is sent to mend an action that plays with its own phrase.
   claim every cue in result.cues {
-    if result.is_held(cue.action) {
+    if result.is_held_back(cue.action) {
       result.speeches.any(it => it.recorded.phrase.id == cue.action.phrase and it.end <= cue.start)
     }
   }
@@ -82,7 +82,7 @@ pub fn build(board: Storyboard, language: Language) -> Timeline {
   // An action that's in no mismatch plays before those of every later phrase.
   claim every first in result.cues {
     every second in result.cues {
-      if not result.is_held(first.action)
+      if not result.is_held_back(first.action)
           and comes_before(board, language, first.action.phrase, second.action.phrase) {
         first.end <= second.start
       }
@@ -122,7 +122,7 @@ pub fn build(board: Storyboard, language: Language) -> Timeline {
   claim every cue in result.cues {
     every slot in 1..result.speeches.size {
       if result.speeches[slot - 1].recorded.phrase.id == cue.action.phrase
-          and not result.is_held(cue.action) {
+          and not result.is_held_back(cue.action) {
         cue.end <= result.speeches[slot].start
       }
     }
@@ -159,7 +159,7 @@ pub fn build(board: Storyboard, language: Language) -> Timeline {
   prove every required in steps {
     every step in steps {
       mismatches.has(Mismatch { action: step.action, required: required.action })
-        == step.is_held_by(required, spoken)
+        == step.is_held_back_by(required, spoken)
     }
   }
 
@@ -186,8 +186,8 @@ pub fn build(board: Storyboard, language: Language) -> Timeline {
   }
 }
 
-// Holds the last picture until `time`, unless it's already up for longer.
-pub fn Timeline.held_until(take self, time: Int) -> Timeline {
+// Keeps the last picture up until `time`, unless it's already up for longer.
+pub fn Timeline.extended_to(take self, time: Int) -> Timeline {
   Timeline { ..self, length: max(@length, time) }
 }
 
@@ -205,14 +205,15 @@ pub fn Timeline.still_end(self, position: Size) -> Int {
   @cues.get(position + 1)?.start else @length
 }
 
-pub fn Timeline.is_held(self, action: Action) -> Bool {
+// Whether a required order keeps the action from playing with its own phrase.
+pub fn Timeline.is_held_back(self, action: Action) -> Bool {
   @mismatches.any(it => it.action.id == action.id)
 }
 
 // Returns how long after the end of its phrase a late action starts, or none if it isn't late.
 pub fn Timeline.lateness(self, cue: Cue) -> Int? {
   claim (result is not none)
-    == (not @is_held(cue.action) and any it in @speeches {
+    == (not @is_held_back(cue.action) and any it in @speeches {
       it.recorded.phrase.id == cue.action.phrase and it.end <= cue.start
     })
 
@@ -223,7 +224,7 @@ pub fn Timeline.lateness(self, cue: Cue) -> Int? {
   }
 
   speech = try @speeches.first_where(it => it.recorded.phrase.id == cue.action.phrase)
-  if cue.start < speech.end or @is_held(cue.action) { return none }
+  if cue.start < speech.end or @is_held_back(cue.action) { return none }
   cue.start - speech.end
 }
 

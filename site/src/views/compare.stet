@@ -10,7 +10,7 @@ import ./braid { Braid, BraidZoom }
 import ./findings { Findings }
 import ./lanes { Legend }
 import ./overview { Overview }
-import ./sound { Sound }
+import ./soundtrack { Soundtrack }
 import ./stage { Stage }
 
 pub view Compare() {
@@ -52,7 +52,7 @@ view Narrator(edition: Edition) {
   time = player.time(player.leader)
 
   if @finished is some(narration) {
-    <Sound
+    <Soundtrack
       narration={narration}
       language_name={edition.language.name}
       time={time}

@@ -87,7 +87,7 @@ view Pauses(editions: [Edition]) {
 type Choice = text(Format) | narration
 
 view Downloads(editions: [Edition]) {
-  var choice = Choice.text(:sheet)
+  var choice = Choice.text(:csv)
   live files = if @choice is :text(format) {
     exports.files(format, project.guide, editions)
   } else {

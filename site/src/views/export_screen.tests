@@ -139,8 +139,8 @@ test "a pause covers only the silence after a phrase that was overlapped" {
     expect not phrase.overlaps(BoundingBox { ..drawn, x: drawn.x + 0.5, width: drawn.width - 1.0 })
   }
 
-  sheet = exported_text(tab, "Timings CSV", languages: "English")
-  expect sheet.contains("en,pause,form,5.2,5.4,") and sheet.contains("en,phrase,form,5.4,9.1,")
+  timings = exported_text(tab, "Timings CSV", languages: "English")
+  expect timings.contains("en,pause,form,5.2,5.4,") and timings.contains("en,phrase,form,5.4,9.1,")
   expect english_spans(tab).filter(it => it.name == "form") == [
     Span { kind: "pause", id: 3, name: "form", start_ms: 5200, end_ms: 5400 },
     Span { kind: "phrase", id: 3, name: "form", start_ms: 5400, end_ms: 9100 },
@@ -159,8 +159,8 @@ test "a pause with no silence in it is left off the timeline, and still reported
 
   tab.click("Compare")
   expect english_caption(tab, 17_400) == "before you send your application."
-  sheet = exported_text(tab, "Timings CSV", languages: "English")
-  expect not sheet.contains("en,pause,") and sheet.contains("en,phrase,delivery,17.8,21.7,")
+  timings = exported_text(tab, "Timings CSV", languages: "English")
+  expect not timings.contains("en,pause,") and timings.contains("en,phrase,delivery,17.8,21.7,")
   expect english_spans(tab).filter(it => it.kind == "pause" or it.name == "delivery")
     == [Span { kind: "phrase", id: 8, name: "delivery", start_ms: 17_800, end_ms: 21_700 }]
 }

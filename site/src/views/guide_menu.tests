@@ -164,12 +164,12 @@ test "a file that isn't a guide changes nothing" {
 }
 
 test "a file that repeats a name or a code changes nothing, and the page says why" {
-  (sound, broken, reason) = each(
+  (valid, broken, reason) = each(
     (`"name":"fee"`, `"name":"Letter"`, "phrases have the same name"),
     (`"code":"tr"`, `"code":"EN"`, "languages have the same code"),
   )
   tab = open_tab("/")
-  text = json.encode(sample.card_renewal()).replace(sound, broken)
+  text = json.encode(sample.card_renewal()).replace(valid, broken)
   open_file(tab, text.bytes)
   expect tab.is_visible("That file can't be opened, since two of its {reason}.")
   expect tab.is_disabled("Undo")

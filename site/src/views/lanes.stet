@@ -62,7 +62,7 @@ pub view ActionLane(timeline: Timeline, span: Int) {
         span={span}
         data-tip="{cue.action.name}, {seconds(cue.start)} to {seconds(cue.end)} s"
       >
-        if timeline.is_held(cue.action) { <Icon class="held" name={icons.lock}/> }
+        if timeline.is_held_back(cue.action) { <Icon class="held" name={icons.lock}/> }
         <span>{cue.action.name}</span>
       </Block>
     }

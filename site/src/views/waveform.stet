@@ -12,7 +12,7 @@ import ../state/recordings
 import ./lanes { Ruler, percent }
 import ./look { phrase_hue }
 import ./marks { Marks }
-import ./sound { Sound }
+import ./soundtrack { Soundtrack }
 import ./zoom { Frame, Playhead, Scrubber, ZoomButtons }
 
 // This needs a key, since it doesn't follow a change of recording.
@@ -69,7 +69,7 @@ pub view Waveform(edition: Edition, recording: Recording) {
   </Frame>
   <Marks language={edition.language}/>
   if @recorded is some(recorded) {
-    <Sound
+    <Soundtrack
       narration={recorded}
       language_name={edition.language.name}
       time={marker.time}

@@ -7,7 +7,7 @@ import ../state/speaker { Speaker }
 
 type Load = loading | ready | missing
 
-pub view Sound(narration: Narration, language_name: Str, time: Int, is_playing: Bool) {
+pub view Soundtrack(narration: Narration, language_name: Str, time: Int, is_playing: Bool) {
   var load = Load.loading
   var follower = Follower()
 
