@@ -4,6 +4,7 @@ import ../rules/storyboard { Phrase }
 import ../rules/sync
 import ../rules/times { Time }
 import ./navigation
+import ./notices
 import ./project
 
 pub table Edge | key: Str {
@@ -29,7 +30,7 @@ pub fn mark(edge: Edge) {
   code = copy (navigation.edition else return).language.code
   id = (@phrase else return).id
   now = Time.of(@time)
-    else return project.show_refusal("Only a time in the first hour can be marked.")
+    else return notices.show_error("Only a time in the first hour can be marked.", :long)
   project.revise(code, revised => {
     edit line = revised.lines.get_or_insert(id, Line {})
     if edge == :start { line.start = now } else { line.end = now }

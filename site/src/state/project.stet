@@ -1,12 +1,12 @@
 // The guide that's open. It's saved in the browser at each change, and each change can be undone.
 import storage
-import widgets/toasts
 import ../rules/edition { editions_of }
 import ../rules/guide { Guide, Scope }
 import ../rules/history { History }
 import ../rules/language { Language }
 import ../rules/sample
 import ../rules/storyboard { Change, Name }
+import ./notices
 
 const storage_key = "guide"
 
@@ -33,38 +33,40 @@ fn was_up_to_date() -> Bool {
   shown = copy @guide
   @store.read_again()
   if @guide == shown { return true }
-  show_refusal(
-    "Nothing was changed, since another tab had changed the guide. This tab has now caught up."
+  notices.show_error(
+    "Nothing was changed, since another tab had changed the guide. This tab has now caught up.",
+    :long,
   )
 
   false
 }
 
-pub const no_room = "The browser couldn't store it, and may be out of room."
-
-pub fn show_refusal(reason: Str) { toasts.show(reason, kind: :error, duration: 10s) }
+// What becomes of an edit that the browser can't store. Either the page goes on with it, unsaved,
+// or it's taken back and the person is given the `reason`.
+pub type IfUnstored = keep | refuse(reason: Text)
 
 // Makes a change as one step. If it fails, nothing is changed. This, and each function that calls
 // it, returns false if it changed nothing because the tab was out of date or `save` refused.
-fn change<E>(scope: Scope, make_change: fn(edit Guide) fails E) -> Bool fails E {
+fn change<E>(
+  scope: Scope,
+  make_change: fn(edit Guide) fails E,
+  if_unstored: IfUnstored = :keep,
+) -> Bool fails E {
   if not was_up_to_date() { return false }
   before = copy @guide
   var changed = copy before
   make_change(edit changed)
-  changed == before or save(scope, before, changed)
+  changed == before or save(scope, before, changed, if_unstored)
 }
 
 // Every edit is saved here, so each has to prove that it stays within the part that it's for.
-fn save(scope: Scope, before: Guide, changed: Guide) -> Bool {
+fn save(scope: Scope, before: Guide, changed: Guide, if_unstored: IfUnstored) -> Bool {
   proved require changed.differs_only_in(scope, before)
 
   @store.set(changed)
-
-  // Other edits can go on unsaved, but a recording that wouldn't outlast a reload isn't taken.
-  if @store.has_failed
-      and changed.recording_keys().any(key => not before.recording_keys().has(key)) {
+  if @store.has_failed and if_unstored is :refuse(reason) {
     @store.set(before)
-    show_refusal("The recording wasn't attached. {no_room}")
+    notices.show_error(reason, :long)
     return false
   }
 
@@ -73,13 +75,17 @@ fn save(scope: Scope, before: Guide, changed: Guide) -> Bool {
 }
 
 // Changes the language that has this code, and no other, whatever `make_change` does.
-pub fn revise<E>(code: Str, make_change: fn(edit Language) fails E) -> ignorable Bool fails E {
+pub fn revise<E>(
+  code: Str,
+  make_change: fn(edit Language) fails E,
+  if_unstored: IfUnstored = :keep,
+) -> ignorable Bool fails E {
   change(:language(code), whole => {
     found = whole.languages.first_where(it => it.code == code) else return
     var revised = copy found
     make_change(edit revised)
     whole.revise(Language { ..revised, code: found.code })
-  })
+  }, if_unstored: if_unstored)
 }
 
 pub fn remove_language(code: Str) -> Bool { change(:language(code), whole => whole.remove(code)) }
@@ -101,7 +107,7 @@ pub fn set_ending(is_together: Bool) -> ignorable Bool {
 // Also returns false, and tells the person why, if the storyboard refuses the change.
 pub fn change_board(wanted: Change) -> ignorable Bool {
   change(:board, whole => whole.change_board(wanted)) catch refusal {
-    toasts.show(refusal.message, kind: :error)
+    notices.show_error(refusal.message, :short)
     false
   }
 }
@@ -110,7 +116,10 @@ pub fn change_board(wanted: Change) -> ignorable Bool {
 pub fn is_still_open(going: Guide) -> Bool {
   if not was_up_to_date() { return false }
   if @guide == going { return true }
-  show_refusal("Nothing was changed, since the guide had changed after you were asked about it.")
+  notices.show_error(
+    "Nothing was changed, since the guide had changed after you were asked about it.",
+    :long,
+  )
   false
 }
 

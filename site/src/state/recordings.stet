@@ -6,7 +6,10 @@ import ../rules/language { Code, Recording, recording_prefix }
 import ../rules/narration { Part }
 import ../rules/peaks
 import ../rules/wav { BadWav }
+import ./notices
 import ./project
+
+const no_room = "The browser couldn't store it, and may be out of room."
 
 // The keys of files that are being stored, and that the guide doesn't name yet.
 var arriving = List<Text>()
@@ -25,15 +28,22 @@ pub action attach(chosen_in: Guide, code: Code, file: File) {
   @arriving.push(key)
   on_exit(() => @arriving.retain(it => it != key))
   hold(key)
-  if not await store(key, file) { return refuse(name, project.no_room) }
+  if not await store(key, file) { return refuse(name, no_room) }
   if not project.guide.still_has(code, chosen_in) {
     return refuse(name, "The guide changed while it was being stored.")
   }
 
-  project.revise(code, revised => revised.recording = recording)
+  // A recording that wouldn't outlast a reload isn't taken.
+  project.revise(
+    code,
+    revised => revised.recording = recording,
+    if_unstored: :refuse("The recording wasn't attached. {no_room}"),
+  )
 }
 
-fn refuse(name: Str, reason: Str) { project.show_refusal("“{name}” wasn't attached. {reason}") }
+fn refuse(name: Str, reason: Str) {
+  notices.show_error("“{name}” wasn't attached. {reason}", :long)
+}
 
 // app.stet lets this go round the step that saves an edit, so it mustn't be able to touch the
 // guide.
@@ -78,7 +88,10 @@ pub fn read_peaks(key: Str, sound: wav.Sound) -> List<u16>? {
 }
 
 pub fn report_missing(language_name: Str) {
-  project.show_refusal("The browser can't read the recording for {language_name}. Attach it again.")
+  notices.show_error(
+    "The browser can't read the recording for {language_name}. Attach it again.",
+    :long,
+  )
 }
 
 fn is_needed(key: Str) -> Bool { project.recording_keys.has(key) or @arriving.has(key) }

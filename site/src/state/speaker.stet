@@ -1,7 +1,7 @@
 // The page's sound goes through this port, so that a test can listen to it.
 import browser
-import widgets/toasts
 import ../rules/narration { Part }
+import ./notices
 import ./recordings
 
 pub port Speaker {
@@ -60,7 +60,7 @@ action start(audio: HTMLAudioElement) {
   await audio.play() catch error {
     // A pause aborts a sound that hasn't begun.
     if error.name != "AbortError" {
-      toasts.show("The browser wouldn't play the sound.", kind: :error)
+      notices.show_error("The browser wouldn't play the sound.", :short)
     }
   }
 }

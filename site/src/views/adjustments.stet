@@ -8,6 +8,7 @@ import ../rules/edition { Edition }
 import ../rules/language { Adjustment }
 import ../rules/storyboard { Action }
 import ../rules/times { seconds }
+import ../state/notices
 import ../state/project
 import ./entries { LengthEntry, TimeEntry, length_entry, time_entry }
 import ./pastes
@@ -77,8 +78,9 @@ pub view Adjustments(edition: Edition) {
     for index, under in @rows[top..] {
       some([name, _, ..]) = pasted.get(index) else continue
       if name.is_blank() or name_key(name) == name_key(under.action) { continue }
-      return pastes.show_refusal(
-        "Pasted row {index + 1} names “{name.trim()}”, but lies over “{under.action}”."
+      return notices.show_error(
+        "Nothing was changed. Pasted row {index + 1} names “{name.trim()}”, but lies over “{under.action}”.",
+        :long,
       )
     }
 

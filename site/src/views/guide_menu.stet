@@ -7,6 +7,7 @@ import widgets/toasts
 import ../rules/guide { BadFile, Guide }
 import ../rules/sample
 import ../state/navigation { Screen }
+import ../state/notices
 import ../state/player
 import ../state/project
 import ./replace_dialog
@@ -68,4 +69,4 @@ action open(file: File) {
   switch_to(opened)
 }
 
-fn refuse(reason: BadFile) { toasts.show(reason.message, kind: :error) }
+fn refuse(reason: BadFile) { notices.show_error(reason.message, :short) }

@@ -5,8 +5,8 @@ import browser
 import fields
 import extra/data_table/clipboard_text
 import extra/data_table/grid
-import widgets/toasts
 import ../rules/clipboard
+import ../state/notices
 
 // Keeps a paste from the grid's own handler, and returns its rows if the grid has the focus and
 // they aren't refused. A cell that's being typed in is left to take it as text.
@@ -24,7 +24,7 @@ pub fn intercept<T: fields.Fields + Owned + Copy>(
   cursor.cancel()  // This clears what the grid said of its last change.
   text = try event.clipboard_data?.get_data("text/plain")
   clipboard.split(text) catch refusal {
-    show_refusal(refusal.message())
+    notices.show_error("Nothing was changed. {refusal.message()}", :long)
     return none
   }
 }
@@ -37,8 +37,4 @@ pub fn starts_in_names<T: fields.Fields + Owned + Copy>(cursor: grid.cursor<T>) 
 // grid splits text by a rule of its own, so it's given the rows as it would have copied them.
 pub fn by_position<T: fields.Fields + Owned + Copy>(cursor: grid.cursor<T>, rows: [List<Text>]) {
   cursor.paste(TextEvent { text: clipboard_text.write(rows) })
-}
-
-pub fn show_refusal(reason: Str) {
-  toasts.show("Nothing was changed. {reason}", kind: :error, duration: 10s)
 }

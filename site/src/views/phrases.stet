@@ -1,5 +1,5 @@
-import widgets/toasts
 import ../rules/storyboard { Name, Phrase }
+import ../state/notices
 import ../state/project
 import ./remove_button { RemoveButton }
 
@@ -41,7 +41,9 @@ pub view Phrases() {
 
 pub view NameField(name: Name, on.rename: Name, ...input) {
   fn rename(typed: Str) {
-    on.rename(Name.of(typed.trim()) else return toasts.show("A name can't be blank.", kind: :error))
+    on.rename(
+      Name.of(typed.trim()) else return notices.show_error("A name can't be blank.", :short)
+    )
   }
 
   <input value={"{name}"} on.change={rename(value)} .../>

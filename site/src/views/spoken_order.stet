@@ -1,8 +1,8 @@
 import extra/sortable { Sortable }
-import widgets/toasts
 import ../rules/edition { Edition }
 import ../rules/storyboard { Phrase }
 import ../rules/timeline { Timeline }
+import ../state/notices
 import ../state/project
 import ./look { phrase_hue }
 
@@ -12,7 +12,7 @@ pub view SpokenOrder(edition: Edition) {
   fn move_phrase(move: sortable.Move<Int>) {
     project.revise(edition.language.code, revised => {
       revised = revised.with_phrase_moved(project.guide.board, move.from.index, move.to.index)
-        else return toasts.show("That would make the recording longer than an hour.", kind: :error)
+        else return notices.show_error("That would make the recording longer than an hour.", :short)
     })
   }
 

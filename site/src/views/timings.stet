@@ -8,6 +8,7 @@ import ../rules/language { Language, Line, on_one_line }
 import ../rules/sheet
 import ../rules/storyboard { Phrase }
 import ../rules/times
+import ../state/notices
 import ../state/project
 import ./entries { TimeEntry, time_entry }
 import ./pastes
@@ -60,7 +61,7 @@ pub view Timings(language: Language) {
       language.code,
       revised => sheet.enter(edit revised, project.guide.board, pasted),
     ) catch bad_row {
-      return pastes.show_refusal(bad_row.message())
+      return notices.show_error("Nothing was changed. {bad_row.message()}", :long)
     }
 
     if not is_entered { return }
