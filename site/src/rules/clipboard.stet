@@ -1,20 +1,14 @@
 // Splits pasted text into rows of cells. A spreadsheet puts only some cells in quotes, and leaves
 // the marks in the others as they are, so each cell is judged by itself.
 import csv
-
-// `index` counts rows from 0, and counts the blank ones too.
-pub data TabInQuotes { index: Size }
-
-pub fn TabInQuotes.message(self) -> Text {
-  "Pasted row {@index + 1} has a cell in quotes that holds a tab, so its quotation marks may have run several cells together."
-}
+import ./bad_row { BadRow }
 
 // A blank line is a row with one empty cell, and the last row's line break is optional.
 pub fn split(text: Str) -> List<List<Text>> {
   var rows = List<List<Text>>(), row = List<Text>(), rest = text.bytes
   while not (rest.is_empty() and row.is_empty()) {
     (cell, size) = cell_in_quotes(rest) else bare_cell(rest)
-    if cell.has('\t') { fail TabInQuotes { index: rows.size } }
+    if cell.has('\t') { fail BadRow { index: rows.size, fault: :tab_in_quotes } }
     row.push(cell)
     rest = rest[size..]
     if not rest.starts_with("\t") { rows.push(replace(edit row, [])) }

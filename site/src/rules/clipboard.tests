@@ -14,7 +14,7 @@ expect split("\"a,'=x;'=y\n'=z '=w\"") == [["a,=x;=y\n=z '=w"]]
 
 // In one column, nothing tells a quotation over several rows from a cell with a line break.
 expect split("\"Pay the fee\nand send it.\"\n") == [["Pay the fee\nand send it."]]
-expect split("\"a\nb\"\n\n\"c\td\"") fails TabInQuotes { index: 2 }
+expect split("\"a\nb\"\n\n\"c\td\"") fails BadRow { index: 2, fault: :tab_in_quotes }
 
 fn is_end(text: Str, at: Int) -> Bool {
   at == text.size or text[at] is '\t' | '\n' or text.bytes[at..].starts_with("\r\n")
@@ -32,7 +32,7 @@ fn plain_split(text: Str) -> List<List<Text>> {
 
     var cell = ""
     if next < text.size and text[at] == '"' and is_end(text, next + 1) {
-      if inside.has('\t') { fail TabInQuotes { index: rows.size - 1 } }
+      if inside.has('\t') { fail BadRow { index: rows.size - 1, fault: :tab_in_quotes } }
       (cell, at) = (inside, next + 1)
     }
 

@@ -1,35 +1,10 @@
-// A timing sheet, as it's pasted: each row has a phrase's name, and then its start, end and words.
+// A *sheet* is pasted rows that each begin with a name. In a sheet of timings that's a phrase's,
+// and its start, end and words follow. In a sheet of adjustments it's an action's.
 import unicode { name_key }
+import ./bad_row { BadRow, Fault }
 import ./language { Language, Line }
-import ./storyboard { Phrase, Storyboard }
+import ./storyboard { Action, Phrase, Storyboard }
 import ./times { Time }
-
-pub type Fault =
-  | no_name
-  | unknown_name(Text)
-  | ambiguous_name(Text)
-  | repeated_name(Text)
-  | bad_start(Text)
-  | bad_end(Text)
-  | beyond_words
-
-// `index` counts from 0, and counts the blank rows too.
-pub data BadRow { index: Size, fault: Fault }
-
-pub fn BadRow.message(self) -> Text {
-  time_rule = "must be a time in the first hour, such as 4.5 or 1:02.5"
-  reason: Text = match @fault {
-    :no_name => "has no name"
-    :unknown_name(name) => "names “{name}”, but no phrase has that name"
-    :ambiguous_name(name) => "names “{name}”, but more than one phrase has that name"
-    :repeated_name(name) => "names “{name}”, as an earlier row does"
-    :bad_start(text) => "has “{text}” for its start, which {time_rule}"
-    :bad_end(text) => "has “{text}” for its end, which {time_rule}"
-    :beyond_words => "has something beyond Words"
-  }
-
-  "Pasted row {@index + 1} {reason}."
-}
 
 pub fn is_blank(row: [Text]) -> Bool { row.all(cell => cell.is_blank()) }
 
@@ -193,4 +168,30 @@ pub proof fn row_order_makes_no_difference(
       and entered(language, board, shuffled) returns other {
     every phrase in board.phrases { one.line(phrase) == other.line(phrase) }
   }
+}
+
+// Actions may share a name, so a sheet of adjustments can only go by position. This refuses one
+// that would put a named row's figures on an action with another name. `under` are those that it
+// lies over.
+pub fn check_actions(under: [Action], rows: [List<Text>]) {
+  claim succeeds == every index in 0..rows.size { suits_its_action(under, rows, index) }
+  claim if fails bad {
+    not suits_its_action(under, rows, bad.index)
+      and every index in 0..bad.index { suits_its_action(under, rows, index) }
+  }
+
+  for index, action in under {
+    invariant every earlier in 0..index { suits_its_action(under, rows, earlier) }
+
+    some([name, _, ..]) = rows.get(index) else continue
+    if name.is_blank() or name_key(name) == name_key(action.name) { continue }
+    fail BadRow { index, fault: :other_action(name.trim(), action.name) }
+  }
+}
+
+// A row with no name may go on any action. So may a name alone, which changes nothing.
+spec fn suits_its_action(under: [Action], rows: [List<Text>], index: Int) -> Bool {
+  row = rows.get(index) else return true
+  action = under.get(index) else return true
+  row.size < 2 or row[0].is_blank() or name_key(row[0]) == name_key(action.name)
 }

@@ -39,7 +39,7 @@ test "the first row at fault is named, and the blank rows above it count" {
   expect after("pay|1|2|||more") fails BadRow { index: 0, fault: :beyond_words }
   expect after("|||||more") fails BadRow { index: 0, fault: :no_name }
   expect BadRow { index: 2, fault: :bad_end("3601") }.message()
-    .starts_with("Pasted row 3 has “3601” for its end")
+    .starts_with("Nothing was changed. Pasted row 3 has “3601” for its end")
 }
 
 test "a name that two phrases share, as they may in a file, is refused" {
@@ -47,4 +47,13 @@ test "a name that two phrases share, as they may in a file, is refused" {
   board = json.decode<Storyboard>(saved)
   expect after("send|4\npay|5", board) fails BadRow { index: 1, fault: :ambiguous_name("pay") }
   expect after("send|4", board).lines.get(3) == Line { start: 4000 }
+}
+
+test "a sheet of adjustments is refused at the first row whose figures lie over another action" {
+  actions = small_board().actions
+  expect check_actions(actions, [[" PHOTO ", "1"], ["", "1"], ["Pay"], ["Beyond", "1"]]) succeeds
+  expect check_actions(actions, [[""], [" Send ", ""], ["Pay", "1"]]) fails BadRow {
+    index: 1,
+    fault: :other_action("Send", "Pay"),
+  }
 }

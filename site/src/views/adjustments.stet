@@ -1,11 +1,11 @@
 // A spreadsheet of how one language departs from the storyboard.
 import browser
 import fields
-import unicode { name_key }
 import extra/data_table
 import extra/data_table/grid
 import ../rules/edition { Edition }
 import ../rules/language { Adjustment }
+import ../rules/sheet
 import ../rules/storyboard { Action }
 import ../rules/times { seconds }
 import ../state/notices
@@ -70,18 +70,12 @@ pub view Adjustments(edition: Edition) {
     })
   }
 
-  // Actions may share a name, so their rows can only go by position.
   fn paste(event: ClipboardEvent) {
     pasted = pastes.intercept(@cursor, event) else return
     if not pastes.starts_in_names(@cursor) { return pastes.by_position(@cursor, pasted) }
     top = @cursor.block?.top else return
-    for index, under in @rows[top..] {
-      some([name, _, ..]) = pasted.get(index) else continue
-      if name.is_blank() or name_key(name) == name_key(under.action) { continue }
-      return notices.show_error(
-        "Nothing was changed. Pasted row {index + 1} names “{name.trim()}”, but lies over “{under.action}”.",
-        :long,
-      )
+    sheet.check_actions(project.guide.board.actions[top..], pasted) catch bad_row {
+      return notices.show_error(bad_row.message(), :long)
     }
 
     pastes.by_position(@cursor, pasted)

@@ -24,7 +24,7 @@ pub fn intercept<T: fields.Fields + Owned + Copy>(
   cursor.cancel()  // This clears what the grid said of its last change.
   text = try event.clipboard_data?.get_data("text/plain")
   clipboard.split(text) catch refusal {
-    notices.show_error("Nothing was changed. {refusal.message()}", :long)
+    notices.show_error(refusal.message(), :long)
     return none
   }
 }

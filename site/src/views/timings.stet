@@ -61,7 +61,7 @@ pub view Timings(language: Language) {
       language.code,
       revised => sheet.enter(edit revised, project.guide.board, pasted),
     ) catch bad_row {
-      return notices.show_error("Nothing was changed. {bad_row.message()}", :long)
+      return notices.show_error(bad_row.message(), :long)
     }
 
     if not is_entered { return }
