@@ -1,5 +1,4 @@
 // A spreadsheet of how one language departs from the storyboard.
-import browser
 import fields
 import extra/data_table
 import extra/data_table/grid
@@ -8,10 +7,9 @@ import ../rules/language { Adjustment }
 import ../rules/sheet
 import ../rules/storyboard { Action }
 import ../rules/times { seconds }
-import ../state/notices
 import ../state/project
 import ./entries { LengthEntry, TimeEntry, length_entry, time_entry }
-import ./pastes
+import ./pastes { Pastes }
 
 pub data Row {
   id: Int,
@@ -70,21 +68,16 @@ pub view Adjustments(edition: Edition) {
     })
   }
 
-  fn paste(event: ClipboardEvent) {
-    pasted = pastes.intercept(@cursor, event) else return
-    if not pastes.starts_in_names(@cursor) { return pastes.by_position(@cursor, pasted) }
+  fn enter_sheet(pasted: [List<Text>]) {
     top = @cursor.block?.top else return
     sheet.check_actions(project.guide.board.actions[top..], pasted) catch bad_row {
-      return notices.show_error(bad_row.message(), :long)
+      return pastes.refuse(bad_row)
     }
 
     pastes.by_position(@cursor, pasted)
   }
 
-  <section
-    class="panel adjustments"
-    on.mount={document.on_paste(event => paste(event), capture: true)}
-  >
+  <section class="panel adjustments">
     <header>
       <hgroup>
         <h3>"Adjustments"</h3>
@@ -116,5 +109,6 @@ pub view Adjustments(edition: Edition) {
         }
       }
     </grid.Grid>
+    <Pastes cursor={@cursor} on.sheet={enter_sheet(value)}/>
   </section>
 }

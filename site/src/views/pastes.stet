@@ -1,36 +1,51 @@
-// The browser aims a paste at whatever text is highlighted, and a grid takes any that's aimed at
-// it, before an on.paste of ours would run. So each grid's view captures every paste on the
-// document, and goes by the focus.
+// Takes a grid's pastes in its place, so that both grids split and refuse them in the same way.
 import browser
 import fields
 import extra/data_table/clipboard_text
 import extra/data_table/grid
+import ../rules/bad_row { BadRow }
 import ../rules/clipboard
 import ../state/notices
 
-// Keeps a paste from the grid's own handler, and returns its rows if the grid has the focus and
-// they aren't refused. A cell that's being typed in is left to take it as text.
-pub fn intercept<T: fields.Fields + Owned + Copy>(
+// Draw one beside each grid. A paste that starts in the column of names is a sheet, and is given to
+// `on.sheet`. Any other goes by position.
+pub view Pastes<T: fields.Fields + Owned + Copy>(
   cursor: grid.cursor<T>,
-  event: ClipboardEvent,
-) -> List<List<Text>>? {
-  if cursor.editing is not none { return none }
-  table = try document.get_element_by_id(cursor.id)
-  has_focus = table.contains(document.active_element)
-  if has_focus or table.contains(event.target?.as<Node>()) { event.stop_propagation() }
-  if not has_focus { return none }
+  on.sheet: List<List<Text>>,
+) {
+  // The browser aims a paste at whatever text is highlighted, and a grid takes any that's aimed at
+  // it, before an on.paste of ours would run. So this hears them all first, and goes by the focus.
+  task listen {
+    document.on_paste(event => hear(event), capture: true)
+    await until false
+  }
 
-  event.prevent_default()
-  cursor.cancel()  // This clears what the grid said of its last change.
-  text = try event.clipboard_data?.get_data("text/plain")
-  clipboard.split(text) catch refusal {
-    notices.show_error(refusal.message(), :long)
-    return none
+  fn hear(event: ClipboardEvent) {
+    // A cell that's being typed in takes a paste as plain text.
+    if cursor.editing is not none { return }
+
+    if has_focus(cursor.id) {
+      event.stop_propagation()
+      event.prevent_default()
+      cursor.cancel()  // This clears what the grid said of its last change.
+      if event.clipboard_data?.get_data("text/plain") is some(text) { paste(text) }
+    } else if is_aimed_at(cursor.id, event) {
+      event.stop_propagation()
+    }
+  }
+
+  fn paste(text: Str) {
+    rows = clipboard.split(text) catch bad_row { return refuse(bad_row) }
+    if cursor.block?.left == 0 { on.sheet(rows) } else { by_position(cursor, rows) }
   }
 }
 
-pub fn starts_in_names<T: fields.Fields + Owned + Copy>(cursor: grid.cursor<T>) -> Bool {
-  cursor.block?.left == 0
+fn has_focus(id: HtmlName) -> Bool {
+  document.get_element_by_id(id) is some(table) and table.contains(document.active_element)
+}
+
+fn is_aimed_at(id: HtmlName, event: ClipboardEvent) -> Bool {
+  document.get_element_by_id(id) is some(table) and table.contains(event.target?.as<Node>())
 }
 
 // Fills the cells that the rows lie over, and takes no notice of the names in the first column. The
@@ -38,3 +53,5 @@ pub fn starts_in_names<T: fields.Fields + Owned + Copy>(cursor: grid.cursor<T>) 
 pub fn by_position<T: fields.Fields + Owned + Copy>(cursor: grid.cursor<T>, rows: [List<Text>]) {
   cursor.paste(TextEvent { text: clipboard_text.write(rows) })
 }
+
+pub fn refuse(bad_row: BadRow) { notices.show_error(bad_row.message(), :long) }

@@ -1,5 +1,4 @@
 // A spreadsheet of one language's phrases.
-import browser
 import fields
 import extra/data_table
 import extra/data_table/grid
@@ -8,10 +7,9 @@ import ../rules/language { Language, Line, on_one_line }
 import ../rules/sheet
 import ../rules/storyboard { Phrase }
 import ../rules/times
-import ../state/notices
 import ../state/project
 import ./entries { TimeEntry, time_entry }
-import ./pastes
+import ./pastes { Pastes }
 
 pub data Row { id: Int, phrase: Text, start: TimeEntry?, end: TimeEntry?, words: Text? }
 pub Row is fields.Fields
@@ -54,14 +52,12 @@ pub view Timings(language: Language) {
     })
   }
 
-  fn paste(event: ClipboardEvent) {
-    pasted = pastes.intercept(@cursor, event) else return
-    if not pastes.starts_in_names(@cursor) { return pastes.by_position(@cursor, pasted) }
+  fn enter_sheet(pasted: [List<Text>]) {
     is_entered = project.revise(
       language.code,
       revised => sheet.enter(edit revised, project.guide.board, pasted),
     ) catch bad_row {
-      return notices.show_error(bad_row.message(), :long)
+      return pastes.refuse(bad_row)
     }
 
     if not is_entered { return }
@@ -69,7 +65,7 @@ pub view Timings(language: Language) {
     toasts.show("Pasted {count.with_noun("row", "rows")} by name.")
   }
 
-  <section class="panel timings" on.mount={document.on_paste(event => paste(event), capture: true)}>
+  <section class="panel timings">
     <hgroup>
       <h3>"Phrase timings"</h3>
       <p>
@@ -83,5 +79,6 @@ pub view Timings(language: Language) {
       empty="Name some phrases in the storyboard first."
       style.max-height="40rem"
     />
+    <Pastes cursor={@cursor} on.sheet={enter_sheet(value)}/>
   </section>
 }
