@@ -1,16 +1,9 @@
 // Keeps a sound with its picture. The picture has its own clock, and the sound is started again
 // whenever the two come apart. Times are positions in the narration.
+import ./frames { longest_frame }
 
 // The page promises 0.1 s, and a picture is up to a frame old by the time that it's seen.
 const tolerance = 60
-
-// Playing never moves the picture by more than this in one frame.
-const longest_frame = 250
-
-// A hidden tab gets no frames, and shouldn't skip ahead when it's shown again.
-pub fn time_between(last_frame: F64, frame: F64) -> Int {
-  (frame.round() - last_frame.round()).to_int_clamped(0, longest_frame)
-}
 
 // One slow frame isn't worth a break in the sound.
 const patience = 3

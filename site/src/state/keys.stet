@@ -46,10 +46,10 @@ pub fn press(key: KeyEvent) {
 
   shortcut = @listener.press(key, commands) else return
   match shortcut {
-    :play => player.play_or_pause()
+    :play => player.playback.play_or_pause()
     :previous => player.go_to_previous_action()
     :next => player.go_to_next_action()
-    :listen => marker.play_or_pause()
+    :listen => marker.playback.play_or_pause()
     :mark(edge) => marker.mark(edge)
     :undo => project.undo_change()
     :redo => project.redo_change()

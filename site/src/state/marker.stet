@@ -1,10 +1,10 @@
 // The playhead on the waveform of the language that's being edited, and the phrase that it marks.
 import ../rules/language { Line }
 import ../rules/storyboard { Phrase }
-import ../rules/sync
 import ../rules/times { Time }
 import ./navigation
 import ./notices
+import ./playback
 import ./project
 
 pub table Edge | key: Str {
@@ -13,11 +13,16 @@ pub table Edge | key: Str {
 }
 
 pub var time = 0
-pub var is_playing = false
 
 pub live recording = navigation.edition?.language.recording
 pub live is_shown = navigation.screen == :languages and @recording is not none
 live duration = @recording?.sound.duration() else 0
+
+pub live playback = playback.controls(
+  () => @time >= @duration,
+  on.advance: @time = min(@time + value, @duration),
+  on.rewind: @time = 0,
+)
 
 var wanted_phrase: Int? = none
 
@@ -40,31 +45,14 @@ pub fn mark(edge: Edge) {
 task start_over {
   restart on @recording
 
-  (@time, @is_playing) = (0, false)
+  @time = 0
+  @playback.stop()
 }
 
 task stop_when_hidden {
   run while not @is_shown
 
-  @is_playing = false
+  @playback.stop()
 }
 
 pub fn seek(to: Int) { @time = to }
-
-pub fn play_or_pause() {
-  if @time >= @duration { @time = 0 }
-  @is_playing = not @is_playing
-}
-
-task advance {
-  run while @is_playing
-
-  var last_frame = await Window.next_frame()
-  while @time < @duration {
-    frame = await Window.next_frame()
-    @time = min(@time + sync.time_between(last_frame, frame), @duration)
-    last_frame = frame
-  }
-
-  @is_playing = false
-}

@@ -20,7 +20,7 @@ pub live edition =
 pub fn open(chosen: Screen) {
   if chosen == @screen { return }
   @screen = chosen
-  player.stop()
+  player.playback.stop()
   Window.scroll_to("top")
 }
 

@@ -1,7 +1,7 @@
 // The two languages that are side by side, and how far they have played.
 import ../rules/edition { Edition }
 import ../rules/matching { matching_time }
-import ../rules/sync
+import ./playback
 import ./project
 
 pub table Side | label: Str {
@@ -20,7 +20,6 @@ pub data Pair { first: Edition, second: Edition }
 var codes: [Text; 2] = ["en", "tr"]
 pub var leader = Side.first
 pub var pace = Pace.matched
-pub var is_playing = false
 pub var is_muted = false
 
 // Playback began at `origin` in the leader's timeline, and has run for `elapsed` since.
@@ -28,6 +27,9 @@ var origin = 0
 var elapsed = 0
 
 pub live pair = choose_pair(project.editions, @codes)
+
+pub live playback =
+  playback.controls(is_over, on.advance: @elapsed += value, on.rewind: seek(@leader, 0))
 
 // A wanted language may not be in the guide, and then one that isn't on the other side stands in.
 fn choose_pair(editions: [Edition], wanted: [Text; 2]) -> Pair? {
@@ -102,16 +104,9 @@ pub fn go_to_previous_action() {
   leading = (@pair else return).at(@leader).timeline
 
   // Without this allowance, a second press during playback would find the same action again.
-  now = time(@leader) - if @is_playing { 600 } else { 0 }
+  now = time(@leader) - if @playback.is_playing { 600 } else { 0 }
   seek(@leader, leading.cues.last_where(cue => cue.start < now)?.start else 0)
 }
-
-pub fn play_or_pause() {
-  if is_over() { seek(@leader, 0) }
-  @is_playing = not @is_playing
-}
-
-pub fn stop() { @is_playing = false }
 
 pub fn mute_or_unmute() { @is_muted = not @is_muted }
 
@@ -120,18 +115,5 @@ pub fn play_from_start(code: Str) {
   side: Side = if is_first { :first } else { :second }
   show(side, code)
   seek(side, 0)
-  @is_playing = true
-}
-
-task advance {
-  run while @is_playing
-
-  var last_frame = await Window.next_frame()
-  while not is_over() {
-    frame = await Window.next_frame()
-    @elapsed += sync.time_between(last_frame, frame)
-    last_frame = frame
-  }
-
-  @is_playing = false
+  @playback.play()
 }

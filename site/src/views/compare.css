@@ -4,7 +4,6 @@
 .monitor { display: grid; grid-row: span 2; grid-template: subgrid / minmax(0, 1fr); min-width: 0 }
 select { width: auto; max-width: 100%; font-weight: 600 }
 .clock { color: var(--muted-foreground); font-variant-numeric: tabular-nums }
-.play { min-width: 6.5rem }
 input[type="range"] { flex: 1 1 7rem; width: auto; min-width: 0 }
 .pace-hint { flex: 0 1 14rem; line-height: 1.25 }
 

@@ -10,6 +10,7 @@ import ./braid { Braid, BraidZoom }
 import ./findings { Findings }
 import ./lanes { Legend }
 import ./overview { Overview }
+import ./play_button { PlayButton }
 import ./soundtrack { Soundtrack }
 import ./stage { Stage }
 
@@ -56,7 +57,9 @@ view Narrator(edition: Edition) {
       narration={narration}
       language_name={edition.language.name}
       time={time}
-      is_playing={player.is_playing and not player.is_muted and time < edition.timeline.length}
+      is_playing={
+        player.playback.is_playing and not player.is_muted and time < edition.timeline.length
+      }
     />
   }
 }
@@ -88,13 +91,7 @@ view Monitor(side: Side, edition: Edition) {
 
 view Transport(pair: Pair) {
   <div class="row">
-    <button class="primary play" on.click={player.play_or_pause()}>
-      if player.is_playing {
-        <Icon name={icons.pause}/>"Pause"
-      } else {
-        <Icon name={icons.play}/>"Play"
-      }
-    </button>
+    <PlayButton class="primary" controls={player.playback}/>
     <button
       class="icon"
       aria-label="Previous action"

@@ -1,4 +1,3 @@
-.play { min-width: 6.5rem }
 input[type="range"] { flex: 1 1 7rem; width: auto; min-width: 0 }
 .time { min-width: 4.5rem; font-variant-numeric: tabular-nums }
 .waveform { height: 5.5rem; border-radius: 5px; background: var(--muted) }

@@ -1,5 +1,4 @@
 // A recording as it was recorded, with its phrases over it.
-import icons { Icon }
 import ../rules/edition { Edition }
 import ../rules/language { Recording }
 import ../rules/narration
@@ -12,6 +11,7 @@ import ../state/recordings
 import ./lanes { Ruler, percent }
 import ./look { phrase_hue }
 import ./marks { Marks }
+import ./play_button { PlayButton }
 import ./soundtrack { Soundtrack }
 import ./zoom { Frame, Playhead, Scrubber, ZoomButtons }
 
@@ -35,13 +35,7 @@ pub view Waveform(edition: Edition, recording: Recording) {
     </p>
   }
   <div class="row">
-    <button class="play" on.click={marker.play_or_pause()}>
-      if marker.is_playing {
-        <Icon name={icons.pause}/>"Pause"
-      } else {
-        <Icon name={icons.play}/>"Play"
-      }
-    </button>
+    <PlayButton controls={marker.playback}/>
     <Position span={@span}/>
     <ZoomButtons zoom={@zoom} span={@span} on.zoom={@zoom = value}/>
   </div>
@@ -49,7 +43,6 @@ pub view Waveform(edition: Edition, recording: Recording) {
     zoom={@zoom}
     span={@span}
     playhead={marker.time}
-    other={marker.time}
     is_scrubbing={@is_scrubbing}
     on.turn={@page = value}
   >
@@ -73,7 +66,7 @@ pub view Waveform(edition: Edition, recording: Recording) {
       narration={recorded}
       language_name={edition.language.name}
       time={marker.time}
-      is_playing={marker.is_playing}
+      is_playing={marker.playback.is_playing}
     />
   }
 }

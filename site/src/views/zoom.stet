@@ -21,13 +21,13 @@ pub view ZoomButtons(zoom: Int, span: Int, on.zoom: Int) {
   </div>
 }
 
-// Scrolls to keep the `playhead` in view, and the `other` one too if both fit. `on.turn` gives how
+// Scrolls to keep the `playhead` in view, and any `other` one too if both fit. `on.turn` gives how
 // many of its own widths it has been scrolled by.
 pub view Frame(
   zoom: Int,
   span: Int,
   playhead: Int,
-  other: Int,
+  other: Int? = none,
   is_scrubbing: Bool,
   children: view(),
   on.turn: Int,
@@ -57,7 +57,7 @@ pub view Frame(
         await next_draw()
         width = F64(frame.client_width)
         scale = width * F64(zoom) / F64(span)
-        (at, other_at) = (F64(playhead) * scale, F64(other) * scale)
+        (at, other_at) = (F64(playhead) * scale, other.map(time => F64(time) * scale))
         frame.scroll_left = if is_scrubbing {
           nudged(frame.scroll_left, width, at)
         } else {
@@ -87,8 +87,8 @@ fn nudged(left: F64, width: F64, at: F64) -> F64 {
 }
 
 // Otherwise the view stays still for as long as it can, and then turns like a page.
-fn turned(left: F64, width: F64, at: F64, other_at: F64) -> F64 {
-  shown_too = if (at - other_at).abs() <= width * 0.8 { other_at } else { at }
+fn turned(left: F64, width: F64, at: F64, other_at: F64?) -> F64 {
+  shown_too = if other_at is some(other) and (at - other).abs() <= width * 0.8 { other } else { at }
   (low, high) = (min(at, shown_too), max(at, shown_too))
   if left + margin <= low and high <= left + width - margin { return left }
   low - (width - (high - low)) / 4.0

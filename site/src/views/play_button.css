@@ -1,0 +1,1 @@
+.play { min-width: 6.5rem }
