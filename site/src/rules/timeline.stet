@@ -33,10 +33,6 @@ pub type Timeline {
   }
   claim @length >= @last_end() + 1000
 
-spec fn Timeline.last_end(self) -> Int {
-  max(@cues.last()?.end else 0, @speeches.last()?.end else 0)
-}
-
 pub fn build(board: Storyboard, language: Language) -> Timeline {
   // Every action is shown exactly once, and in full.
   claim is_permutation(result.cues.map(cue => cue.action), board.actions)
@@ -186,14 +182,33 @@ pub fn build(board: Storyboard, language: Language) -> Timeline {
   }
 }
 
+fn lay_out(steps: [Step], spoken: [TimedPhrase]) -> Tracks {
+  proved require order.are_in_slot_order(steps)
+  proved require every step in steps { step.own_slot <= step.slot }
+  claim result.has_begun(spoken) and result.speeches.size == spoken.size
+  claim result.cues.size == steps.size
+  claim every i, step in steps { plays(result, i, step) }
+  claim every i, step in steps { is_within_slot(result.cues[i], result.speeches, step.slot) }
+
+  var laid = Tracks()
+  for at, step in steps {
+    invariant laid.has_begun(spoken) and laid.cues.size == at
+    invariant laid.speeches.size
+      == if at == 0 { 0 } else { min(steps[at - 1].slot + 1, spoken.size) }
+    invariant every i in 0..at { plays(laid, i, steps[i]) }
+    invariant every i in 0..at { is_within_slot(laid.cues[i], laid.speeches, steps[i].slot) }
+
+    laid.narrate(spoken, step.slot + 1)
+    laid.play(step)
+  }
+
+  laid.narrate(spoken, spoken.size)
+  laid
+}
+
 // Keeps the last picture up until `time`, unless it's already up for longer.
 pub fn Timeline.extended_to(take self, time: Int) -> Timeline {
   Timeline { ..self, length: max(@length, time) }
-}
-
-// Every phrase, pause and action is where the other has it. Only their lengths may differ.
-pub spec fn Timeline.plays_like(self, other: Timeline) -> Bool {
-  @speeches == other.speeches and @cues == other.cues and @mismatches == other.mismatches
 }
 
 pub fn Timeline.position_of(self, action: Action) -> Size {
@@ -258,94 +273,4 @@ pub fn Timeline.pause_start(self, slot: Size) -> Int {
 // only there because two phrases were given overlapping times.
 pub fn Timeline.awaited_cue(self, speech: Speech) -> Cue? {
   @cues.first_where(cue => cue.end == speech.start)
-}
-
-// This goes by the times as they were entered, and so shares no code with `build`.
-spec fn is_spoken_before(language: Language, phrase: Int, other: Int) -> Bool {
-  spoken_at(language, phrase) is some(start)
-    and spoken_at(language, other) is some(later)
-    and start < later
-}
-
-spec fn spoken_at(language: Language, phrase: Int) -> Int? {
-  line = try language.lines.get(phrase)
-  if line.start is some(start) and line.end is some(end) and start < end { start } else { none }
-}
-
-// The order of all the phrases. Those that start together keep the storyboard's order, and those
-// with no timing come last.
-spec fn comes_before(board: Storyboard, language: Language, phrase: Int, other: Int) -> Bool {
-  start = spoken_at(language, phrase) else return false
-  later = spoken_at(language, other) else return true
-  start < later or (start == later and board.lists_before(phrase, other))
-}
-
-// Whether the action at `rank`, or one in a chain that it must follow, is tied to a phrase that
-// comes after `phrase`.
-spec fn needs_later_phrase(board: Storyboard, language: Language, rank: Int, phrase: Int) -> Bool {
-  decreases max(rank, 0)
-
-  action = board.actions.get(rank) else return false
-  comes_before(board, language, phrase, action.phrase) or any above in 0..rank {
-    action.after.has(board.actions[above].id) and needs_later_phrase(board, language, above, phrase)
-  }
-}
-
-// An action whose phrase has no timing goes by the end of the narration.
-spec fn phrase_start(speeches: [Speech], action: Action) -> Int {
-  slot_start(
-    speeches,
-    speeches.find_where(it => it.recorded.phrase.id == action.phrase) else speeches.size,
-  )
-}
-
-spec fn slot_start(speeches: [Speech], slot: Int) -> Int {
-  speeches.get(slot)?.start else speeches.last()?.end else 0
-}
-
-spec fn stage_free(cues: [Cue], position: Int) -> Int { cues.get(position - 1)?.end else 0 }
-
-fn lay_out(steps: [Step], spoken: [TimedPhrase]) -> Tracks {
-  proved require order.are_in_slot_order(steps)
-  proved require every step in steps { step.own_slot <= step.slot }
-  claim result.has_begun(spoken) and result.speeches.size == spoken.size
-  claim result.cues.size == steps.size
-  claim every i, step in steps { plays(result, i, step) }
-  claim every i, step in steps { is_within_slot(result.cues[i], result.speeches, step.slot) }
-
-  var laid = Tracks()
-  for at, step in steps {
-    invariant laid.has_begun(spoken) and laid.cues.size == at
-    invariant laid.speeches.size
-      == if at == 0 { 0 } else { min(steps[at - 1].slot + 1, spoken.size) }
-    invariant every i in 0..at { plays(laid, i, steps[i]) }
-    invariant every i in 0..at { is_within_slot(laid.cues[i], laid.speeches, steps[i].slot) }
-
-    laid.narrate(spoken, step.slot + 1)
-    laid.play(step)
-  }
-
-  laid.narrate(spoken, spoken.size)
-  laid
-}
-
-spec fn plays(laid: Tracks, position: Int, step: Step) -> Bool {
-  cue = laid.cues.get(position) else return false
-  due = slot_start(laid.speeches, step.own_slot) + step.own_delay
-  cue.action == step.action
-    and cue.end - cue.start == step.length
-    and cue.start == max(due, stage_free(laid.cues, position))
-}
-
-// The cue plays once the phrase in `slot` has begun, and is over before the next one begins.
-spec fn is_within_slot(cue: Cue, speeches: [Speech], slot: Int) -> Bool {
-  every other, speech in speeches {
-    if other < slot {
-      speech.end <= cue.start
-    } else if other == slot {
-      speech.start <= cue.start
-    } else {
-      cue.end <= speech.start
-    }
-  }
 }
