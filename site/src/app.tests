@@ -1,7 +1,48 @@
 import test_tabs { BrowserTab, css, open_tab, wait }
-import ./views/steps { attach, cell, enter, open_english, open_file, open_with_turkish, paste_rows }
+import ./views/downloads { export_files }
+import ./views/steps {
+  add_language, attach, cell, enter, open_english, open_file, open_with_turkish, paste_rows,
+}
 
 with test_tabs
+
+test "README.md's example runs as it's shown" {
+  tab = open_tab("/")
+  tab.click("Languages")
+  add_language(tab, "Dutch", "nl")
+  tab.click(cell("timings", 3, 1))
+  paste_rows(
+    tab,
+    "timings",
+    """
+      letter|0|2.6|Hebt u de brief ontvangen?
+      sign-in|3.4|4.9|Log in op het portaal
+      form|5.1|7.6|en vul het formulier in.
+      photo|8|10|Voeg een recente foto toe,
+      address|10.2|12.6|samen met een adresbewijs.
+      send|13.3|15.3|Voordat u de aanvraag verstuurt,
+      fee|15.5|17.3|betaalt u de kosten.
+      delivery|20|22.5|Uw nieuwe kaart komt per post.
+      """,
+  )
+  expect tab.is_visible("Pasted 8 rows by name.")
+  expect tab.texts(css(".findings li")) == [
+    "Mismatch “Send” must follow “Pay fee”, but their phrases come the other way round. It waits its turn.",
+    "Pause Add 0.3 s before “form”, at 5.1 s in the recording, to let “Sign in” finish.",
+  ]
+  tab.click("Watch")
+  expect tab.texts(css(".braid strong")) == ["English", "Dutch"]
+
+  timings = export_files(tab, languages: "Dutch")[0].text()
+  expect timings.lines().has("nl,action,Pay fee,15.8,17.6,,6")
+  expect timings.lines().has("nl,action,Send,17.6,19.6,held back by a required order,7")
+  for format in ["Timings JSON", "Narrator’s script", "Captions"] {
+    _ = export_files(tab, format: format)
+  }
+
+  expect tab.downloads().map(file => file.name)
+    == ["timings-nl.csv", "timings-nl.json", "script-nl.txt", "captions-nl.vtt"]
+}
 
 test "the keys do what the help says" {
   tab = open_tab("/")
@@ -102,6 +143,7 @@ test "each refusal stays for its own time" {
   tab = open_english()
   tab.set_frame_rate(4)
   mistake.make(tab)
+  tab.hover(css("h1"))  // A notice stays for as long as the pointer is on it.
   wait(1s * mistake.seconds - 500ms)
   expect tab.has_text(css(".toast[data-kind=error]"), mistake.notice)
   expect tab.is_visible(mistake.notice)
